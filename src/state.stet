@@ -30,16 +30,14 @@ pub const store_options: saved_state.Options = saved_state.Options {
   members: members.Options {
     token_transport: :cookie,
     names: :confirmed_emails,
-    // So that an admin who leaves can be removed by another. Any admin can then demote or disable
-    // the rest, so say that in your README.
-    top_role: Role.admin.rank(),
+    top_role: Role.host.rank(),  // This lets one host remove another who has left.
   },
 }
 
 pub State is saved_state.Stored {
   keeps_members = true
   keeps_jobs = true
-  staff_role = Role.staff.rank()  // The lowest rank for an export that takes `Staff`.
+  staff_role = Role.host.rank()  // The lowest rank for an export that takes `Staff`.
 
   // This runs after every change, whichever mutation, job or sign-up made it. If a rule is broken,
   // nothing is saved. To add a rule, copy one of these, and test it in state.tests.
@@ -49,11 +47,11 @@ pub State is saved_state.Stored {
 
     only_own_name = names.all_changes(before.names, (member_id, _, _) => member_id == tx.user_id)
     tx.guard_rule(
-      "only staff can set someone else's name",
-      only_own_name or tx.role >= Role.staff.rank(),
+      "only a host can set someone else's name",
+      only_own_name or tx.role >= Role.host.rank(),
     )
 
     is_untouched = seasons.all_changes(before.seasons, (_, _, _) => false)
-    tx.guard_rule("only a host runs a season", is_untouched or tx.role >= Role.staff.rank())
+    tx.guard_rule("only a host runs a season", is_untouched or tx.role >= Role.host.rank())
   }
 }

@@ -1,6 +1,7 @@
 // The page. Each screen is a view with an address. To add one, write it in a file of its own and
 // import that file here.
 import calls { CallError }
+import icons { Icon }
 import site
 import ./layout { Layout }
 import ./account_screen
@@ -17,9 +18,25 @@ const config = site.Config {}
 view ErrorPage(error: CallError) at else in Layout {
   // If a session has just ended, the layout is already offering a sign-in.
   if error.kind is :signed_out and not Server.session_ended {
-    <SignInForm/>
+    <main class="flow narrow"><SignInForm/></main>
+  } else if error.code == "waiting" {
+    <Waiting/>
   } else {
-    <h1>{error.message}</h1>
-    <a href="/">"Go to the seasons"</a>
+    <div class="notice">
+      <Icon name={icons.book_x}/>
+      <h1>{error.message}</h1>
+      <a class="button" href="/">"Go to the seasons"</a>
+    </div>
   }
+}
+
+view Waiting() {
+  <div class="notice">
+    <Icon name={icons.door_open}/>
+    <h1>"You're nearly in"</h1>
+    <p class="muted">
+      "Your account is ready. Ask the club's host to let you in, and this page will open by itself."
+    </p>
+    <button on.click={Server.sign_out("/")}>"Sign out"</button>
+  </div>
 }
