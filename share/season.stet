@@ -6,3 +6,8 @@ pub type MeetingCount = Int where 1 <= it <= max_meetings, "Choose from 1 to 24 
 
 // A season goes through these in order.
 pub type Stage = nominating | voting | closed | published
+
+pub table Stage.is_voting_over(self) -> Bool {
+  :nominating or :voting => false
+  :closed or :published => true
+}

@@ -1,6 +1,8 @@
 // What the server saves, and the rules that it follows. Rows are held in memory, and each change is
 // synced to a log on disk before the reply is sent.
+import time
 import server/members
+import server/private_rows { Private }
 import server/saved_state
 import server/store
 import ../share/season { MeetingCount, Stage }
@@ -13,15 +15,47 @@ pub type UserName = Text
 pub type SeasonName = Text
   where not it.is_blank() and it.char_count() <= 60, "Enter a name of up to 60 characters."
 
-pub data Season { name: SeasonName, meetings: MeetingCount, stage: Stage = :nominating }
+pub type Title = Text
+  where not it.is_blank() and it.char_count() <= 150, "Enter a title of up to 150 characters."
 
+pub type Author = Text
+  where not it.is_blank() and it.char_count() <= 100, "Enter an author of up to 100 characters."
+
+pub type PageCount = Int where 1 <= it <= 9_999, "Enter from 1 to 9,999 pages, or leave it blank."
+pub type Pitch = Text where it.char_count() <= 500, "Keep it to 500 characters."
+pub type Place = Text where it.char_count() <= 120, "Keep it to 120 characters."
+
+pub data Season { name: SeasonName, meetings: MeetingCount, stage: Stage = :nominating }
+pub data Book { title: Title, author: Author, pages: PageCount?, pitch: Pitch, nominator_id: Text }
+
+// `ticks` has books' ids.
+pub data Ballot { ticks: List<Text> = [] }
+
+// When and where a meeting is held.
+pub data Plan { date: time.Date? = none, starts: time.TimeOfDay? = none, place: Place = "" }
+
+// The winners aren't saved. They follow from the books, the ballots and the number of meetings,
+// none of which can change once voting has closed.
 pub type State {
   // By user id. Show these to others, and not email addresses.
   pub names: store.Table<Text, UserName> = store.Table(),
-  pub seasons: store.Table<Text, Season> = store.Table(),  // by id
+
+  // By id.
+  pub seasons: store.Table<Text, Season> = store.Table(),
+
+  // By season and id. A later id sorts after an earlier one, so they're in the order of nomination.
+  pub books: store.Table<(Text, Text), Book> = store.Table(),
+
+  // By season and reader. Only access.stet can look inside one.
+  pub ballots: store.Table<(Text, Text), Private<Ballot>> = store.Table(),
+
+  // By season and the meeting's number, from 1.
+  pub plans: store.Table<(Text, Int), Plan> = store.Table(),
 }
 
 pub State is store.Tables
+
+pub fn State.stage_of(self, season_id: Str) -> Stage? { @seasons.get(season_id)?.stage }
 
 pub const database = saved_state.Database<State>.new()
 
@@ -39,19 +73,114 @@ pub State is saved_state.Stored {
   keeps_jobs = true
   staff_role = Role.host.rank()  // The lowest rank for an export that takes `Staff`.
 
-  // This runs after every change, whichever mutation, job or sign-up made it. If a rule is broken,
-  // nothing is saved. To add a rule, copy one of these, and test it in state.tests.
+  // This runs after every change, and nothing is saved if a rule is broken. Each `proved require`
+  // also has `stet prove` show that no mutation can break its rule.
   fn rules(before: State, after: State, edit tx: saved_state.Tx) {
-    // A new table won't compile until it's listed here. Give it a rule, or write `name: _`.
-    State { names, seasons } = after
+    // A new table won't compile until it's listed here.
+    State { names, seasons, books: _, ballots: _, plans } = after
+    is_host = tx.role >= Role.host.rank()
 
     only_own_name = names.all_changes(before.names, (member_id, _, _) => member_id == tx.user_id)
-    tx.guard_rule(
-      "only a host can set someone else's name",
-      only_own_name or tx.role >= Role.host.rank(),
-    )
+    tx.guard_rule("only a host can set someone else's name", only_own_name or is_host)
 
-    is_untouched = seasons.all_changes(before.seasons, (_, _, _) => false)
-    tx.guard_rule("only a host runs a season", is_untouched or tx.role >= Role.host.rank())
+    leaves_seasons_alone = seasons.all_changes(before.seasons, (_, _, _) => false)
+      and plans.all_changes(before.plans, (_, _, _) => false)
+    kept_hosting = tx.keeps_rule("only a host runs a season", leaves_seasons_alone or is_host)
+    proved require kept_hosting
+
+    kept_order =
+      tx.keeps_rule("a season only moves forward, a step at a time", moves_forward(before, after))
+    proved require kept_order
+
+    kept_length = tx.keeps_rule(
+      "a season and its length are fixed once voting closes",
+      keeps_length(before, after),
+    )
+    proved require kept_length
+
+    kept_supply =
+      tx.keeps_rule("a vote has a book for every meeting", has_enough_books(before, after))
+    proved require kept_supply
+
+    kept_books = tx.keeps_rule("the books are fixed once voting opens", keeps_books(before, after))
+    proved require kept_books
+
+    kept_nominations = tx.keeps_rule(
+      "a nomination is its reader's own, and keeps its title",
+      respects_nominators(before, after, tx.user_id, tx.role),
+    )
+    proved require kept_nominations
+
+    kept_ballots =
+      tx.keeps_rule("ballots only change while voting is open", keeps_ballots(before, after))
+    proved require kept_ballots
+
+    kept_voters = tx.keeps_rule(
+      "only its reader fills in a ballot",
+      respects_voters(before, after, tx.user_id, tx.role),
+    )
+    proved require kept_voters
   }
+}
+
+fn moves_forward(before: State, after: State) -> Bool {
+  after.seasons.all_changes(before.seasons, (_, was, now) => match (was?.stage, now?.stage) {
+    (none, some(:nominating))
+      | (some(:nominating), some(:voting))
+      | (some(:voting), some(:closed))
+      | (some(:closed), some(:published)) => true
+    (old_stage, new_stage) => new_stage is none or old_stage == new_stage
+  })
+}
+
+fn keeps_length(before: State, after: State) -> Bool {
+  after.seasons.all_changes(before.seasons, (_, was, now) => {
+    was?.stage.is_voting_over() != true or now?.meetings == was?.meetings
+  })
+}
+
+fn has_enough_books(before: State, after: State) -> Bool {
+  after.seasons.all_changes(before.seasons, (id, _, now) => {
+    season = now else return true
+    season.stage is not :voting or after.books.count_under(id) >= season.meetings
+  })
+}
+
+fn keeps_books(before: State, after: State) -> Bool {
+  after.books.all_changes(before.books, (key, _, book) => {
+    stays_in(:nominating, key.0, before, after)
+      or (book is none and is_called_off(key.0, before, after))
+  })
+}
+
+fn respects_nominators(before: State, after: State, user_id: Str, rank: Int) -> Bool {
+  after.books.all_changes(before.books, (_, was, now) => match now {
+    some(book) => rank >= Role.reader.rank()
+      and book.nominator_id == user_id
+      and (was is none or (was?.nominator_id == user_id and was?.title == book.title))
+    none => was?.nominator_id == user_id or rank >= Role.host.rank()
+  })
+}
+
+fn keeps_ballots(before: State, after: State) -> Bool {
+  after.ballots.all_changes(before.ballots, (key, _, ballot) => {
+    stays_in(:voting, key.0, before, after)
+      or (ballot is none and is_called_off(key.0, before, after))
+  })
+}
+
+fn respects_voters(before: State, after: State, user_id: Str, rank: Int) -> Bool {
+  after.ballots.all_changes(before.ballots, (key, _, now) => match now {
+    some(ballot) => rank >= Role.reader.rank() and key.1 == user_id and ballot.owner == user_id
+    none => is_called_off(key.0, before, after)
+  })
+}
+
+fn stays_in(stage: Stage, season_id: Str, before: State, after: State) -> Bool {
+  before.stage_of(season_id) == stage and after.stage_of(season_id) == stage
+}
+
+// Whether this change deletes the season, before its voting has closed.
+fn is_called_off(season_id: Str, before: State, after: State) -> Bool {
+  before.stage_of(season_id) is some(:nominating | :voting) and after.stage_of(season_id) is none
 }
