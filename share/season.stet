@@ -9,5 +9,5 @@ pub type Stage = nominating | voting | closed | published
 
 pub table Stage.is_voting_over(self) -> Bool {
   :nominating or :voting => false
-  :closed or :published => true
+  :closed or :published  => true
 }

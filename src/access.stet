@@ -1,7 +1,7 @@
 // Who may see and do what. Queries and mutations get their rows from these functions, and don't
 // test the user themselves.
 import calls
-import server/backend { User }
+import server/backend { Staff, User }
 import ./roles { Role }
 import ./state { Season, State }
 
@@ -19,4 +19,13 @@ pub fn check_reader(user: User) {
 pub fn seasons(db: State, user: User) -> List<(Text, Season)> {
   check_reader(user)
   db.seasons.all().reversed().to_list()
+}
+
+pub fn season(db: State, user: User, id: Str) -> Season {
+  check_reader(user)
+  db.seasons.get(id) else fail calls.not_found("That season doesn't exist, or has been deleted.")
+}
+
+pub fn season_to_host(db: State, host: Staff, id: Str) -> Season {
+  season(db, User.of_staff(host), id)
 }

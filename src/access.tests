@@ -48,7 +48,7 @@ fn set_up_users(name: Str) -> Customer {
   Customer {
     people: [user],
     staff: [host],
-    staff_only: ["/_calls/people/*"],
+    staff_only: ["/_calls/people/*", "/_calls/hosting/*"],
     refused: [
       (signed_out, "/_calls/account/me"),
       (joined("new-{name}"), only_for_readers),

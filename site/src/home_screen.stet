@@ -1,13 +1,51 @@
 // The first screen lists the club's seasons.
-import ../../src/seasons
+import icons { Icon }
+import ../../src/account
+import ../../src/seasons { Overview }
 import ./layout { Shell }
+import ./season_forms { NewSeasonDialog }
+import ./stages { StageSteps }
+import ./wording
 
 view HomeScreen() at "/" in Shell {
-  live listed = await Server.seasons.list()
+  live me = await Server.account.me()
+  live overviews = await Server.seasons.list()
+  var is_starting = false
 
   <header>
     <h1>"Seasons"</h1>
+    if @me.is_host {
+      <button class.primary={@overviews.is_empty()} on.click={@is_starting = true}>
+        <Icon name={icons.plus}/>"New season"
+      </button>
+    }
   </header>
-  if @listed.is_empty() { <p class="empty">"There are no seasons yet."</p> }
-  for season in @listed { <h2>{season.name}</h2> }
+  if @is_starting { <NewSeasonDialog on.close={@is_starting = false}/> }
+  if @overviews.is_empty() {
+    <p class="empty">
+      if @me.is_host {
+        "Start the club's first season, and then invite your readers from People."
+      } else {
+        "There are no seasons yet. When the host starts one, you can nominate books here."
+      }
+    </p>
+  }
+  for overview in @overviews key overview.season.id { <SeasonCard overview={overview}/> }
+}
+
+view SeasonCard(overview: Overview) {
+  live season = overview.season
+
+  <article class="card stack">
+    <div class="row">
+      <hgroup>
+        <h2>{@season.details.name}</h2>
+        <p>{wording.figures(overview)}</p>
+      </hgroup>
+      <a class="button primary end" href="/seasons/{@season.id}">
+        {stages.invitation(@season.stage)}<Icon name={icons.arrow_right}/>
+      </a>
+    </div>
+    <StageSteps current={@season.stage}/>
+  </article>
 }

@@ -1,0 +1,13 @@
+// Phrases that several screens use.
+import ../../src/seasons { Overview }
+
+pub fn books(count: Int) -> Text { count.with_noun("book", "books") }
+pub fn meetings(count: Int) -> Text { count.with_noun("meeting", "meetings") }
+pub fn readers(count: Int) -> Text { count.with_noun("reader", "readers") }
+
+pub fn figures(overview: Overview) -> Text {
+  nominations = overview.book_count.with_noun("nomination", "nominations")
+  so_far = "{meetings(overview.season.details.meetings)} · {nominations}"
+  if overview.season.stage is :nominating { return so_far }
+  "{so_far} · {overview.ballot_count.with_noun("ballot", "ballots")}"
+}
