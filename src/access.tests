@@ -1,9 +1,12 @@
+import calls { Edit }
 import server/access_test { Customer }
-import server/scenarios { anonymous }
+import server/scenarios { TestClient, anonymous }
 import server/two_worlds
 import ./account { joined, signed_in }
+import ./club { book_called, new_season, nomination }
 import ./main { play }
 import ./people { id_of, invited, reader }
+import ./books
 
 // The club's readers share its seasons, so this is a test of roles. It finds each export by itself,
 // and fails if a visitor, a newcomer, someone who has left or a reader can use one that isn't
@@ -14,6 +17,8 @@ test "each route refuses those whom it isn't for" with scenarios {
     :shared("/_calls/account/join"),
     :shared("/_calls/reset/*"),
     :shared("/_calls/seasons/*"),
+    :shared("/_calls/books/list"),
+    :shared("/_calls/books/nominate"),
   ])
 }
 
@@ -43,6 +48,9 @@ fn set_up_users(name: Str) -> Customer {
   expect signed_out.post("/_calls/sign_out", "").status() == 204
   (leaver, leaver_id) = invited("left-{name}", :host)
   host.send(Server.people.set_disabled(leaver_id, true))
+  newcomer = joined("new-{name}")
+
+  set_up_seasons(host, user, name)
   host.send(Server.people.invite("late-{name}", "late-{name}@example.com"))
   host.send(Server.people.withdraw(id_of(host, "late-{name}")))
   Customer {
@@ -51,8 +59,16 @@ fn set_up_users(name: Str) -> Customer {
     staff_only: ["/_calls/people/*", "/_calls/hosting/*"],
     refused: [
       (signed_out, "/_calls/account/me"),
-      (joined("new-{name}"), only_for_readers),
+      (newcomer, only_for_readers),
       (leaver, only_for_readers),
     ],
   }
+}
+
+// This sends the requests that the test can't make up by itself.
+fn set_up_seasons(host: TestClient, user: TestClient, name: Str) {
+  (id, title) = (new_season(host, 1), "The life of {name}")
+  user.send(nomination(id, title))
+  book = book_called(user, id, title)
+  _ = user.send(Server.books.update(id, book.id, Edit.of(book.about, book.about)))
 }

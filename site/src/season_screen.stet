@@ -3,12 +3,15 @@ import ../../src/account
 import ../../src/seasons
 import ./host_controls { SeasonMenu }
 import ./layout { Shell }
+import ../../src/books
+import ./nominations { Nominations }
 import ./stages { StageSteps }
 import ./wording
 
 view SeasonScreen(id: Text) at "/seasons/{id}" in Shell {
   live me = await Server.account.me()
   live overview = await Server.seasons.one(id)
+  live nominated = await Server.books.list(id)
   live season = @overview.season
 
   <title>{@season.details.name}</title>
@@ -22,4 +25,5 @@ view SeasonScreen(id: Text) at "/seasons/{id}" in Shell {
     }
   </header>
   <StageSteps current={@season.stage}/>
+  if @season.stage is :nominating { <Nominations season_id={id} nominations={@nominated}/> }
 }

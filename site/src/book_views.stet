@@ -1,0 +1,33 @@
+// How a book is drawn, on every screen.
+import ../../src/books { Book, Nomination }
+
+const cloth_count = 8
+
+// A title always has the same color, so that a book is easy to follow from screen to screen.
+fn cloth(title: Str) -> Int { title.bytes.sum(byte => Int(byte)) % cloth_count }
+
+// A made-up cover, as wide as the variable --cover-width. It's only decoration, so put the title
+// beside it.
+pub view Cover(book: Book) {
+  <span class="cover cloth-{cloth(book.title)}" aria-hidden="true">
+    <span class="cover-title">{book.title}</span>
+    <span class="cover-author">{book.about.author}</span>
+  </span>
+}
+
+pub fn byline(book: Book) -> Text {
+  pages = book.about.pages else return book.about.author
+  "{book.about.author} · {pages.with_noun("page", "pages")}"
+}
+
+// This is made of spans, so that it can go in a label.
+pub view Blurb(nomination: Nomination, number: Int) {
+  live book = nomination.book
+
+  <span class="blurb">
+    <span class="title">{@book.title}</span>
+    <span class="byline">{byline(@book)}</span>
+    if not @book.about.pitch.is_blank() { <span class="pitch">{@book.about.pitch}</span> }
+    <small class="credit muted">"No. {number}, from {nomination.nominator}"</small>
+  </span>
+}

@@ -1,0 +1,101 @@
+// The books that readers nominate for a season.
+import calls { Edit, Seen }
+import unicode
+import server/backend { Tx, User }
+import ./access
+import ./account
+import ./state { Author, PageCount, Pitch, State, Title }
+
+// A longer ballot couldn't be read, and every reader's page works through all of it.
+const max_books = 200
+
+// The part of a nomination that can be edited.
+pub data About { author: Author, pages: PageCount?, pitch: Pitch }
+
+pub data Book { key id: Text, title: Title, about: About }
+
+fn Book.new(id: Str, saved: state.Book) -> Book {
+  about = About { author: saved.author, pages: saved.pages, pitch: saved.pitch }
+  Book { id, title: saved.title, about }
+}
+
+pub data Nomination { book: Book, nominator: Text, may_edit: Bool, may_withdraw: Bool }
+
+// Gives the earliest first.
+export query list(user: User, db: State, season_id: Text) -> List<Nomination> {
+  is_open = access.season(db, user, season_id).stage is :nominating
+  access.books(db, user, season_id).map(((id, saved)) => Nomination {
+    book: Book(id, saved),
+    nominator: account.name_of(db, saved.nominator_id),
+    may_edit: is_open and access.book_refusal(user, saved, :update) is none,
+    may_withdraw: is_open and access.book_refusal(user, saved, :withdraw) is none,
+  })
+}
+
+export mutation nominate(
+  user: User,
+  edit db: State,
+  edit tx: Tx,
+  season_id: Text,
+  title: Title,
+  about: About,
+) {
+  check_nominating(db, user, season_id)
+  if db.books.count_under(season_id) >= max_books {
+    fail calls.invalid("This season has {max_books} nominations, which is as many as it can take.")
+  }
+
+  id = tx.new_id()
+  check_unique(db, user, season_id, Book { id, title, about })
+  About { author, pages, pitch } = about
+  db.books.insert((season_id, id), state.Book {
+    title,
+    author,
+    pages,
+    pitch,
+    nominator_id: user.id,
+  })
+}
+
+export mutation update(
+  user: User,
+  edit db: State,
+  season_id: Text,
+  id: Text,
+  change: Edit<About>,
+) -> About {
+  check_nominating(db, user, season_id)
+  saved = access.book(db, user, season_id, id, :update)
+  about = change.over(Book(id, saved).about)
+  check_unique(db, user, season_id, Book { id, title: saved.title, about })
+  About { author, pages, pitch } = about
+  db.books.put((season_id, id), state.Book { ..saved, author, pages, pitch })
+  about
+}
+
+export mutation withdraw(user: User, edit db: State, season_id: Text, seen: Seen<Book>) {
+  check_nominating(db, user, season_id)
+  id = seen.value.id
+  seen.check_unchanged(Book(id, access.book(db, user, season_id, id, :withdraw)))
+  db.books.remove((season_id, id))
+}
+
+fn check_nominating(db: State, user: User, season_id: Str) {
+  if access.season(db, user, season_id).stage is not :nominating {
+    fail calls.invalid("Nominations have ended, so the books can't be changed.")
+  }
+}
+
+// A book that was listed twice could fill two meetings.
+fn check_unique(db: State, user: User, season_id: Str, book: Book) {
+  wanted = (spelling(book.title), spelling(book.about.author))
+  for (id, other) in access.books(db, user, season_id) {
+    if id != book.id and (spelling(other.title), spelling(other.author)) == wanted {
+      fail calls.invalid(
+        "{account.name_of(db, other.nominator_id)} has already nominated that book."
+      )
+    }
+  }
+}
+
+fn spelling(name: Str) -> Text { unicode.name_key(name).words().list().join(" ") }

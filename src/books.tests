@@ -1,0 +1,104 @@
+import tasks
+import test_tabs { css }
+import server/scenarios { wait }
+import ./account { joined, signed_in }
+import ./club { book_called, new_season, nomination }
+import ./main { play }
+import ./people { reader }
+
+with scenarios
+
+test "a reader nominates a book, edits it and withdraws it" with test_tabs {
+  play(() => {
+    host = signed_in("host")
+    id = new_season(host, 2)
+    tab = reader("ann").open_tab("/seasons/{id}")
+    tab.type("Title", "Emma")
+    tab.type("Author", "Jane Austen")
+    tab.type("Pages (optional)", "0")
+    tab.click("Nominate it")
+    expect tab.is_visible("Enter from 1 to 9,999 pages, or leave it blank.")
+    tab.type("Pages (optional)", "474")
+    tab.click("Nominate it")
+    host.send(nomination(id, "Dune"))
+    wait(2s)
+    expect tab.texts(css(".title")) == ["Emma", "Dune"] and tab.value("Title") == ""
+    expect tab.texts(css(".byline")) == ["Jane Austen · 474 pages", "Anon"]
+    expect tab.texts(css(".credit")) == ["No. 1, from ann", "No. 2, from Host"]
+    expect not tab.is_visible("Edit Dune") and not tab.is_visible("Withdraw Dune")
+
+    tab.click("Edit Emma")
+    tab.type(css("dialog textarea"), "It's funny.")
+    tab.click("Save")
+    expect tab.texts(css(".pitch")) == ["It's funny."]
+
+    tab.click("Withdraw Emma")
+    tab.click(css("dialog button", text: "Withdraw"))
+    expect tab.texts(css(".credit")) == ["No. 1, from Host"]
+  })
+}
+
+test "a book is nominated once, whatever the network does" with test_tabs {
+  play(() => {
+    host = signed_in("host")
+    tab = host.open_tab("/seasons/{new_season(host, 2)}")
+    tab.type("Title", "Emma")
+    tab.type("Author", "Jane Austen")
+    tab.set_network(each(:lost_request(1), :lost_reply(1)))
+    tab.click("Nominate it")
+    wait(45s)
+    expect tab.texts(css(".title")) == ["Emma"] and tab.value("Title") == ""
+  })
+}
+
+test "of two readers who nominate the same book at once, the second is told" {
+  play(() => {
+    (id, readers) = (new_season(signed_in("host"), 2), [reader("ann"), reader("bo")])
+    titles: List<Text> = ["The Hobbit", " the  HOBBIT"]
+    replies = tasks.map_index(2, i => readers[i].post_call(nomination(id, titles[i])))
+    expect replies.count(reply => reply.contains("has already nominated that book.")) == 1
+    expect readers[0].send(Server.books.list(id)).size == 1
+  })
+}
+
+test "two authors may share a title, but an edit can't make a duplicate" {
+  play(() => {
+    host = signed_in("host")
+    id = new_season(host, 2)
+    host.send(nomination(id, "Home", author: "Morrison"))
+    host.send(nomination(id, "Home", author: "Robinson"))
+    first = book_called(host, id, "Home")
+    change = Edit.of(first.about, About { ..first.about, author: "Robinson" })
+    expect host.send(Server.books.update(id, first.id, change)) fails e
+      and e.message == "Host has already nominated that book."
+  })
+}
+
+test "only its nominator edits a book, and only they or a host withdraw it" {
+  play(() => {
+    (host, bo) = (signed_in("host"), reader("bo"))
+    id = new_season(host, 2)
+    reader("ann").send(nomination(id, "Emma"))
+    emma = book_called(bo, id, "Emma")
+    editing =
+      Server.books.update(id, emma.id, Edit.of(emma.about, About { ..emma.about, pitch: "Dull." }))
+    withdrawing = Server.books.withdraw(id, Seen.of(emma))
+    expect bo.send(editing) fails e and e.kind is :forbidden
+    expect host.send(editing) fails e and e.kind is :forbidden
+    expect bo.send(withdrawing) fails e and e.kind is :forbidden
+    expect joined("mal").send(nomination(id, "Spam")) fails e and e.code == "waiting"
+    host.send(withdrawing)
+    expect host.send(withdrawing) fails e and e.message == "That book has been withdrawn."
+  })
+}
+
+test "a season takes 200 books, and keeps them in the order of nomination" {
+  play(() => {
+    host = signed_in("host")
+    id = new_season(host, 2)
+    titles = List.filled_by(200, i => "Volume {200 - i}")
+    for title in titles { host.send(nomination(id, title)) }
+    expect host.send(Server.books.list(id)).map(it => Text(it.book.title)) == titles
+    expect host.send(nomination(id, "Index")) fails e and e.message.contains("has 200 nominations")
+  })
+}
