@@ -2,8 +2,9 @@
 // test the user themselves.
 import calls
 import server/backend { Staff, User }
+import server/private_rows
 import ./roles { Role }
-import ./state { Book, Season, State }
+import ./state { Ballot, Book, Season, State }
 
 pub fn is_host(user: User) -> Bool { user.role >= Role.host.rank() }
 
@@ -58,4 +59,33 @@ pub fn book(db: State, user: User, season_id: Str, id: Str, action: BookAction) 
   saved = db.books.get((season_id, id)) else fail calls.not_found("That book has been withdrawn.")
   if book_refusal(user, saved, action) is some(reason) { fail calls.forbidden(reason) }
   saved
+}
+
+// ## Ballots
+
+// This is the only way to look inside a ballot. It returns none if the user may not.
+pub fn read_ballot(db: State, user: User, season_id: Str, reader_id: Str) -> Ballot? {
+  // Only the club's readers see a ballot, and only its owner does until voting has closed.
+  claim if result is not none {
+    user.role >= Role.reader.rank()
+      and (db.ballots.row((season_id, reader_id))?.owner == user.id
+        or db.seasons.row(season_id)?.stage is some(:closed | :published))
+  }
+
+  stored = try db.ballots.get((season_id, reader_id))
+  stage = try db.stage_of(season_id)
+  if user.role < Role.reader.rank() { return none }
+  if stored.owner != user.id and not stage.is_voting_over() { return none }
+  stored.read(private_rows.read_as(stored.owner))
+}
+
+pub fn own_ballot(db: State, user: User, season_id: Str) -> Ballot? {
+  check_reader(user)
+  read_ballot(db, user, season_id, user.id)
+}
+
+// The ids of those who have a ballot. Every reader may know this much at any time.
+pub fn voters(db: State, user: User, season_id: Str) -> List<Text> {
+  _ = season(db, user, season_id)
+  db.ballots.all().under(season_id).keys().map(key => key.1)
 }

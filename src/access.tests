@@ -3,7 +3,7 @@ import server/access_test { Customer }
 import server/scenarios { TestClient, anonymous }
 import server/two_worlds
 import ./account { joined, signed_in }
-import ./club { book_called, new_season, nomination }
+import ./club { book_called, new_season, nomination, vote, voting_season }
 import ./main { play }
 import ./people { id_of, invited, reader }
 import ./books
@@ -19,6 +19,7 @@ test "each route refuses those whom it isn't for" with scenarios {
     :shared("/_calls/seasons/*"),
     :shared("/_calls/books/list"),
     :shared("/_calls/books/nominate"),
+    :shared("/_calls/voting/*"),
   ])
 }
 
@@ -71,4 +72,5 @@ fn set_up_seasons(host: TestClient, user: TestClient, name: Str) {
   user.send(nomination(id, title))
   book = book_called(user, id, title)
   _ = user.send(Server.books.update(id, book.id, Edit.of(book.about, book.about)))
+  vote(user, voting_season(host, 1, [title, "Emma"]), [title])
 }

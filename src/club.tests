@@ -4,6 +4,7 @@ import server/scenarios { TestClient }
 import ../share/season { MeetingCount }
 import ./books { About, Book }
 import ./hosting
+import ./voting
 import ./state { Author }
 import ./seasons { Details, Season }
 
@@ -23,4 +24,24 @@ pub fn nomination(id: Str, title: Str, author: Author = "Anon") -> ExportCall<()
 pub fn book_called(client: TestClient, id: Str, title: Str) -> Book {
   listed = client.send(Server.books.list(id))
   listed.first_where(it => it.book.title == title)?.book else panic("not nominated")
+}
+
+// Returns the id of a season whose voting is open. The host has nominated these titles, in order.
+pub fn voting_season(host: TestClient, meetings: MeetingCount, titles: [Str]) -> Text {
+  id = new_season(host, meetings)
+  for title in titles { host.send(nomination(id, title)) }
+  host.send(Server.hosting.open_voting(seen_now(host, id)))
+  id
+}
+
+pub fn tick(client: TestClient, id: Str, title: Str, is_ticked: Bool = true) -> ExportCall<()> {
+  Server.voting.set_tick(book_called(client, id, title).id, id, is_ticked)
+}
+
+pub fn vote(client: TestClient, id: Str, titles: [Str]) {
+  for title in titles { client.send(tick(client, id, title)) }
+}
+
+pub fn close(host: TestClient, id: Str) {
+  host.send(Server.hosting.close_voting(seen_now(host, id)))
 }

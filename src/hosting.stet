@@ -1,6 +1,7 @@
 // What a host does with a season.
 import calls { Edit, Seen }
 import server/backend { Staff, Tx }
+import ../share/season { Stage }
 import ./access
 import ./seasons { Details, Season }
 import ./state { State }
@@ -35,6 +36,39 @@ export mutation delete(host: Staff, edit db: State, seen: Seen<Season>) {
   db.seasons.remove(id)
   _ = db.books.remove_range(:under(id))
   _ = db.ballots.remove_range(:under(id))
+}
+
+export mutation open_voting(host: Staff, edit db: State, seen: Seen<Season>) {
+  id = seen.value.id
+  saved = season_at(:nominating, db, host, seen)
+  if db.books.count_under(id) < 2 { fail calls.invalid("A vote needs at least two books.") }
+  check_enough_books(db, id, saved.meetings)
+  db.seasons.put(id, state.Season { ..saved, stage: :voting })
+}
+
+export mutation close_voting(host: Staff, edit db: State, seen: Seen<Season>) {
+  id = seen.value.id
+  saved = season_at(:voting, db, host, seen)
+  if db.ballots.count_under(id) == 0 {
+    fail calls.invalid("Nobody has voted yet, so there's nothing to count.")
+  }
+
+  db.seasons.put(id, state.Season { ..saved, stage: :closed })
+}
+
+// Returns the season if it's at this stage, and is as the host saw it.
+fn season_at(stage: Stage, db: State, host: Staff, seen: Seen<Season>) -> state.Season {
+  saved = access.season_to_host(db, host, seen.value.id)
+  if saved.stage != stage { fail calls.invalid(where_it_stands(saved.stage)) }
+  seen.check_unchanged(Season(seen.value.id, saved))
+  saved
+}
+
+table where_it_stands(stage: Stage) -> Str {
+  :nominating => "This season is still taking nominations."
+  :voting     => "Voting is open now."
+  :closed     => "Voting has already closed."
+  :published  => "This season has already been published."
 }
 
 fn check_enough_books(db: State, id: Str, meetings: Int) {

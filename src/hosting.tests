@@ -1,7 +1,9 @@
 import test_tabs { css }
-import server/scenarios { anonymous, becomes_true }
+import server/scenarios { TestClient, anonymous, becomes_true }
+import ../share/season { MeetingCount }
 import ./account { joined, signed_in }
-import ./club { new_season, seen_now }
+import ./books { About }
+import ./club { book_called, close, new_season, nomination, seen_now, vote, voting_season }
 import ./main { play }
 import ./people { invited, reader }
 
@@ -59,5 +61,64 @@ test "one host's edit doesn't undo another's" with scenarios {
     renaming = Server.hosting.update(id, Edit.of(shown, Details { ..shown, name: "Fall" }))
     expect cohost.send(renaming) fails e and e.code == "changed_elsewhere"
     expect seen_now(host, id).value.details.meetings == 5
+  })
+}
+
+test "voting opens once there's a choice, and a book for each meeting" with scenarios, test_tabs {
+  play(() => {
+    host = signed_in("host")
+    id = new_season(host, 3)
+    host.send(nomination(id, "Emma"))
+    opening = Server.hosting.open_voting(seen_now(host, id))
+    expect host.send(opening) fails e and e.message == "A vote needs at least two books."
+    host.send(nomination(id, "Dune"))
+    expect host.send(opening) fails e
+      and e.message == "3 meetings need 3 books, and there are only 2."
+    host.send(nomination(id, "Kim"))
+    tab = host.open_tab("/seasons/{id}")
+    tab.click("Open voting")
+    tab.click("Open it")
+    expect tab.texts(css("[aria-current=step]")) == ["Vote"]
+  })
+}
+
+test "the books can't change once voting has opened" with scenarios {
+  play(() => {
+    host = signed_in("host")
+    id = voting_season(host, 1, ["Emma", "Dune"])
+    (emma, why) = (book_called(host, id, "Emma"), "Nominations have ended")
+    change = Edit.of(emma.about, About { ..emma.about, author: "Another" })
+    expect host.post_call(nomination(id, "Kim")).contains(why)
+    expect host.post_call(Server.books.update(id, emma.id, change)).contains(why)
+    expect host.post_call(Server.books.withdraw(id, Seen.of(emma))).contains(why)
+  })
+}
+
+fn set_meetings(host: TestClient, id: Str, meetings: MeetingCount) {
+  shown = seen_now(host, id).value.details
+  _ = host.send(Server.hosting.update(id, Edit.of(shown, Details { ..shown, meetings })))
+}
+
+test "voting closes once, for a host who has seen the season's length, which is then fixed"
+    with scenarios {
+  play(() => {
+    (host, ann) = (signed_in("host"), reader("ann"))
+    id = voting_season(host, 1, ["Emma", "Dune"])
+    closing = Server.hosting.close_voting(seen_now(host, id))
+    expect host.send(closing) fails e and e.message.contains("Nobody has voted yet")
+    vote(ann, id, ["Emma"])
+    expect ann.send(closing) fails e and e.kind is :forbidden
+    expect set_meetings(host, id, 3) fails e and e.message.contains("need 3 books")
+    set_meetings(host, id, 2)
+    expect host.send(closing) fails e and e.code == "changed_elsewhere"
+
+    close(host, id)
+    closed = seen_now(host, id)
+    expect host.send(closing) fails e and e.message == "Voting has already closed."
+    expect host.send(Server.hosting.open_voting(closed)) fails e
+      and e.message == "Voting has already closed."
+    expect host.send(Server.hosting.delete(closed)) fails e
+      and e.message.contains("stays on the club's record")
+    expect set_meetings(host, id, 1) fails e and e.message.contains("number of meetings is fixed")
   })
 }

@@ -5,8 +5,9 @@ import router
 import widgets/dialog
 import widgets/menus
 import ../../src/hosting
-import ../../src/seasons { Season }
+import ../../src/seasons { Overview, Season }
 import ./season_forms { SeasonEditor }
+import ./wording
 
 pub view SeasonMenu(season: Season) {
   live decision = calls.deciding_on(season)
@@ -34,5 +35,37 @@ pub view SeasonMenu(season: Season) {
   </menus.Menu>
   if @is_editing {
     <SeasonEditor season={season} on.close={@is_editing = false}/>
+  }
+}
+
+// Moves the season on to its next stage. None of these can be undone, so each asks first.
+pub view NextStep(overview: Overview) {
+  live decision = calls.deciding_on(overview.season)
+
+  fn open_voting() {
+    detail =
+      "Nominations will end, and the list of {wording.books(overview.book_count)} will be final."
+    if await dialog.confirm("Open voting?", detail, accept: "Open it") {
+      await Server.hosting.open_voting(@decision.seen)
+    }
+  }
+
+  fn close_voting() {
+    ballots = overview.ballot_count.with_noun("ballot", "ballots")
+    meetings = wording.meetings(overview.season.details.meetings)
+    detail = "This fills {meetings} from {ballots}, and shows the club everyone's ticks. Voting can't be reopened, and the number of meetings can't be changed."
+    if await dialog.confirm("Close voting?", detail, accept: "Close and count") {
+      await Server.hosting.close_voting(@decision.seen)
+    }
+  }
+
+  match overview.season.stage {
+    :nominating => <button on.click={await open_voting()}>
+      <Icon name={icons.vote}/>"Open voting"
+    </button>
+    :voting => <button class="primary" on.click={await close_voting()}>
+      <Icon name={icons.lock}/>"Close voting"
+    </button>
+    :closed | :published => {}
   }
 }

@@ -1,7 +1,9 @@
 // One season. What's shown follows its stage, so an open screen moves on when the host does.
 import ../../src/account
 import ../../src/seasons
-import ./host_controls { SeasonMenu }
+import ../../src/voting
+import ./ballot { Ballot }
+import ./host_controls { NextStep, SeasonMenu }
 import ./layout { Shell }
 import ../../src/books
 import ./nominations { Nominations }
@@ -12,6 +14,7 @@ view SeasonScreen(id: Text) at "/seasons/{id}" in Shell {
   live me = await Server.account.me()
   live overview = await Server.seasons.one(id)
   live nominated = await Server.books.list(id)
+  live my_ticks = await Server.voting.my_ticks(id)
   live season = @overview.season
 
   <title>{@season.details.name}</title>
@@ -21,9 +24,16 @@ view SeasonScreen(id: Text) at "/seasons/{id}" in Shell {
       <p id="figures">{wording.figures(@overview)}</p>
     </hgroup>
     if @me.is_host {
-      <SeasonMenu season={@season}/>
+      <div class="row">
+        <NextStep overview={@overview}/>
+        <SeasonMenu season={@season}/>
+      </div>
     }
   </header>
   <StageSteps current={@season.stage}/>
-  if @season.stage is :nominating { <Nominations season_id={id} nominations={@nominated}/> }
+  match @season.stage {
+    :nominating => <Nominations season_id={id} nominations={@nominated}/>
+    :voting => <Ballot season_id={id} nominations={@nominated} ticks={@my_ticks}/>
+    :closed | :published => <p>"Voting has closed."</p>
+  }
 }

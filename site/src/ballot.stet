@@ -1,0 +1,84 @@
+// A season while its voting is open.
+import avatar { Avatar }
+import icons { Icon }
+import ../../src/books { Nomination }
+import ../../src/voting { Turnout }
+import ./book_views { Blurb, Cover }
+import ./wording
+
+pub view Ballot(season_id: Text, nominations: List<Nomination>, ticks: List<Text>) {
+  live turnout = Server.voting.turnout(season_id)
+
+  <div class="voting">
+    <div class="stack">
+      <hgroup>
+        <h2>"Tick every book you'd be glad to read"</h2>
+        <p>"Your vote isn't split between them. It only shrinks when one of them gets in."</p>
+      </hgroup>
+      <div class="choices">
+        for place, nomination in nominations key nomination.book.id {
+          <Choice
+            season_id={season_id}
+            nomination={nomination}
+            number={place + 1}
+            is_saved_ticked={ticks.has(nomination.book.id)}
+          />
+        }
+      </div>
+    </div>
+    <aside class="stack">
+      <div class="paper stack">
+        <hgroup>
+          <p class="eyebrow">"Your ballot"</p>
+          <h3 id="ticked" aria-live="polite">
+            "{ticks.size} of {wording.books(nominations.size)} ticked"
+          </h3>
+        </hgroup>
+        <p>
+          "Each tick is saved as you make it, and you can change your mind until voting closes."
+        </p>
+        <p class="privacy muted">
+          <Icon name={icons.lock}/>
+          "Until then nobody sees your ticks, not even the host. Afterward, the whole club does."
+        </p>
+      </div>
+      if @turnout is some(turnout) { <WhoHasVoted turnout={turnout}/> }
+    </aside>
+  </div>
+}
+
+view Choice(season_id: Text, nomination: Nomination, number: Int, is_saved_ticked: Bool) {
+  live book = nomination.book
+
+  // The box shows what's being saved until the server replies, and goes back if it refuses.
+  live is_ticked = Server.voting.set_tick.pending_for(@book.id)?.is_ticked else is_saved_ticked
+
+  <label class="choice">
+    <Cover book={@book}/>
+    <Blurb nomination={nomination} number={number}/>
+    <input
+      type="checkbox"
+      aria-label="{@book.title} by {@book.about.author}"
+      checked={@is_ticked}
+      on.change={Server.voting.set_tick(@book.id, season_id, checked)}
+    />
+  </label>
+}
+
+view WhoHasVoted(turnout: Turnout) {
+  live everyone = turnout.voted.size + turnout.awaited.size
+
+  <div class="card stack">
+    <h3 id="turnout">"Ballots from {turnout.voted.size} of {wording.readers(@everyone)}"</h3>
+    if not turnout.voted.is_empty() {
+      <ul aria-label="Those who have voted">
+        for i, name in turnout.voted key i {
+          <li><Avatar name={name}/><span class="voter">{name}</span></li>
+        }
+      </ul>
+    }
+    if not turnout.awaited.is_empty() {
+      <p class="muted">"Still to vote: {turnout.awaited.join(", ")}"</p>
+    }
+  </div>
+}

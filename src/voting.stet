@@ -1,0 +1,56 @@
+// A reader's own ballot, and who else has one.
+import calls
+import server/backend { User }
+import server/private_rows { Private }
+import ./access
+import ./account
+import ./roles { Role }
+import ./state { Ballot, State, database }
+
+// The ids of the books that the user has ticked.
+export query my_ticks(user: User, db: State, season_id: Text) -> List<Text> {
+  access.own_ballot(db, user, season_id)?.ticks else []
+}
+
+// This saves one tick and not a whole ballot, so a screen that's out of date can't undo the others.
+export mutation set_tick(
+  user: User,
+  edit db: State,
+  book_id: Text,
+  season_id: Text,
+  is_ticked: Bool,
+) {
+  match access.season(db, user, season_id).stage {
+    :nominating => fail calls.invalid("Voting hasn't opened yet.")
+    :voting => {}
+    :closed | :published =>
+      fail calls.invalid("Voting has closed, so that change to your ballot wasn't counted.")
+  }
+
+  if not db.books.has((season_id, book_id)) {
+    fail calls.not_found("That book isn't on this ballot.")
+  }
+
+  var ballot = access.own_ballot(db, user, season_id) else Ballot {}
+  ballot.ticks.retain(id => id != book_id)
+  if is_ticked { ballot.ticks.push(book_id) }
+  db.ballots.put((season_id, user.id), Private(user.id, ballot))
+}
+
+pub data Turnout { voted: List<Text> = [], awaited: List<Text> = [] }
+
+// The names of those who have begun a ballot, and of the readers who haven't.
+export query turnout(user: User, season_id: Text) -> Turnout {
+  voters = access.voters(database.state(), user, season_id)
+  var names = Turnout {}
+  for member in database.members().list().items {
+    name = account.name_of(database.state(), member.id)
+    if voters.has(member.id) {
+      names.voted.push(name)
+    } else if member.role >= Role.reader.rank() and not member.disabled {
+      names.awaited.push(name)
+    }
+  }
+
+  names
+}
