@@ -4,6 +4,7 @@ import server/scenarios { TestClient }
 import ../share/season { MeetingCount }
 import ./books { About, Book }
 import ./hosting
+import ./people { reader }
 import ./voting
 import ./state { Author }
 import ./seasons { Details, Season }
@@ -44,4 +45,29 @@ pub fn vote(client: TestClient, id: Str, titles: [Str]) {
 
 pub fn close(host: TestClient, id: Str) {
   host.send(Server.hosting.close_voting(seen_now(host, id)))
+}
+
+// Returns a closed season of four meetings, and Ann's client. This is its count, worked by hand:
+//
+//            ticked by       round 1   round 2   round 3   round 4
+//   Walden   nobody          0         0         0         0
+//   Beloved  di, ed          2         2 wins
+//   Kim      ed              1         1         1/2       1/2
+//   Emma     ann, bo, cy     3 wins
+//   Dune     ann, bo, cy     3         3/2       3/2 wins
+//   Ulysses  ann, di         2         3/2       1         5/6 wins
+//
+// The host's ballot is blank.
+pub fn counted_season(host: TestClient) -> (Text, TestClient) {
+  id = voting_season(host, 4, ["Walden", "Beloved", "Kim", "Emma", "Dune", "Ulysses"])
+  vote(reader("ed"), id, ["Kim", "Beloved"])
+  ann = reader("ann")
+  vote(ann, id, ["Ulysses", "Dune", "Emma"])
+  vote(reader("bo"), id, ["Dune", "Emma"])
+  vote(reader("cy"), id, ["Dune", "Emma"])
+  vote(reader("di"), id, ["Ulysses", "Beloved"])
+  vote(host, id, ["Dune"])
+  host.send(tick(host, id, "Dune", is_ticked: false))
+  close(host, id)
+  (id, ann)
 }

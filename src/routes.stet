@@ -7,6 +7,7 @@ import ./books
 import ./hosting
 import ./people
 import ./reset
+import ./results
 import ./seasons
 import ./state { database }
 import ./voting
@@ -25,6 +26,7 @@ pub fn add(edit router: backend.Router) {
   hosting.add_routes(edit router)
   people.add_routes(edit router)
   reset.add_routes(edit router)
+  results.add_routes(edit router)
   seasons.add_routes(edit router)
   voting.add_routes(edit router)
   backend.add_sign_out(edit router, database)
