@@ -19,17 +19,24 @@ fn Book.new(id: Str, saved: state.Book) -> Book {
   Book { id, title: saved.title, about }
 }
 
-pub data Nomination { book: Book, nominator: Text, may_edit: Bool, may_withdraw: Bool }
+// `number` is the book's place in the order of nomination, from 1.
+pub data Nomination { book: Book, number: Int, nominator: Text, may_edit: Bool, may_withdraw: Bool }
 
 // Gives the earliest first.
 export query list(user: User, db: State, season_id: Text) -> List<Nomination> {
   is_open = access.season(db, user, season_id).stage is :nominating
-  access.books(db, user, season_id).map(((id, saved)) => Nomination {
-    book: Book(id, saved),
-    nominator: account.name_of(db, saved.nominator_id),
-    may_edit: is_open and access.book_refusal(user, saved, :update) is none,
-    may_withdraw: is_open and access.book_refusal(user, saved, :withdraw) is none,
-  })
+  var nominations = List<Nomination>()
+  for place, (id, saved) in access.books(db, user, season_id) {
+    nominations.push(Nomination {
+      book: Book(id, saved),
+      number: place + 1,
+      nominator: account.name_of(db, saved.nominator_id),
+      may_edit: is_open and access.book_refusal(user, saved, :update) is none,
+      may_withdraw: is_open and access.book_refusal(user, saved, :withdraw) is none,
+    })
+  }
+
+  nominations
 }
 
 export mutation nominate(

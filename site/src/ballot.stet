@@ -16,11 +16,10 @@ pub view Ballot(season_id: Text, nominations: List<Nomination>, ticks: List<Text
         <p>"Your vote isn't split between them. It only shrinks when one of them gets in."</p>
       </hgroup>
       <div class="choices">
-        for place, nomination in nominations key nomination.book.id {
+        for nomination in nominations key nomination.book.id {
           <Choice
             season_id={season_id}
             nomination={nomination}
-            number={place + 1}
             is_saved_ticked={ticks.has(nomination.book.id)}
           />
         }
@@ -47,7 +46,7 @@ pub view Ballot(season_id: Text, nominations: List<Nomination>, ticks: List<Text
   </div>
 }
 
-view Choice(season_id: Text, nomination: Nomination, number: Int, is_saved_ticked: Bool) {
+view Choice(season_id: Text, nomination: Nomination, is_saved_ticked: Bool) {
   live book = nomination.book
 
   // The box shows what's being saved until the server replies, and goes back if it refuses.
@@ -55,7 +54,7 @@ view Choice(season_id: Text, nomination: Nomination, number: Int, is_saved_ticke
 
   <label class="choice">
     <Cover book={@book}/>
-    <Blurb nomination={nomination} number={number}/>
+    <Blurb nomination={nomination}/>
     <input
       type="checkbox"
       aria-label="{@book.title} by {@book.about.author}"

@@ -21,13 +21,13 @@ pub fn byline(book: Book) -> Text {
 }
 
 // This is made of spans, so that it can go in a label.
-pub view Blurb(nomination: Nomination, number: Int) {
+pub view Blurb(nomination: Nomination) {
   live book = nomination.book
 
   <span class="blurb">
     <span class="title">{@book.title}</span>
     <span class="byline">{byline(@book)}</span>
     if not @book.about.pitch.is_blank() { <span class="pitch">{@book.about.pitch}</span> }
-    <small class="credit muted">"No. {number}, from {nomination.nominator}"</small>
+    <small class="credit muted">"No. {nomination.number}, from {nomination.nominator}"</small>
   </span>
 }

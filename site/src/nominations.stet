@@ -18,8 +18,8 @@ pub view Nominations(season_id: Text, nominations: List<Nomination>) {
       </hgroup>
       if nominations.is_empty() { <p class="empty">"No books yet. Yours can be the first."</p> }
       <ol tabindex="-1">
-        for place, nomination in nominations key nomination.book.id {
-          <NominationRow season_id={season_id} nomination={nomination} number={place + 1}/>
+        for nomination in nominations key nomination.book.id {
+          <NominationRow season_id={season_id} nomination={nomination}/>
         }
       </ol>
     </div>
@@ -44,7 +44,7 @@ view NominationForm(season_id: Text) {
   </form>
 }
 
-view NominationRow(season_id: Text, nomination: Nomination, number: Int) {
+view NominationRow(season_id: Text, nomination: Nomination) {
   live book = nomination.book
   live decision = calls.deciding_on(@book)
   var is_editing = false
@@ -63,7 +63,7 @@ view NominationRow(season_id: Text, nomination: Nomination, number: Int) {
 
   <li>
     <Cover book={@book}/>
-    <Blurb nomination={nomination} number={number}/>
+    <Blurb nomination={nomination}/>
     <div class="buttons">
       if nomination.may_edit {
         <button
