@@ -1,0 +1,89 @@
+// Works out what one round looked like, and puts into words why its winner won.
+import ../../share/tally { whole_vote }
+import ../../share/tally
+import ./wording
+
+// A reader who ticked a book. `reader` is their ballot's position, and their vote counts as
+// 1 / `divisor`.
+pub data Backer { key reader: Int, divisor: Int }
+
+// The strongest backers come first.
+pub data Standing { key book: Int, votes: Int, backers: List<Backer> }
+
+// The books that are left once `chosen` are in, with the round's winner first.
+pub fn after(chosen: [Int], book_count: Size, ballots: [Set<Int>]) -> List<Standing> {
+  var standings = List<Standing>()
+  for book in 0..book_count {
+    if chosen.has(book) { continue }
+    votes = tally.votes_for(book, ballots, chosen)
+    standings.push(Standing { book, votes, backers: backers_of(book, ballots, chosen) })
+  }
+
+  standings.sorted_by(standing => (-standing.votes, standing.book))
+}
+
+fn backers_of(book: Int, ballots: [Set<Int>], chosen: [Int]) -> List<Backer> {
+  var backers = List<Backer>()
+  for reader, ballot in ballots {
+    if ballot.has(book) {
+      backers.push(Backer { reader, divisor: tally.pleased_by(ballot, chosen) + 1 })
+    }
+  }
+
+  backers.sorted_by(backer => backer.divisor)
+}
+
+// Writes votes as a fraction, such as "2 5/6". Rounded decimals could make a narrow win look like a
+// tie.
+pub fn exactly(votes: Int) -> Text {
+  (whole, rest) = (votes / whole_vote, votes % whole_vote)
+  if rest == 0 { return "{whole}" }
+  common = rest.gcd(whole_vote)
+  fraction = "{rest / common}/{whole_vote / common}"
+  if whole == 0 { fraction } else { "{whole} {fraction}" }
+}
+
+fn in_words(votes: Int) -> Text {
+  if votes < whole_vote { return "{exactly(votes)} of a vote" }
+  if votes == whole_vote { "1 vote" } else { "{exactly(votes)} votes" }
+}
+
+pub fn one_over(divisor: Int) -> Text {
+  if divisor == 1 { "1" } else { "1/{divisor}" }
+}
+
+// The sum behind a book's votes, such as "2 × 1 + 3 × 1/2".
+pub fn Standing.working(self) -> Text {
+  if @backers.is_empty() { return "No ticks" }
+  var counts = Map<Int, Int>()
+  for backer in @backers { counts.get_or_insert(backer.divisor, 0) += 1 }
+  counts.map((divisor, count) => "{count} × {one_over(divisor)}").join(" + ")
+}
+
+// `titles` has every book's, in the order of nomination.
+pub fn verdict(standings: [Standing], titles: [Text]) -> Text {
+  winner = standings[0]
+  second = standings.get(1) else return "It was the only book left."
+  if winner.votes == 0 {
+    return "Nobody ticked any of the books that were left, so the earliest nomination got the meeting."
+  }
+
+  support = "{wording.readers(winner.backers.size)} ticked it, for {in_words(winner.votes)}."
+  "{support} {margin(winner, second, standings, titles)}{upset(standings, titles)}"
+}
+
+fn margin(winner: Standing, second: Standing, standings: [Standing], titles: [Text]) -> Text {
+  tied = standings.count(it => it.votes == winner.votes) - 1
+  match tied {
+    0 if second.votes == 0 => "No other book that was left had any."
+    0 => "{titles[second.book]} came next, with {exactly(second.votes)}."
+    1 => "That tied with {titles[second.book]}, and the earlier nomination won."
+    else => "That tied with {tied} other books, and the earliest nomination won."
+  }
+}
+
+// Explains why a book with more ticks lost, if there's one.
+fn upset(standings: [Standing], titles: [Text]) -> Text {
+  rival = standings.first_where(it => it.backers.size > standings[0].backers.size) else return ""
+  " More readers ticked {titles[rival.book]}, but their votes had shrunk with the books they'd already won."
+}

@@ -1,0 +1,34 @@
+expect exactly(0) == "0" and exactly(whole_vote * 3) == "3"
+expect exactly(whole_vote / 2 + whole_vote / 3) == "5/6"
+expect exactly(whole_vote * 2 + whole_vote / 24) == "2 1/24"
+
+fn verdict_after(chosen: [Int], ticks: List<List<Int>>) -> Text {
+  titles: List<Text> = ["Emma", "Dune", "Kim"]
+  verdict(after(chosen, 3, ticks.map(ticked => Set.of(ticked))), titles)
+}
+
+test "a verdict says when there was no contest" {
+  expect verdict_after([0, 1], [[2]]) == "It was the only book left."
+  expect verdict_after([0], [[0]]).starts_with("Nobody ticked any of the books that were left")
+  expect verdict_after([], [[1]])
+    == "1 reader ticked it, for 1 vote. No other book that was left had any."
+}
+
+test "a verdict counts the books that tied" {
+  expect verdict_after([], [[0, 1, 2]])
+    .ends_with("tied with 2 other books, and the earliest nomination won.")
+}
+
+test "a verdict explains why a book with more ticks lost" {
+  text = verdict_after([0], [[0, 1], [0, 1], [0, 1], [2], [2]])
+  expect text.starts_with("2 readers ticked it, for 2 votes. Dune came next, with 1 1/2.")
+  expect text.contains("More readers ticked Dune, but their votes had shrunk")
+}
+
+// Each byte is a ballot on eight books.
+test "each round's standings are led by the book that the server chose" (bytes: List<u8>) {
+  books = List.filled_by(8, book => book)
+  ballots = bytes.map(byte => Set.of(books.filter(book => (byte >> book) % 2 == 1)))
+  winners = tally.choose(8, 8, ballots)
+  for round, winner in winners { expect after(winners[..round], 8, ballots)[0].book == winner }
+}
