@@ -6,6 +6,7 @@
 :root {
   --font-heading: "Iowan Old Style", "Palatino Linotype", Palatino, Charter, Georgia, "Liberation Serif", serif;
   --font-size: 15px;
+  --gold: light-dark(#c08a1e, #e2b552);
   --paper: light-dark(#f8f2e7, #241e1b);
 }
 

@@ -1,5 +1,6 @@
 import calls { Edit }
 import tasks
+import test_tabs { css }
 import server/scenarios { anonymous, kill, start }
 import server/two_worlds
 import ./account { joined, signed_in }
@@ -92,5 +93,73 @@ test "a tick that was accepted counts, even if the server crashes or its disk fa
     if reply.end != :status(200) { host.send(ticking) }
     close(host, id)
     expect host.send(Server.results.outcome(id))?.winners == [1]
+  })
+}
+
+// ## Through the page
+// The figures come from the count that's worked by hand beside `counted_season`.
+
+test "a reader steps through the rounds, and sees why each book won" with test_tabs {
+  play(() => {
+    (id, ann) = counted_season(signed_in("host"))
+    tab = ann.open_tab("/seasons/{id}")
+    expect tab.texts(css("#winner")) == ["Emma wins"] and tab.is_disabled("Back")
+    expect tab.is_visible(
+      "3 readers ticked it, for 3 votes. That tied with Dune, and the earlier nomination won."
+    )
+    expect tab.texts(css(".book")) == ["Emma", "Dune", "Beloved", "Ulysses", "Kim", "Walden"]
+    expect tab.texts(css(".votes")) == ["3", "3", "2", "2", "1", "0"]
+
+    tab.click("Next round")
+    expect tab.texts(css("#winner")) == ["Beloved wins"]
+    expect tab.has_text(css("#verdict"), "More readers ticked Dune")
+    expect tab.texts(css(".votes")) == ["2", "1 1/2", "1 1/2", "1", "0"]
+    expect tab.texts(css(".working"))
+      == ["2 × 1", "3 × 1/2", "1 × 1 + 1 × 1/2", "1 × 1", "No ticks"]
+    expect tab.texts(css(".shelf .cover-title")) == ["Emma", "Beloved"]
+
+    tab.click("Round 4")
+    tab.reload()
+    expect tab.texts(css("#winner")) == ["Ulysses wins"] and tab.is_disabled("Next round")
+    expect tab.is_visible("2 readers ticked it, for 5/6 of a vote. Kim came next, with 1/2.")
+    tab.click("Back")
+    expect tab.texts(css("#winner")) == ["Dune wins"]
+    tab.visit("/seasons/{id}?round=99")
+    expect tab.is_visible("Round 4 of 4")
+  })
+}
+
+test "a round draws each reader's say, and their share of each bar" with test_tabs {
+  play(() => {
+    (id, ann) = counted_season(signed_in("host"))
+    tab = ann.open_tab("/seasons/{id}?round=4")
+    expect tab.texts(css(".reader")) == ["ann (you)", "bo", "cy", "di", "ed", "Host"]
+    expect tab.texts(css(".say")) == ["1/3", "1/3", "1/3", "1/2", "1/2", "1"]
+    expect tab.texts(css(".so-far"))[2..]
+      == ["2 books in", "1 book in", "1 book in", "No books in yet"]
+    expect tab.texts(css("li:has(.badge) .reader")) == ["ann (you)", "di"]
+    expect tab.attribute(css("li:nth-child(4) .slice"), "stroke-dasharray") == "0.5 1"
+
+    // Three votes fill a bar, so a half is a sixth of it, and a third is a ninth.
+    (di_block, my_block) = (css(".leader .bar > :first-child"), css(".leader .bar > .mine"))
+    expect tab.attribute(di_block, "title") == "di: 1/2"
+    expect tab.attribute(di_block, "style") is some(style) and style.contains("16.66")
+    expect tab.attribute(my_block, "style") is some(style) and style.contains("11.11")
+  })
+}
+
+test "everyone's ballot can be read once voting has closed" with test_tabs {
+  play(() => {
+    (id, ann) = counted_season(signed_in("host"))
+    tab = ann.open_tab("/seasons/{id}")
+    tab.click("The ballots")
+    expect tab.texts(css("tbody tr > *")).chunks(3).map(cells => cells.join(" | ")) == [
+      "ann (you) | Emma · Dune · Ulysses | 3",
+      "bo | Emma · Dune | 2",
+      "cy | Emma · Dune | 2",
+      "di | Beloved · Ulysses | 2",
+      "ed | Beloved · Kim | 2",
+      "Host | A blank ballot | 0",
+    ]
   })
 }

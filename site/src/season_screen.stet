@@ -1,20 +1,28 @@
 // One season. What's shown follows its stage, so an open screen moves on when the host does.
 import ../../src/account
+import ../../src/books
+import ../../src/results
 import ../../src/seasons
 import ../../src/voting
 import ./ballot { Ballot }
 import ./host_controls { NextStep, SeasonMenu }
 import ./layout { Shell }
-import ../../src/books
 import ./nominations { Nominations }
+import ./result_tabs { Part, ResultTabs }
 import ./stages { StageSteps }
 import ./wording
 
-view SeasonScreen(id: Text) at "/seasons/{id}" in Shell {
+// `part` and `round` are kept in the address, so that a link can lead to one round.
+view SeasonScreen(
+  id: Text,
+  edit part: Part = :rounds,
+  edit round: Int = 1,
+) at "/seasons/{id}" in Shell {
   live me = await Server.account.me()
   live overview = await Server.seasons.one(id)
   live nominated = await Server.books.list(id)
   live my_ticks = await Server.voting.my_ticks(id)
+  live outcome = await Server.results.outcome(id)
   live season = @overview.season
 
   <title>{@season.details.name}</title>
@@ -31,9 +39,16 @@ view SeasonScreen(id: Text) at "/seasons/{id}" in Shell {
     }
   </header>
   <StageSteps current={@season.stage}/>
-  match @season.stage {
-    :nominating => <Nominations season_id={id} nominations={@nominated}/>
-    :voting => <Ballot season_id={id} nominations={@nominated} ticks={@my_ticks}/>
-    :closed | :published => <p>"Voting has closed."</p>
+  if @outcome is some(outcome) {
+    <ResultTabs
+      books={@nominated.map(it => it.book)}
+      outcome={outcome}
+      part={edit @part}
+      round={edit @round}
+    />
+  } else if @season.stage is :nominating {
+    <Nominations season_id={id} nominations={@nominated}/>
+  } else {
+    <Ballot season_id={id} nominations={@nominated} ticks={@my_ticks}/>
   }
 }

@@ -1,4 +1,5 @@
 // Phrases that several screens use.
+import ../../src/results { OpenBallot }
 import ../../src/seasons { Overview }
 
 pub fn books(count: Int) -> Text { count.with_noun("book", "books") }
@@ -10,4 +11,8 @@ pub fn figures(overview: Overview) -> Text {
   so_far = "{meetings(overview.season.details.meetings)} · {nominations}"
   if overview.season.stage is :nominating { return so_far }
   "{so_far} · {overview.ballot_count.with_noun("ballot", "ballots")}"
+}
+
+pub fn voter(ballot: OpenBallot) -> Text {
+  if ballot.is_mine { "{ballot.name} (you)" } else { ballot.name }
 }

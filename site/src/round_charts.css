@@ -1,0 +1,20 @@
+ol { display: grid; gap: 0.9rem; padding: 0; list-style: none }
+.standing { display: grid; grid-template-columns: minmax(0, 1fr) fit-content(45%) minmax(2.75rem, auto); align-items: baseline; gap: 0.25rem 0.75rem; margin: 0 }
+.book { font: 1.1rem / 1.25 var(--font-heading); overflow-wrap: anywhere }
+.leader .book { font-weight: 600 }
+.votes, .say { min-width: 2rem; text-align: end; white-space: nowrap }
+
+.bar { display: flex; grid-column: 1 / -1; height: 0.8rem; color: color-mix(in srgb, var(--muted-foreground) 45%, var(--background)); print-color-adjust: exact }
+.bar:empty { display: none }
+.bar > span { border-inline-end: 2px solid var(--background); background: currentColor }
+.leader .bar { color: var(--primary-text) }
+
+svg { flex: none; width: 1.75rem; height: 1.75rem; rotate: -90deg; color: var(--primary-text) }
+.plate { fill: var(--border) }
+.slice { fill: none; stroke: currentColor; stroke-width: 2 }
+.mine { color: var(--gold) }
+
+@media (prefers-reduced-motion: no-preference) {
+  .bar > span { transition: width 400ms }
+  .slice { transition: stroke-dasharray 400ms }
+}

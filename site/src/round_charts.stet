@@ -1,0 +1,82 @@
+// The two drawings of a round: each book's votes, and each reader's say.
+import ../../share/tally
+import ../../src/books { Book }
+import ../../src/results { OpenBallot }
+import ./standings { Standing, exactly, one_over }
+import ./wording
+
+// A bar that has `most_votes` whole votes fills the width.
+pub view Race(
+  ranking: List<Standing>,
+  books: List<Book>,
+  ballots: List<OpenBallot>,
+  most_votes: Int,
+) {
+  <div class="stack">
+    <hgroup>
+      <h3>"Each book's votes"</h3>
+      <p>
+        "A block is one reader's vote."
+        if ballots.any(ballot => ballot.is_mine) { " Yours are gold." }
+      </p>
+    </hgroup>
+    <ol>
+      for place, standing in ranking {
+        <li class="standing" class.leader={place == 0}>
+          <span class="book">{books[standing.book].title}</span>
+          <small class="working muted">{standing.working()}</small>
+          <strong class="votes">{exactly(standing.votes)}</strong>
+          <span class="bar" aria-hidden="true">
+            for backer in standing.backers {
+              <span
+                class.mine={ballots[backer.reader].is_mine}
+                title="{ballots[backer.reader].name}: {one_over(backer.divisor)}"
+                style.width="{100.0 / F64(backer.divisor * most_votes)}%"
+              ></span>
+            }
+          </span>
+        </li>
+      }
+    </ol>
+  </div>
+}
+
+pub view Say(ballots: List<OpenBallot>, chosen: List<Int>, winner: Int) {
+  <div class="stack">
+    <hgroup>
+      <h3>"Each reader's say"</h3>
+      <p>"A vote counts as 1 ÷ (1 + their books already in)."</p>
+    </hgroup>
+    <ul class="list">
+      for ballot in ballots {
+        pleased = tally.pleased_by(ballot.ticks, chosen)
+        <li>
+          <Pie divisor={pleased + 1} is_mine={ballot.is_mine}/>
+          <div>
+            <span class="reader">{wording.voter(ballot)}</span>
+            <small class="so-far">
+              if pleased == 0 { "No books in yet" } else { "{wording.books(pleased)} in" }
+            </small>
+          </div>
+          if ballot.ticks.has(winner) { <span class="badge">"Ticked this one"</span> }
+          <strong class="say">{one_over(pleased + 1)}</strong>
+        </li>
+      }
+    </ul>
+  </div>
+}
+
+// The slice is a dash along a stroke that's thick enough to reach the center.
+view Pie(divisor: Int, is_mine: Bool) {
+  <svg class.mine={is_mine} viewBox="0 0 4 4" aria-hidden="true">
+    <circle class="plate" cx="2" cy="2" r="2"/>
+    <circle
+      class="slice"
+      cx="2"
+      cy="2"
+      r="1"
+      pathLength="1"
+      stroke-dasharray="{1.0 / F64(divisor)} 1"
+    />
+  </svg>
+}

@@ -1,0 +1,61 @@
+// Steps through the count, a round at a time.
+import icons { Icon }
+import widgets/tabs
+import ../../src/books { Book }
+import ../../src/results { Outcome }
+import ./book_views { Cover }
+import ./round_charts { Race, Say }
+import ./standings
+
+// `round` comes from the address, so it may be any number.
+pub view Rounds(books: List<Book>, outcome: Outcome, edit round: Int) {
+  live last = outcome.winners.size
+  live shown = @round.clamp(1, @last)
+  live chosen: List<Int> = outcome.winners[..@shown - 1]
+  live winner = outcome.winners[@shown - 1]
+  live ticks = outcome.ballots.map(ballot => ballot.ticks)
+  live ranking = standings.after(@chosen, books.size, @ticks)
+
+  // No book ever has more votes than the first winner had, so every round is drawn to that scale.
+  live most_votes = @ticks.count(ballot => ballot.has(outcome.winners[0]))
+
+  <div class="shelf">
+    <tabs.Tabs
+      id="rounds"
+      aria-label="Rounds"
+      items={List.filled_by(@last, i => i + 1)}
+      selected={@shown}
+      on.select={@round = value}
+    >
+      view label(number) {
+        if number <= @shown {
+          <Cover book={books[outcome.winners[number - 1]]}/>
+        } else {
+          <span class="gap" aria-hidden="true">"?"</span>
+        }
+        "Round {number}"
+      }
+    </tabs.Tabs>
+  </div>
+  <tabs.Panel id="rounds">
+    <div class="round">
+      <div class="paper verdict">
+        <div class="stack" aria-live="polite">
+          <p class="eyebrow">"Round {@shown} of {@last}"</p>
+          <h2 id="winner"><cite>{books[@winner].title}</cite>" wins"</h2>
+          <p id="verdict">{standings.verdict(@ranking, books.map(book => Text(book.title)))}</p>
+        </div>
+        <div class="row">
+          <button disabled={@shown == 1} on.click={@round = @shown - 1}>
+            <Icon name={icons.arrow_left}/>"Back"
+          </button>
+          <button disabled={@shown == @last} on.click={@round = @shown + 1}>
+            "Next round"<Icon name={icons.arrow_right}/>
+          </button>
+        </div>
+      </div>
+      <Race ranking={@ranking} books={books} ballots={outcome.ballots} most_votes={@most_votes}/>
+      <Say ballots={outcome.ballots} chosen={@chosen} winner={@winner}/>
+    </div>
+  </tabs.Panel>
+}
