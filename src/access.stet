@@ -31,6 +31,10 @@ pub fn season_to_host(db: State, host: Staff, id: Str) -> Season {
   season(db, User.of_staff(host), id)
 }
 
+pub fn may_see_program(user: User, saved: Season) -> Bool {
+  saved.stage is :published or (saved.stage is :closed and is_host(user))
+}
+
 // ## Books
 
 // A season's books with their ids, in the order of nomination.

@@ -20,6 +20,7 @@ test "each route refuses those whom it isn't for" with scenarios {
     :shared("/_calls/books/list"),
     :shared("/_calls/books/nominate"),
     :shared("/_calls/voting/*"),
+    :shared("/_calls/program/*"),
     :shared("/_calls/results/*"),
   ])
 }

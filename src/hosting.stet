@@ -56,6 +56,11 @@ export mutation close_voting(host: Staff, edit db: State, seen: Seen<Season>) {
   db.seasons.put(id, state.Season { ..saved, stage: :closed })
 }
 
+export mutation publish(host: Staff, edit db: State, seen: Seen<Season>) {
+  saved = season_at(:closed, db, host, seen)
+  db.seasons.put(seen.value.id, state.Season { ..saved, stage: :published })
+}
+
 // Returns the season if it's at this stage, and is as the host saw it.
 fn season_at(stage: Stage, db: State, host: Staff, seen: Seen<Season>) -> state.Season {
   saved = access.season_to_host(db, host, seen.value.id)

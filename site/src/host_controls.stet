@@ -59,6 +59,13 @@ pub view NextStep(overview: Overview) {
     }
   }
 
+  fn publish() {
+    detail = "Every reader will see the program, and how many picks pleased each of them."
+    if await dialog.confirm("Publish the season?", detail, accept: "Publish") {
+      await Server.hosting.publish(@decision.seen)
+    }
+  }
+
   match overview.season.stage {
     :nominating => <button on.click={await open_voting()}>
       <Icon name={icons.vote}/>"Open voting"
@@ -66,6 +73,9 @@ pub view NextStep(overview: Overview) {
     :voting => <button class="primary" on.click={await close_voting()}>
       <Icon name={icons.lock}/>"Close voting"
     </button>
-    :closed | :published => {}
+    :closed => <button class="primary" on.click={await publish()}>
+      <Icon name={icons.megaphone}/>"Publish the season"
+    </button>
+    :published => {}
   }
 }

@@ -1,27 +1,41 @@
 // A season once its voting has closed.
 import widgets/tabs
 import ../../src/books { Book }
+import ../../src/program { Program }
 import ../../src/results { Outcome }
 import ./ballot_table { BallotTable }
+import ./program_view { ProgramView }
 import ./rounds { Rounds }
 
 pub table Part | label: Str {
+  program      | "The program"
   rounds       | "The rounds"
   ballots      | "The ballots"
 }
 
-pub view ResultTabs(books: List<Book>, outcome: Outcome, edit part: Part, edit round: Int) {
+pub view ResultTabs(
+  books: List<Book>,
+  outcome: Outcome,
+  program: Program?,
+  edit part: Part?,
+  edit round: Int,
+) {
+  live parts = Part.all.filter(it => it is not :program or program is not none)
+  live usual_part = if program?.is_published == true { Part.program } else { Part.rounds }
+  live shown = if @part is some(asked) and @parts.has(asked) { asked } else { @usual_part }
+
   <tabs.Tabs
     id="results"
     aria-label="The results"
-    items={Part.all}
-    selected={@part}
+    items={@parts}
+    selected={@shown}
     on.select={@part = value}
   >
     view label(item) { {item.label} }
   </tabs.Tabs>
   <tabs.Panel id="results">
-    match @part {
+    match @shown {
+      :program => if program is some(visible) { <ProgramView program={visible}/> }
       :rounds => <Rounds books={books} outcome={outcome} round={edit @round}/>
       :ballots => <BallotTable books={books} ballots={outcome.ballots}/>
     }

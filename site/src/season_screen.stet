@@ -1,6 +1,7 @@
 // One season. What's shown follows its stage, so an open screen moves on when the host does.
 import ../../src/account
 import ../../src/books
+import ../../src/program
 import ../../src/results
 import ../../src/seasons
 import ../../src/voting
@@ -15,7 +16,7 @@ import ./wording
 // `part` and `round` are kept in the address, so that a link can lead to one round.
 view SeasonScreen(
   id: Text,
-  edit part: Part = :rounds,
+  edit part: Part? = none,
   edit round: Int = 1,
 ) at "/seasons/{id}" in Shell {
   live me = await Server.account.me()
@@ -23,6 +24,7 @@ view SeasonScreen(
   live nominated = await Server.books.list(id)
   live my_ticks = await Server.voting.my_ticks(id)
   live outcome = await Server.results.outcome(id)
+  live season_program = await Server.program.one(id)
   live season = @overview.season
 
   <title>{@season.details.name}</title>
@@ -43,6 +45,7 @@ view SeasonScreen(
     <ResultTabs
       books={@nominated.map(it => it.book)}
       outcome={outcome}
+      program={@season_program}
       part={edit @part}
       round={edit @round}
     />

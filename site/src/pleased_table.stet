@@ -1,0 +1,78 @@
+// How many of a season's picks pleased each reader.
+import avatar { Avatar }
+import fields
+import extra/data_table
+import ../../src/program { Meeting, Program }
+import ./wording
+
+// `position` is the reader's in the program's `shares`.
+data Row { position: Int, reader: Text, pleased: Int, ticked: Int }
+
+Row is fields.Fields
+
+fn rows_of(program: Program) -> List<Row> {
+  List.filled_by(program.shares.size, position => {
+    share = program.shares[position]
+    Row {
+      position,
+      reader: wording.voter(share.ballot),
+      pleased: share.pleased,
+      ticked: share.ballot.ticks.size,
+    }
+  })
+}
+
+fn summary(program: Program) -> Text {
+  (pleased, voters) = (program.shares.count(share => share.pleased > 0), program.shares.size)
+  if pleased == voters {
+    return "Everyone who voted got at least one book that they ticked."
+  }
+
+  "{pleased} of the {wording.readers(voters)} who voted got at least one book that they ticked."
+}
+
+pub view PleasedTable(program: Program) {
+  live rows = rows_of(program)
+  live columns = [
+    data_table.column("reader", "Reader"),
+    data_table.column("pleased", "Pleased by"),
+    data_table.column("which", "At these meetings", cell_class: "wrap", has_data: false),
+    data_table.column("ticked", "Books ticked", cell_class: "wide-only"),
+  ]
+  live table = data_table.table(@rows, row => "{row.position}", @columns, default_sort: "reader")
+
+  <div class="stack">
+    <hgroup>
+      <h2>"How many picks pleased each reader"</h2>
+      <p>{summary(program)}</p>
+    </hgroup>
+    <data_table.Table table={@table} label="How many picks pleased each reader">
+      view cell(row, field) {
+        share = program.shares[row.position]
+        match field {
+          "reader" => <span class="who">
+            <Avatar name={share.ballot.name}/><span class="reader">{row.reader}</span>
+          </span>
+          "pleased" => <span class="pleased">
+            <strong>"{row.pleased}"</strong>" of {share.got.size}"
+          </span>
+          "which" => <Marks meetings={program.meetings} got={share.got}/>
+          else => <span class="ticked">"{row.ticked}"</span>
+        }
+      }
+    </data_table.Table>
+    if @table.page_count > 1 { <data_table.Footer table={@table}/> }
+  </div>
+}
+
+view Marks(meetings: List<Meeting>, got: List<Bool>) {
+  <span class="marks">
+    for i, meeting in meetings {
+      if got[i] {
+        <span class="got" title={meeting.book.title}>"{meeting.number}"</span>
+      } else {
+        <span></span>
+      }
+    }
+  </span>
+}

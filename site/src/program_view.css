@@ -1,0 +1,4 @@
+.program { display: grid; grid-template-columns: minmax(0, 1fr); gap: 1.75rem }
+.meetings { display: grid; grid-template-columns: repeat(auto-fill, minmax(min(20rem, 100%), 1fr)); gap: 1rem; padding: 0; list-style: none }
+.meetings > li { --cover-width: 6.5rem; display: flex; gap: 1.1rem; margin: 0; padding: 1.1rem; break-inside: avoid }
+.about { display: flex; flex: 1; flex-direction: column; align-items: start; gap: 0.15rem; min-width: 0 }
