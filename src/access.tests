@@ -3,9 +3,10 @@ import server/access_test { Customer }
 import server/scenarios { TestClient, anonymous }
 import server/two_worlds
 import ./account { joined, signed_in }
-import ./club { book_called, new_season, nomination, vote, voting_season }
+import ./club { book_called, new_season, nomination, published_season, vote, voting_season }
 import ./main { play }
 import ./people { id_of, invited, reader }
+import ./plans { Plan }
 import ./books
 
 // The club's readers share its seasons, so this is a test of roles. It finds each export by itself,
@@ -59,7 +60,7 @@ fn set_up_users(name: Str) -> Customer {
   Customer {
     people: [user],
     staff: [host],
-    staff_only: ["/_calls/people/*", "/_calls/hosting/*"],
+    staff_only: ["/_calls/people/*", "/_calls/hosting/*", "/_calls/plans/*"],
     refused: [
       (signed_out, "/_calls/account/me"),
       (newcomer, only_for_readers),
@@ -75,4 +76,6 @@ fn set_up_seasons(host: TestClient, user: TestClient, name: Str) {
   book = book_called(user, id, title)
   _ = user.send(Server.books.update(id, book.id, Edit.of(book.about, book.about)))
   vote(user, voting_season(host, 1, [title, "Emma"]), [title])
+  arranging = Edit.of(Plan {}, Plan { place: "The library" })
+  _ = host.send(Server.plans.arrange(published_season(host), 1, arranging))
 }

@@ -71,3 +71,12 @@ pub fn counted_season(host: TestClient) -> (Text, TestClient) {
   close(host, id)
   (id, ann)
 }
+
+// Returns the id of a published season, whose books are Dune and then Emma.
+pub fn published_season(host: TestClient) -> Text {
+  id = voting_season(host, 2, ["Emma", "Dune", "Kim"])
+  vote(host, id, ["Dune"])
+  close(host, id)
+  host.send(Server.hosting.publish(seen_now(host, id)))
+  id
+}

@@ -3,11 +3,12 @@ import server/backend { User }
 import ../share/tally
 import ./access
 import ./books { Book }
+import ./plans { Plan }
 import ./results { OpenBallot }
 import ./state { State }
 
 // `fans` is how many readers ticked the book.
-pub data Meeting { key number: Int, book: Book, fans: Int }
+pub data Meeting { key number: Int, book: Book, fans: Int, plan: Plan }
 
 // `pleased` is how many of the picks this reader ticked, and `got` says which, for each meeting.
 pub data Share { ballot: OpenBallot, pleased: Int, got: List<Bool> }
@@ -32,6 +33,7 @@ export query one(user: User, db: State, season_id: Text) -> Program? {
       number: round + 1,
       book: nominations[winner].book,
       fans: outcome.ballots.count(ballot => ballot.ticks.has(winner)),
+      plan: plans.for_meeting(db, season_id, round + 1),
     })
   }
 

@@ -6,6 +6,7 @@ import ./account_mail
 import ./books
 import ./hosting
 import ./people
+import ./plans
 import ./program
 import ./reset
 import ./results
@@ -26,6 +27,7 @@ pub fn add(edit router: backend.Router) {
   books.add_routes(edit router)
   hosting.add_routes(edit router)
   people.add_routes(edit router)
+  plans.add_routes(edit router)
   program.add_routes(edit router)
   reset.add_routes(edit router)
   results.add_routes(edit router)

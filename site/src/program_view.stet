@@ -1,10 +1,11 @@
 // A season's program, which is what the host publishes.
 import ../../src/program { Meeting, Program }
 import ./book_views { Cover, byline }
+import ./plan_views { PlanEditor, WhenAndWhere }
 import ./pleased_table { PleasedTable }
 import ./wording
 
-pub view ProgramView(program: Program) {
+pub view ProgramView(program: Program, is_host: Bool) {
   <div class="program">
     if not program.is_published {
       <p class="alert warning">
@@ -13,14 +14,21 @@ pub view ProgramView(program: Program) {
     }
     <ol class="meetings">
       for meeting in program.meetings {
-        <MeetingCard meeting={meeting} voters={program.shares.size}/>
+        <MeetingCard
+          meeting={meeting}
+          voters={program.shares.size}
+          season_id={program.season_id}
+          is_host={is_host}
+        />
       }
     </ol>
     <PleasedTable program={program}/>
   </div>
 }
 
-view MeetingCard(meeting: Meeting, voters: Int) {
+view MeetingCard(meeting: Meeting, voters: Int, season_id: Text, is_host: Bool) {
+  var is_arranging = false
+
   <li class="paper">
     <Cover book={meeting.book}/>
     <div class="about">
@@ -28,6 +36,19 @@ view MeetingCard(meeting: Meeting, voters: Int) {
       <h3>{meeting.book.title}</h3>
       <p>{byline(meeting.book)}</p>
       <small class="fans muted">"Ticked by {meeting.fans} of {wording.readers(voters)}"</small>
+      <WhenAndWhere plan={meeting.plan}/>
     </div>
+    if is_host {
+      <button
+        class="arrange ghost small"
+        aria-label="Arrange meeting {meeting.number}"
+        on.click={@is_arranging = true}
+      >
+        "Arrange"
+      </button>
+    }
+    if @is_arranging {
+      <PlanEditor season_id={season_id} meeting={meeting} on.close={@is_arranging = false}/>
+    }
   </li>
 }

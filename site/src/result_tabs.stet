@@ -17,6 +17,7 @@ pub view ResultTabs(
   books: List<Book>,
   outcome: Outcome,
   program: Program?,
+  is_host: Bool,
   edit part: Part?,
   edit round: Int,
 ) {
@@ -35,7 +36,7 @@ pub view ResultTabs(
   </tabs.Tabs>
   <tabs.Panel id="results">
     match @shown {
-      :program => if program is some(visible) { <ProgramView program={visible}/> }
+      :program => if program is some(visible) { <ProgramView program={visible} is_host={is_host}/> }
       :rounds => <Rounds books={books} outcome={outcome} round={edit @round}/>
       :ballots => <BallotTable books={books} ballots={outcome.ballots}/>
     }

@@ -46,6 +46,7 @@ view SeasonScreen(
       books={@nominated.map(it => it.book)}
       outcome={outcome}
       program={@season_program}
+      is_host={@me.is_host}
       part={edit @part}
       round={edit @round}
     />

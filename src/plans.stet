@@ -1,0 +1,48 @@
+// When and where each of a season's meetings is held.
+import calls { Edit }
+import time
+import server/backend { Now, Staff }
+import ./access
+import ./state { Place, State }
+
+pub data Plan { date: time.Date? = none, starts: time.TimeOfDay? = none, place: Place = "" }
+
+pub fn for_meeting(db: State, season_id: Str, number: Int) -> Plan {
+  saved = db.plans.get((season_id, number)) else return Plan {}
+  Plan { date: saved.date, starts: saved.starts, place: saved.place }
+}
+
+export mutation arrange(
+  host: Staff,
+  edit db: State,
+  now: Now,
+  season_id: Text,
+  number: Int,
+  change: Edit<Plan>,
+) -> Plan {
+  season = access.season_to_host(db, host, season_id)
+  if not season.stage.is_voting_over() {
+    fail calls.invalid("Meetings can be arranged once voting has closed.")
+  }
+
+  if not (1 <= number <= season.meetings) {
+    fail calls.not_found("The season has no such meeting.")
+  }
+
+  current = for_meeting(db, season_id, number)
+  plan = change.over(current)
+  if plan.date is some(date) and plan.date != current.date and is_over_everywhere(date, now) {
+    fail calls.invalid("That day has already passed.", field: "date")
+  }
+
+  db.plans.put((season_id, number), state.Plan {
+    date: plan.date,
+    starts: plan.starts,
+    place: plan.place,
+  })
+
+  plan
+}
+
+// The server doesn't know the club's time zone, and the last one is twelve hours behind UTC.
+fn is_over_everywhere(date: time.Date, now: Moment) -> Bool { date < time.date(now - 12h) }

@@ -1,0 +1,62 @@
+import test_tabs { css }
+import server/scenarios { TestClient, wait }
+import ./account { signed_in }
+import ./club { close, published_season, vote, voting_season }
+import ./main { play }
+import ./people { reader }
+
+with scenarios
+
+fn on_day(text: Str) -> Plan { Plan { date: time.Date.parse(text) } }
+
+fn change_plan(client: TestClient, id: Str, number: Int, from: Plan, to: Plan) {
+  _ = client.send(Server.plans.arrange(id, number, Edit.of(from, to)))
+}
+
+test "a host arranges a meeting, though not in the past, and readers see it" with test_tabs {
+  play(() => {
+    host = signed_in("host")
+    address = "/seasons/{published_season(host)}"
+    (office, tab) = (host.open_tab(address), reader("ann").open_tab(address))
+    office.click("Arrange meeting 2")
+    office.type("Date", "2026-04-06")
+    office.type("Time", "19:30")
+    office.type("Place", "The library")
+    office.click("Save")
+    expect office.is_visible("That day has already passed.")
+    office.type("Date", "2027-04-06")
+    office.click("Save")
+    wait(2s)
+    [first, second] = tab.texts(css(".when")) else never
+    expect first == "No date yet" and second.starts_with("Tue, Apr 6, 2027 · 7:30")
+    expect tab.texts(css(".where")) == ["The library"] and not tab.is_visible("Arrange meeting 2")
+  })
+}
+
+// A scene starts at 09:00 UTC on March 1, when it's still February 28 in Hawaii.
+test "a day that isn't over everywhere can be chosen, and can stay once it has passed" {
+  play(() => {
+    host = signed_in("host")
+    (id, plan) = (published_season(host), on_day("2027-02-28"))
+    expect change_plan(host, id, 1, Plan {}, on_day("2027-02-27")) fails e and e.field == "date"
+    change_plan(host, id, 1, Plan {}, plan)
+    wait(4h)
+    expect change_plan(host, id, 2, Plan {}, plan) fails e and e.field == "date"
+    change_plan(host, id, 1, plan, Plan { ..plan, place: "Bo's kitchen" })
+  })
+}
+
+test "only a host arranges a meeting, and only one that has its book" {
+  play(() => {
+    host = signed_in("host")
+    (id, plan) = (voting_season(host, 1, ["Emma", "Dune"]), on_day("2027-04-06"))
+    expect change_plan(host, id, 1, Plan {}, plan) fails e
+      and e.message.contains("once voting has closed")
+    vote(host, id, ["Emma"])
+    close(host, id)
+    expect change_plan(reader("ann"), id, 1, Plan {}, plan) fails e and e.kind is :forbidden
+    for number in [0, 2] {
+      expect change_plan(host, id, number, Plan {}, plan) fails e and e.kind is :not_found
+    }
+  })
+}
