@@ -60,3 +60,27 @@ test "only a host arranges a meeting, and only one that has its book" {
     }
   })
 }
+
+test "a reader downloads the meetings that have dates, for their calendar" with test_tabs {
+  play(() => {
+    host = signed_in("host")
+    id = published_season(host)
+    tab = reader("ann").open_tab("/seasons/{id}")
+    expect not tab.is_visible("Add to my calendar")
+    change_plan(
+      host,
+      id,
+      1,
+      Plan {},
+      Plan { ..on_day("2027-04-06"), starts: time.TimeOfDay.of(19, 30, 0), place: "Bo's" },
+    )
+    change_plan(host, id, 2, Plan {}, on_day("2027-05-04"))
+    wait(2s)
+    tab.click("Add to my calendar")
+    file = tab.downloads()[0].text()
+    expect file.contains(
+      "DTSTART:20270406T193000\r\nSUMMARY:Book club: Dune by Anon\r\nLOCATION:Bo's\r\n"
+    )
+    expect file.contains("DTSTART;VALUE=DATE:20270504\r\nSUMMARY:Book club: Emma by Anon\r\n")
+  })
+}

@@ -1,17 +1,32 @@
 // A season's program, which is what the host publishes.
+import browser
+import icons { Icon }
 import ../../src/program { Meeting, Program }
 import ./book_views { Cover, byline }
+import ./calendar_file
 import ./plan_views { PlanEditor, WhenAndWhere }
 import ./pleased_table { PleasedTable }
 import ./wording
 
 pub view ProgramView(program: Program, is_host: Bool) {
+  fn download_calendar() {
+    Files.download(File([calendar_file.text(program.meetings, Clock.now())], "book-club.ics"))
+  }
+
   <div class="program">
     if not program.is_published {
       <p class="alert warning">
         "This is a preview. Readers can see the rounds now, and will see this once you publish the season."
       </p>
     }
+    <div class="row">
+      <h2>"What we're reading"</h2>
+      if program.meetings.any(meeting => meeting.plan.date is not none) {
+        <button class="end" on.click={download_calendar()}>
+          <Icon name={icons.calendar_plus}/>"Add to my calendar"
+        </button>
+      }
+    </div>
     <ol class="meetings">
       for meeting in program.meetings {
         <MeetingCard

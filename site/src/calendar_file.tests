@@ -1,0 +1,9 @@
+test "a title can't add lines of its own to the file" {
+  expect escaped("Eats, Shoots; a\\b\r\nEND:VEVENT") == `Eats\, Shoots\; a\\b\nEND:VEVENT`
+}
+
+test "a long line is folded between characters, and nothing is lost" {
+  line = "x" + "é".repeat(each(0, 36, 37, 150))
+  expect folded(line).lines().all(part => part.size <= 75)
+  expect folded(line).replace("\r\n ", "") == line
+}
