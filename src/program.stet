@@ -52,3 +52,19 @@ fn Share.new(ballot: OpenBallot, winners: [Int]) -> Share {
     got: winners.map(winner => ballot.ticks.has(winner)),
   }
 }
+
+// `pleased_me` is none if the user didn't vote.
+pub data Shelf { season_id: Text, meetings: List<Meeting>, pleased_me: Int? }
+
+// What the first screen shows of each published season.
+export query shelves(user: User, db: State) -> List<Shelf> {
+  var found = List<Shelf>()
+  for (season_id, season) in access.seasons(db, user) {
+    if season.stage is not :published { continue }
+    program = one(user, db, season_id) else panic("every reader may see a published season")
+    pleased_me = program.shares.first_where(share => share.ballot.is_mine)?.pleased
+    found.push(Shelf { season_id, meetings: program.meetings, pleased_me })
+  }
+
+  found
+}

@@ -1,8 +1,10 @@
 // The figures come from the count that's worked by hand beside `counted_season`.
+import calls { Edit }
 import test_tabs { css }
+import time
 import server/scenarios { wait }
 import ./account { signed_in }
-import ./club { close, counted_season, seen_now, vote, voting_season }
+import ./club { close, counted_season, published_season, seen_now, vote, voting_season }
 import ./hosting
 import ./main { play }
 import ./people { reader }
@@ -50,5 +52,39 @@ test "only a host publishes a season, after its vote, and readers get no program
     host.send(publishing)
     expect ann.send(Server.program.one(id)) is not none
     expect host.send(publishing) fails e and e.message == "This season has already been published."
+  })
+}
+
+test "the first screen shows a season's books once it's published" with test_tabs {
+  play(() => {
+    host = signed_in("host")
+    (id, ann) = counted_season(host)
+    tab = ann.open_tab("/")
+    expect tab.is_visible("4 meetings · 6 nominations · 6 ballots")
+      and tab.is_visible("See the rounds")
+    expect tab.count(css(".cover")) == 0
+    host.send(Server.hosting.publish(seen_now(host, id)))
+    wait(2s)
+    expect tab.texts(css(".cover-title")) == ["Emma", "Beloved", "Dune", "Ulysses"]
+    expect tab.is_visible("You ticked 3 of its 4 books.")
+    expect host.open_tab("/").is_visible("You ticked 0 of its 4 books.")
+  })
+}
+
+test "the first screen shows the soonest meeting that hasn't passed" with test_tabs {
+  play(() => {
+    host = signed_in("host")
+    id = published_season(host)
+    for (number, day) in [(1, "2027-03-05"), (2, "2027-03-01")] {
+      change = Edit.of(Plan {}, Plan { date: time.Date.parse(day) })
+      _ = host.send(Server.plans.arrange(id, number, change))
+    }
+
+    tab = host.open_tab("/")
+    expect tab.is_visible("We meet today") and tab.texts(css(".next h2")) == ["Emma"]
+    tab.hide()
+    wait(24h)
+    tab.show()
+    expect tab.is_visible("We meet in 3 days") and tab.texts(css(".next h2")) == ["Dune"]
   })
 }

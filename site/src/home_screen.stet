@@ -1,15 +1,18 @@
 // The first screen lists the club's seasons.
 import icons { Icon }
 import ../../src/account
+import ../../src/program
 import ../../src/seasons { Overview }
 import ./layout { Shell }
 import ./season_forms { NewSeasonDialog }
+import ./shelves { NextMeeting, SeasonShelf }
 import ./stages { StageSteps }
 import ./wording
 
 view HomeScreen() at "/" in Shell {
   live me = await Server.account.me()
   live overviews = await Server.seasons.list()
+  live published = await Server.program.shelves()
   var is_starting = false
 
   <header>
@@ -30,7 +33,14 @@ view HomeScreen() at "/" in Shell {
       }
     </p>
   }
-  for overview in @overviews key overview.season.id { <SeasonCard overview={overview}/> }
+  <NextMeeting shelves={@published}/>
+  for overview in @overviews key overview.season.id {
+    if @published.first_where(shelf => shelf.season_id == overview.season.id) is some(shelf) {
+      <SeasonShelf overview={overview} shelf={shelf}/>
+    } else {
+      <SeasonCard overview={overview}/>
+    }
+  }
 }
 
 view SeasonCard(overview: Overview) {

@@ -67,7 +67,7 @@ pub view Say(ballots: List<OpenBallot>, chosen: List<Int>, winner: Int) {
 }
 
 // The slice is a dash along a stroke that's thick enough to reach the center.
-view Pie(divisor: Int, is_mine: Bool) {
+pub view Pie(divisor: Int, is_mine: Bool) {
   <svg class.mine={is_mine} viewBox="0 0 4 4" aria-hidden="true">
     <circle class="plate" cx="2" cy="2" r="2"/>
     <circle
