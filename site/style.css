@@ -11,8 +11,9 @@
 }
 
 h1 { font-size: 2.25rem; line-height: 1.15 }
-h2 { font-size: 1.45rem }
-h3 { font-size: 1.2rem; line-height: 1.25 }
+h2, h3 { font-family: var(--font-heading) }
+h2 { font-size: 1.6rem }
+h3 { font-size: 1.3rem; line-height: 1.25 }
 h1, h2, h3, p { overflow-wrap: anywhere }
 .brand { font-family: var(--font-heading); font-size: 1.2rem }
 

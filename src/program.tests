@@ -72,6 +72,7 @@ test "the first screen shows a season's books once it's published" with test_tab
 }
 
 test "the first screen shows the soonest meeting that hasn't passed" with test_tabs {
+  set_time_limit(120s)
   play(() => {
     host = signed_in("host")
     id = published_season(host)

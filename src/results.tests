@@ -108,6 +108,7 @@ test "a reader steps through the rounds, and sees why each book won" with test_t
       "3 readers ticked it, for 3 votes. That tied with Dune, and the earlier nomination won."
     )
     expect tab.texts(css(".book")) == ["Emma", "Dune", "Beloved", "Ulysses", "Kim", "Walden"]
+    expect tab.texts(css(".order")) == [4, 5, 2, 6, 3, 1].map(number => "No. {number}")
     expect tab.texts(css(".votes")) == ["3", "3", "2", "2", "1", "0"]
 
     tab.click("Next round")

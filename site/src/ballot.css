@@ -6,7 +6,7 @@
 .choice:has(:checked) { border-color: var(--primary-text); background: var(--paper); box-shadow: 0 0 0 1px var(--primary-text) }
 .choice input { flex: none; width: 1.4rem; height: 1.4rem }
 
-.privacy { display: grid; grid-template-columns: auto 1fr; align-items: baseline; gap: 0.5rem }
+.privacy { display: grid; grid-template-columns: auto 1fr; align-items: center; gap: 0.5rem }
 ul { display: flex; flex-wrap: wrap; gap: 0.5rem 1rem; padding: 0; list-style: none }
 li { display: flex; align-items: center; gap: 0.4rem; margin: 0; overflow-wrap: anywhere }
 

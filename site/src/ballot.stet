@@ -15,6 +15,10 @@ pub view Ballot(season_id: Text, nominations: List<Nomination>, ticks: List<Text
         <h2>"Tick every book you'd be glad to read"</h2>
         <p>"Your vote isn't split between them. It only shrinks when one of them gets in."</p>
       </hgroup>
+      <p class="privacy">
+        <Icon name={icons.lock}/>
+        "Nobody sees your ticks until voting closes, not even the host. Then the whole club does."
+      </p>
       <div class="choices">
         for nomination in nominations key nomination.book.id {
           <Choice
@@ -35,10 +39,6 @@ pub view Ballot(season_id: Text, nominations: List<Nomination>, ticks: List<Text
         </hgroup>
         <p>
           "Each tick is saved as you make it, and you can change your mind until voting closes."
-        </p>
-        <p class="privacy muted">
-          <Icon name={icons.lock}/>
-          "Until then nobody sees your ticks, not even the host. Afterward, the whole club does."
         </p>
       </div>
       if @turnout is some(turnout) { <WhoHasVoted turnout={turnout}/> }

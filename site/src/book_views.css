@@ -33,6 +33,6 @@
 
 .blurb { display: flex; flex: 1; flex-direction: column; gap: 0.15rem; min-width: 0; font-weight: 400; overflow-wrap: anywhere }
 .title { font: 600 1.2rem / 1.25 var(--font-heading) }
-.byline { color: var(--muted-foreground) }
+.byline { font-size: 0.9rem; color: var(--muted-foreground) }
 .pitch { margin-top: 0.25rem; font: italic 1.05rem / 1.35 var(--font-heading) }
 .credit { margin-top: 0.25rem }

@@ -55,7 +55,7 @@ view MeetingCard(meeting: Meeting, voters: Int, season_id: Text, is_host: Bool) 
     </div>
     if is_host {
       <button
-        class="arrange ghost small"
+        class="arrange link small"
         aria-label="Arrange meeting {meeting.number}"
         on.click={@is_arranging = true}
       >

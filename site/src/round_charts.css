@@ -2,7 +2,9 @@ ol { display: grid; gap: 0.9rem; padding: 0; list-style: none }
 .standing { display: grid; grid-template-columns: minmax(0, 1fr) fit-content(45%) minmax(2.75rem, auto); align-items: baseline; gap: 0.25rem 0.75rem; margin: 0 }
 .book { font: 1.1rem / 1.25 var(--font-heading); overflow-wrap: anywhere }
 .leader .book { font-weight: 600 }
-.votes, .say { min-width: 2rem; text-align: end; white-space: nowrap }
+.votes, .say { min-width: 2rem; text-align: end; white-space: nowrap; word-spacing: 0.15em }
+.order { white-space: nowrap }
+.list > li { align-items: center }
 
 .bar { display: flex; grid-column: 1 / -1; height: 0.8rem; color: color-mix(in srgb, var(--muted-foreground) 45%, var(--background)); print-color-adjust: exact }
 .bar:empty { display: none }
@@ -11,7 +13,7 @@ ol { display: grid; gap: 0.9rem; padding: 0; list-style: none }
 
 svg { flex: none; width: 1.75rem; height: 1.75rem; rotate: -90deg; color: var(--primary-text) }
 .plate { fill: var(--border) }
-.slice { fill: none; stroke: currentColor; stroke-width: 2 }
+.slice { fill: none; stroke: currentColor; stroke-width: 200 }
 .mine { color: var(--gold) }
 
 @media (prefers-reduced-motion: no-preference) {

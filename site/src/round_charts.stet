@@ -16,14 +16,17 @@ pub view Race(
     <hgroup>
       <h3>"Each book's votes"</h3>
       <p>
-        "A block is one reader's vote."
+        "Books are numbered as they were nominated. A block is one reader's vote."
         if ballots.any(ballot => ballot.is_mine) { " Yours are gold." }
       </p>
     </hgroup>
     <ol>
       for place, standing in ranking {
         <li class="standing" class.leader={place == 0}>
-          <span class="book">{books[standing.book].title}</span>
+          <span>
+            <span class="book">{books[standing.book].title}</span>" "
+            <small class="order muted">"No. {standing.book + 1}"</small>
+          </span>
           <small class="working muted">{standing.working()}</small>
           <strong class="votes">{exactly(standing.votes)}</strong>
           <span class="bar" aria-hidden="true">
@@ -66,15 +69,16 @@ pub view Say(ballots: List<OpenBallot>, chosen: List<Int>, winner: Int) {
   </div>
 }
 
-// The slice is a dash along a stroke that's thick enough to reach the center.
+// The slice is a dash along a stroke that's thick enough to reach the center. A browser measures a
+// small circle's length only roughly, so this one is drawn large and scaled down.
 pub view Pie(divisor: Int, is_mine: Bool) {
-  <svg class.mine={is_mine} viewBox="0 0 4 4" aria-hidden="true">
-    <circle class="plate" cx="2" cy="2" r="2"/>
+  <svg class.mine={is_mine} viewBox="0 0 400 400" aria-hidden="true">
+    <circle class="plate" cx="200" cy="200" r="200"/>
     <circle
       class="slice"
-      cx="2"
-      cy="2"
-      r="1"
+      cx="200"
+      cy="200"
+      r="100"
       pathLength="1"
       stroke-dasharray="{1.0 / F64(divisor)} 1"
     />

@@ -43,7 +43,7 @@ pub view NextMeeting(shelves: List<Shelf>) {
   if @today is some(today)
       and next_meeting(shelves, today) is some((season_id, meeting))
       and meeting.plan.date is some(date) {
-    <article class="next paper">
+    <div class="next paper">
       <Cover book={meeting.book}/>
       <div class="stack">
         <p class="eyebrow">"We meet {how_soon(date.day_number() - today.day_number())}"</p>
@@ -53,7 +53,7 @@ pub view NextMeeting(shelves: List<Shelf>) {
         </hgroup>
         <WhenAndWhere plan={meeting.plan}/>
       </div>
-    </article>
+    </div>
   }
 }
 

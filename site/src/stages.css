@@ -4,3 +4,4 @@ li::before { content: ""; display: block; height: 4px; margin-bottom: 0.4rem; bo
 .done::before { background: color-mix(in srgb, var(--primary-text) 40%, var(--border)) }
 [aria-current] { color: var(--primary-text); font-weight: 600 }
 [aria-current]::before { background: var(--primary-text) }
+:global(main) > ol { padding-bottom: 0.75rem }
