@@ -4,6 +4,7 @@ import server/backend { Password, Session, User }
 import ../share/joining { anyone_may_join }
 import ./access
 import ./account_mail
+import ./roles { Role }
 import ./state { database, State }
 
 pub type UserName = state.UserName
@@ -14,6 +15,11 @@ pub data Me { name: UserName, is_host: Bool }
 
 export query me(user: User, db: State) -> Me {
   Me { name: own_name(db, user), is_host: access.is_host(user) }
+}
+
+// This is false on a server that was started with no settings, where a newcomer would wait in vain.
+export query club_has_host(_user: User) -> Bool {
+  database.members().list().items.any(member => member.role >= Role.host.rank())
 }
 
 export mutation rename(user: User, edit db: State, name: Edit<UserName>) -> UserName {

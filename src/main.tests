@@ -2,15 +2,19 @@
 import server/scenarios
 import ./account { joined }  // so that stet eval has it
 
-// Starts the server and runs a scene. Put any settings that the server needs here, as in "LIMIT=5".
+// Starts the server and runs a scene.
 pub fn play(scene: fn()) {
-  settings: [Str] = [
-    "ADMIN_EMAIL=host@example.com",
-    "ADMIN_PASSWORD=a-password",
+  play_with(["ADMIN_EMAIL=host@example.com", "ADMIN_PASSWORD=a-password"], scene)
+}
+
+pub fn play_without_host(scene: fn()) { play_with([], scene) }
+
+fn play_with(settings: [Str], scene: fn()) {
+  for_mail: [Str] = [
     "SMTP={scenarios.mail_relay_address("smtp")}",
     "MAIL_FROM=app@example.com",
     "SITE_URL=https://app.example",
   ]
 
-  scenarios.run(main, settings: settings, scene)
+  scenarios.run(main, settings: settings + for_mail, scene)
 }

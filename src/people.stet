@@ -50,6 +50,12 @@ export query list(staff: Staff) -> List<Person> {
   })
 }
 
+export query waiting_count(_: Staff) -> Int {
+  database.members()
+    .list().items
+    .count(member => member.role == Role.newcomer.rank() and not member.disabled)
+}
+
 // Adds a reader, and mails them a link. Until they've used it, inviting them again sends a new one.
 // Checking the mail settings needs a port, which a transaction can't use. So this returns `After`,
 // and Invitation's `save` is the transaction.

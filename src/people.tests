@@ -1,7 +1,7 @@
 import test_tabs { css, open_tab }
 import server/scenarios { TestClient, anonymous, becomes_true, checkpoint }
 import ./account { join_by_form, joined, mailed_code, signed_in }
-import ./main { play }
+import ./main { play, play_without_host }
 import ./people
 import ./reset
 
@@ -28,7 +28,11 @@ test "a newcomer waits, and sees the club as soon as a host lets them in"
     tab = open_tab("/")
     join_by_form(tab, "ann")
     expect tab.texts(css("h1")) == ["You're nearly in"]
-    signed_in("host").open_tab("/people").click("Let ann@example.com in")
+    expect tab.has_text(css(".notice"), "Ask the club's host to let you in")
+    office = signed_in("host").open_tab("/people")
+    expect office.texts(css("nav .badge")) == ["1 waiting"]
+    office.click("Let ann@example.com in")
+    expect office.count(css("nav .badge")) == 0
     expect becomes_true(15s, () => tab.texts(css("h1")) == ["Seasons"])
     expect not tab.is_visible("People")
   })
@@ -87,5 +91,21 @@ test "a host can disable another, even the first, but not themselves" with scena
     ann.send(Server.people.set_disabled(id_of(ann, "Host"), true))
     expect first.send(Server.people.list()) fails e and e.kind is :signed_out
     expect ann.send(Server.people.set_disabled(ann_id, true)) fails e and e.kind is :forbidden
+  })
+}
+
+test "inviting someone who's already in the club doesn't change their account" with scenarios {
+  play(() => {
+    (ann, _) = invited("ann", :host)
+    expect signed_in("host").send(Server.people.invite("Other", "ann@example.com")) fails e
+      and e.kind is :invalid
+    me = ann.send(Server.account.me())
+    expect me.is_host and me.name == "ann"
+  })
+}
+
+test "a newcomer is told if the club has no host" with scenarios, test_tabs {
+  play_without_host(() => {
+    expect joined("ann").open_tab("/").has_text(css(".notice"), "This club has no host yet.")
   })
 }

@@ -3,6 +3,7 @@
 import calls { CallError }
 import icons { Icon }
 import site
+import ../../src/account
 import ./layout { Layout }
 import ./account_screen
 import ./home_screen
@@ -32,12 +33,17 @@ view ErrorPage(error: CallError) at else in Layout {
 }
 
 view Waiting() {
+  live has_host = Server.account.club_has_host()
+
   <div class="notice">
     <Icon name={icons.door_open}/>
     <h1>"You're nearly in"</h1>
     <p class="muted">
-      "Your account is ready. Ask the club's host to let you in, and this page will open by itself."
+      if @has_host == false {
+        "This club has no host yet. Whoever runs its server can add one by setting ADMIN_EMAIL and ADMIN_PASSWORD."
+      } else {
+        "Your account is ready. Ask the club's host to let you in, and this page will open by itself."
+      }
     </p>
-    <button on.click={Server.sign_out("/")}>"Sign out"</button>
   </div>
 }

@@ -5,6 +5,7 @@ import router
 import widgets/dialog
 import widgets/toasts
 import ../../src/account
+import ../../src/people
 import ./sign_in { SignInAgain }
 
 // Goes around every screen.
@@ -40,7 +41,7 @@ pub view Shell(children: view()) in Layout {
         </a>
         if @me.is_host {
           <a href="/people" aria-current={if @area == "people" { "page" }}>
-            <Icon name={icons.users}/>"People"
+            <Icon name={icons.users}/>"People"<WaitingBadge/>
           </a>
         }
         <a href="/account" aria-current={if @area == "account" { "page" }}>
@@ -63,6 +64,12 @@ pub view Shell(children: view()) in Layout {
     </header>
     <main class="flow">children()</main>
   </div>
+}
+
+view WaitingBadge() {
+  live waiting = Server.people.waiting_count()
+
+  if @waiting is some(count) and count > 0 { <span class="badge warning">"{count} waiting"</span> }
 }
 
 // An input and its label. If what's typed is refused, Stet puts the reason after the label, inside
