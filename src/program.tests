@@ -36,6 +36,18 @@ test "the host previews the program and publishes it, with each reader's count" 
   })
 }
 
+test "a reader who is stepping through the rounds stays there when it's published" with test_tabs {
+  play(() => {
+    host = signed_in("host")
+    (id, ann) = counted_season(host)
+    tab = ann.open_tab("/seasons/{id}")
+    tab.click("Next round")
+    host.send(Server.hosting.publish(seen_now(host, id)))
+    wait(2s)
+    expect tab.is_visible("Round 2 of 4") and tab.is_visible("The program")
+  })
+}
+
 test "only a host publishes a season, after its vote, and readers get no program before that" {
   play(() => {
     (host, ann) = (signed_in("host"), reader("ann"))

@@ -19,10 +19,17 @@ pub view ResultTabs(
   program: Program?,
   is_host: Bool,
   edit part: Part?,
-  edit round: Int,
+  edit round: Int?,
 ) {
   live parts = Part.all.filter(it => it is not :program or program is not none)
-  live usual_part = if program?.is_published == true { Part.program } else { Part.rounds }
+
+  // Publishing doesn't pull anyone out of a round that they've stepped or been linked to.
+  live usual_part = if program?.is_published == true and @round is none {
+    Part.program
+  } else {
+    Part.rounds
+  }
+
   live shown = if @part is some(asked) and @parts.has(asked) { asked } else { @usual_part }
 
   <tabs.Tabs

@@ -8,9 +8,9 @@ import ./round_charts { Race, Say }
 import ./standings
 
 // `round` comes from the address, so it may be any number.
-pub view Rounds(books: List<Book>, outcome: Outcome, edit round: Int) {
+pub view Rounds(books: List<Book>, outcome: Outcome, edit round: Int?) {
   live last = outcome.winners.size
-  live shown = @round.clamp(1, @last)
+  live shown = (@round else 1).clamp(1, @last)
   live chosen: List<Int> = outcome.winners[..@shown - 1]
   live winner = outcome.winners[@shown - 1]
   live ticks = outcome.ballots.map(ballot => ballot.ticks)

@@ -17,7 +17,7 @@ import ./wording
 view SeasonScreen(
   id: Text,
   edit part: Part? = none,
-  edit round: Int = 1,
+  edit round: Int? = none,
 ) at "/seasons/{id}" in Shell {
   live me = await Server.account.me()
   live overview = await Server.seasons.one(id)
