@@ -33,9 +33,7 @@ pub view Ballot(season_id: Text, nominations: List<Nomination>, ticks: List<Text
       <div class="paper stack">
         <hgroup>
           <p class="eyebrow">"Your ballot"</p>
-          <h3 id="ticked" aria-live="polite">
-            "{ticks.size} of {wording.books(nominations.size)} ticked"
-          </h3>
+          <h3 aria-live="polite">"{ticks.size} of {wording.books(nominations.size)} ticked"</h3>
         </hgroup>
         <p>
           "Each tick is saved as you make it, and you can change your mind until voting closes."
@@ -68,7 +66,7 @@ view WhoHasVoted(turnout: Turnout) {
   live everyone = turnout.voted.size + turnout.awaited.size
 
   <div class="card stack">
-    <h3 id="turnout">"Ballots from {turnout.voted.size} of {wording.readers(@everyone)}"</h3>
+    <h3>"Ballots from {turnout.voted.size} of {wording.readers(@everyone)}"</h3>
     if not turnout.voted.is_empty() {
       <ul aria-label="Those who have voted">
         for i, name in turnout.voted key i {

@@ -28,7 +28,7 @@ pub view BallotTable(books: List<Book>, ballots: List<OpenBallot>) {
   live columns = [
     data_table.column("reader", "Reader"),
     data_table.column("titles", "Would be glad to read", sortable: false, cell_class: "wrap"),
-    data_table.column("count", "Ticks"),
+    data_table.column("count", "Ticks", cell_class: "wide-only"),
   ]
   live table = data_table.table(@rows, row => row.id, @columns, default_sort: "reader")
 

@@ -40,19 +40,21 @@ view WaitingList(waiting: List<Person>) {
         <li>
           <Avatar name={person.name}/>
           <div>{person.name} <small>{person.email}</small></div>
-          <button
-            class="ghost"
-            aria-label="Turn {person.email} away"
-            on.click={await Server.people.set_disabled(person.id, true)}
-          >
-            "Turn away"
-          </button>
-          <button
-            aria-label="Let {person.email} in"
-            on.click={await Server.people.let_in(person.id)}
-          >
-            "Let in"
-          </button>
+          <span class="row">
+            <button
+              class="ghost"
+              aria-label="Turn {person.email} away"
+              on.click={await Server.people.set_disabled(person.id, true)}
+            >
+              "Turn away"
+            </button>
+            <button
+              aria-label="Let {person.email} in"
+              on.click={await Server.people.let_in(person.id)}
+            >
+              "Let in"
+            </button>
+          </span>
         </li>
       }
     </ul>

@@ -31,7 +31,7 @@ view SeasonScreen(
   <header>
     <hgroup>
       <h1>{@season.details.name}</h1>
-      <p id="figures">{wording.figures(@overview)}</p>
+      <p>{wording.figures(@overview)}</p>
     </hgroup>
     if @me.is_host {
       <div class="row">

@@ -62,7 +62,7 @@ pub view SeasonShelf(overview: Overview, shelf: Shelf) {
     <div class="row">
       <hgroup>
         <h2>{overview.season.details.name}</h2>
-        <p class="mine">
+        <p>
           if shelf.pleased_me is some(count) {
             "You ticked {count} of its {wording.books(shelf.meetings.size)}."
           } else {
