@@ -143,7 +143,7 @@ test "a round draws each reader's say, and their share of each bar" with test_ta
 
     // Three votes fill a bar, so a half is a sixth of it, and a third is a ninth.
     (di_block, my_block) = (css(".leader .bar > :first-child"), css(".leader .bar > .mine"))
-    expect tab.attribute(di_block, "title") == "di: 1/2"
+    expect tab.attribute(di_block, "data-tip") == "di: 1/2"
     expect tab.attribute(di_block, "style") is some(style) and style.contains("16.66")
     expect tab.attribute(my_block, "style") is some(style) and style.contains("11.11")
   })

@@ -69,7 +69,7 @@ view NominationRow(season_id: Text, nomination: Nomination) {
         <button
           class="ghost icon"
           aria-label="Edit {@book.title}"
-          title="Edit"
+          data-tip="Edit"
           on.click={@is_editing = true}
         >
           <Icon name={icons.pencil}/>
@@ -79,7 +79,7 @@ view NominationRow(season_id: Text, nomination: Nomination) {
         <button
           class="ghost icon"
           aria-label="Withdraw {@book.title}"
-          title="Withdraw"
+          data-tip="Withdraw"
           on.click={await withdraw()}
         >
           <Icon name={icons.trash_2}/>

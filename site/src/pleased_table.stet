@@ -69,7 +69,7 @@ view Marks(meetings: List<Meeting>, got: List<Bool>) {
   <span class="marks">
     for i, meeting in meetings {
       if got[i] {
-        <span class="got" title={meeting.book.title}>"{meeting.number}"</span>
+        <span class="got" data-tip={meeting.book.title}>"{meeting.number}"</span>
       } else {
         <span></span>
       }

@@ -33,7 +33,7 @@ pub view Race(
             for backer in standing.backers {
               <span
                 class.mine={ballots[backer.reader].is_mine}
-                title="{ballots[backer.reader].name}: {one_over(backer.divisor)}"
+                data-tip="{ballots[backer.reader].name}: {one_over(backer.divisor)}"
                 style.width="{100.0 / F64(backer.divisor * most_votes)}%"
               ></span>
             }
