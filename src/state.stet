@@ -135,7 +135,7 @@ fn moves_forward(before: State, after: State) -> Bool {
 
 fn keeps_length(before: State, after: State) -> Bool {
   after.seasons.all_changes(before.seasons, (_, was, now) => {
-    was?.stage.is_voting_over() != true or now?.meetings == was?.meetings
+    was?.stage is not some(:closed | :published) or now?.meetings == was?.meetings
   })
 }
 
