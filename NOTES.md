@@ -37,6 +37,7 @@ How books are chosen:
 - A season has 1 to 24 meetings, and up to 200 nominations. Several seasons may be under way at once.
 - The same title by the same author can't be nominated twice in a season, whatever its capitals or spacing.
 - Voting opens only when there are at least two books, and at least one for each meeting. From then on, the meetings can't outnumber the books.
+- The meetings take their books in the order that they were chosen.
 - Nominating a book doesn't tick it.
 - Each tick is saved as it's made. A ballot whose ticks were all taken off is a blank ballot, and its reader is still listed.
 - Voting can't close until somebody has voted. A reader who didn't vote isn't listed in the counts.
