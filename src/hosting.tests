@@ -75,6 +75,7 @@ test "voting opens once there's a choice, and a book for each meeting" with scen
     expect host.send(opening) fails e
       and e.message == "3 meetings need 3 books, and there are only 2."
     host.send(nomination(id, "Kim"))
+    expect reader("ann").send(opening) fails e and e.kind is :forbidden
     tab = host.open_tab("/seasons/{id}")
     tab.click("Open voting")
     tab.click("Open it")
