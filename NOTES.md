@@ -1,12 +1,7 @@
 # Notes
 
 ## Open questions
-The brief leaves these open. Each says what the app does today.
-
-- **Who sees the ballots once voting has closed?** Every reader does, with names, since the rounds can't be checked without them. The ballot says so before anyone ticks.
-- **May the host change the number of meetings after seeing the result?** No. It's fixed when voting closes, so that nobody can stretch or cut a season to suit the next book in line.
-- **Does a book that nobody ticked fill a meeting?** Yes, but only when no ticked book is left. Those that remain tie at nothing, so the earliest nomination wins, and the round says so.
-- **Is it private that someone has voted?** No. Readers see who has begun a ballot, so that the host knows when to close. They don't see what or how much is on it.
+There are none.
 
 ## Rules that always hold
 A server is one club. A *visitor* isn't signed in, a *newcomer* has an account and waits to be let in, a *reader* is in the club, and a *host* is a reader who also runs it.
@@ -18,19 +13,21 @@ Who may see and do what:
 - Nobody nominates in someone else's name. Only its nominator edits a book, and only they or a host withdraw it.
 - Nobody fills in or changes someone else's ballot.
 - Until voting closes, nobody sees someone else's ticks, or any total of them. That includes the hosts.
+- Once voting has closed, every reader sees the ballots, by name. The ballot says so before anyone ticks.
+- Who has voted isn't secret. While voting is open, readers see who has begun a ballot, but not what or how much is on it.
 
 How a season goes:
 - A season goes from nominating to voting to closed to published, a step at a time, and never back.
 - The books don't change once voting has opened, so everyone votes on the same list.
 - A nomination never becomes another title, so no book takes over an earlier place in line.
 - Ballots are only filled in while voting is open. Once it has closed, none is added, changed or removed.
-- Once voting has closed, the season can't be deleted, and its number of meetings can't change.
+- The number of meetings is fixed when voting closes, and from then on the season can't be deleted.
 
 How books are chosen:
 - In each round, a reader's vote counts as 1 ÷ (1 + the number of their ticked books already chosen), with no rounding.
 - The book with the most votes wins the round, and a tie goes to the earlier nomination.
 - Every meeting gets a book, and no book is chosen twice.
-- A book that nobody ticked never beats one that somebody did.
+- A book that nobody ticked fills a meeting only when no ticked one is left. The earliest such nomination then wins, and the round says so.
 - A reader's published count is the number of chosen books that they ticked.
 
 ## Other rules
@@ -43,5 +40,5 @@ How books are chosen:
 - Voting can't close until somebody has voted. A reader who didn't vote isn't listed in the counts.
 - A host may delete a season until voting closes. Its books and ballots go with it, unseen.
 - The nominations and ballots of someone whose account is disabled still count.
-- Every reader sees the rounds and the ballots as soon as voting closes. Until the season is published, only hosts see its program, with the dates and each reader's count.
+- Every reader sees the rounds as soon as voting closes. Until the season is published, only hosts see its program, with the dates and each reader's count.
 - A meeting's date, time and place are optional, and a host may change them even after publishing. A meeting can't be moved to a day that's over everywhere in the world.
