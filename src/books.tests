@@ -1,6 +1,6 @@
 import tasks
 import test_tabs { css }
-import server/scenarios { wait }
+import server/scenarios { TestClient, wait }
 import ./account { joined, signed_in }
 import ./club { book_called, new_season, nomination }
 import ./main { play }
@@ -100,5 +100,84 @@ test "a season takes 200 books, and keeps them in the order of nomination" {
     for title in titles { host.send(nomination(id, title)) }
     expect host.send(Server.books.list(id)).map(it => Text(it.book.title)) == titles
     expect host.send(nomination(id, "Index")) fails e and e.message.contains("has 200 nominations")
+  })
+}
+
+// ## The same book, typed another way
+
+const ann_was_first = "ann has already nominated that book."
+
+fn listed(client: TestClient, id: Str) -> List<Text> {
+  client.send(Server.books.list(id))
+    .map(it => "{it.number}. {it.book.title}, {it.book.about.author}")
+}
+
+test "a book is refused however its author's initials are spaced" with test_tabs {
+  play(() => {
+    id = new_season(signed_in("host"), 2)
+    reader("ann").send(nomination(id, "The Hobbit", author: "J.R.R. Tolkien"))
+    tab = reader("bo").open_tab("/seasons/{id}")
+    tab.type("Title", "The Hobbit")
+    tab.type("Author", each("J. R. R. Tolkien", "JRR Tolkien"))
+    tab.click("Nominate it")
+    expect tab.is_visible(ann_was_first)
+    expect tab.texts(css(".byline")) == ["J.R.R. Tolkien"]
+  })
+}
+
+test "punctuation and accents don't make another book, but another season may have it" {
+  play(() => {
+    (host, ann, bo) = (signed_in("host"), reader("ann"), reader("bo"))
+    (id, other_id) = (new_season(host, 2), new_season(host, 2))
+    ann.send(nomination(id, "The Handmaid's Tale", author: "Margaret Atwood"))
+    ann.send(nomination(id, "Jane Eyre", author: "Charlotte Brontë"))
+    for (title, author) in [
+      ("The Handmaid’s Tale", "Margaret Atwood"),
+      ("jane eyre.", "Charlotte Bronte"),
+    ] {
+      expect bo.send(nomination(id, title, author: author)) fails e and e.message == ann_was_first
+      bo.send(nomination(other_id, title, author: author))
+    }
+
+    expect listed(bo, other_id)
+      == ["1. The Handmaid’s Tale, Margaret Atwood", "2. jane eyre., Charlotte Bronte"]
+  })
+}
+
+test "a hyphen doesn't make another book, but a number does" {
+  play(() => {
+    (id, bo) = (new_season(signed_in("host"), 2), reader("bo"))
+    reader("ann").send(nomination(id, "Catch-22", author: "Joseph Heller"))
+    expect bo.send(nomination(id, "Catch 22", author: "Joseph Heller")) fails e
+      and e.message == ann_was_first
+    bo.send(nomination(id, "Catch-18", author: "Joseph Heller"))
+  })
+}
+
+test "a shorter name, another script or bare punctuation can tell two books apart" {
+  play(() => {
+    host = signed_in("host")
+    id = new_season(host, 2)
+    for author in ["Jane Austen", "Austen"] { host.send(nomination(id, "Emma", author: author)) }
+    for title in ["雪国", "古都"] { host.send(nomination(id, title, author: "川端康成")) }
+    for title in ["?", "!"] { host.send(nomination(id, title)) }
+    expect listed(host, id).size == 6
+  })
+}
+
+test "an author can be respelled, but not changed to make another nomination's book" {
+  play(() => {
+    (id, bo) = (new_season(signed_in("host"), 2), reader("bo"))
+    reader("ann").send(nomination(id, "Selected Poems", author: "T.S. Eliot"))
+    bo.send(nomination(id, "Selected Poems", author: "W.H. Auden"))
+    his = bo.send(Server.books.list(id))[1].book
+
+    to_eliot = Edit.of(his.about, About { ..his.about, author: "T. S. Eliot" })
+    expect bo.send(Server.books.update(id, his.id, to_eliot)) fails e and e.message == ann_was_first
+    expect bo.send(Server.books.list(id))[1].book == his
+
+    respelling = Edit.of(his.about, About { ..his.about, author: "W. H. Auden" })
+    _ = bo.send(Server.books.update(id, his.id, respelling))
+    expect listed(bo, id) == ["1. Selected Poems, T.S. Eliot", "2. Selected Poems, W. H. Auden"]
   })
 }
