@@ -5,6 +5,7 @@ import ./account { joined, signed_in }
 import ./club { book_called, new_season, nomination }
 import ./main { play }
 import ./people { reader }
+import ./spelling { Keystroke, Letter, typed }
 
 with scenarios
 
@@ -179,5 +180,43 @@ test "an author can be respelled, but not changed to make another nomination's b
     respelling = Edit.of(his.about, About { ..his.about, author: "W. H. Auden" })
     _ = bo.send(Server.books.update(id, his.id, respelling))
     expect listed(bo, id) == ["1. Selected Poems, T.S. Eliot", "2. Selected Poems, W. H. Auden"]
+  })
+}
+
+// With names of one letter, two steps often name the same book.
+type Step =
+  | nominate(title: Keystroke, author: Keystroke)
+  | change_author(place: u8, author: Keystroke)
+
+type Steps = List<Step> where 10 <= it.size <= 20
+
+test "a book is refused just when the season has it, however each was typed" (steps: Steps) {
+  set_time_limit(2m)
+  play(() => {
+    host = signed_in("host")
+    id = new_season(host, 2)
+    var model = List<(Letter, Letter)>()
+    for step in steps {
+      match step {
+        :nominate(title, author) => {
+          wanted = (title.letter, author.letter)
+          reply = host.post_call(nomination(id, typed([title]), author: typed([author])))
+          expect reply.contains("has already nominated that book.") == model.has(wanted)
+          if not model.has(wanted) { model.push(wanted) }
+        }
+        :change_author(drawn, author) => if not model.is_empty() {
+          place = Int(drawn) % model.size
+          wanted = (model[place].0, author.letter)
+          is_double = model[place] != wanted and model.has(wanted)
+          book = host.send(Server.books.list(id))[place].book
+          change = Edit.of(book.about, About { ..book.about, author: typed([author]) })
+          reply = host.post_call(Server.books.update(id, book.id, change))
+          expect reply.status() == if is_double { 400 } else { 200 }
+          if not is_double { model[place] = wanted }
+        }
+      }
+    }
+
+    expect listed(host, id).size == model.size
   })
 }

@@ -7,6 +7,7 @@ import server/saved_state
 import server/store
 import ../share/season { MeetingCount, Stage }
 import ./roles { Role }
+import ./spelling
 
 // A form shows the message that follows each `where`.
 pub type UserName = Text
@@ -27,6 +28,9 @@ pub type Place = Text where it.char_count() <= 120, "Keep it to 120 characters."
 
 pub data Season { name: SeasonName, meetings: MeetingCount, stage: Stage = :nominating }
 pub data Book { title: Title, author: Author, pages: PageCount?, pitch: Pitch, nominator_id: Text }
+
+// Two nominations in a season are the same book if these are equal.
+pub fn Book.identity(self) -> (Text, Text) { (spelling.key(@title), spelling.key(@author)) }
 
 // `ticks` has books' ids.
 pub data Ballot { ticks: List<Text> = [] }
@@ -111,6 +115,10 @@ pub State is saved_state.Stored {
     )
     proved require kept_nominations
 
+    kept_single =
+      tx.keeps_rule("a season never gains a second copy of a book", adds_no_double(before, after))
+    proved require kept_single
+
     kept_ballots =
       tx.keeps_rule("ballots only change while voting is open", keeps_ballots(before, after))
     proved require kept_ballots
@@ -159,6 +167,20 @@ fn respects_nominators(before: State, after: State, user_id: Str, rank: Int) -> 
       and book.nominator_id == user_id
       and (was is none or (was?.nominator_id == user_id and was?.title == book.title))
     none => was?.nominator_id == user_id or rank >= Role.host.rank()
+  })
+}
+
+// Saved seasons may already have doubles, so this is only about books that get a title or an
+// author.
+fn adds_no_double(before: State, after: State) -> Bool {
+  after.books.all_changes(before.books, (key, was, now) => {
+    book = now else return true
+    if was?.title == book.title and was?.author == book.author { return true }
+    identity = book.identity()
+    after.books.all()
+      .under(key.0)
+      .to_list()
+      .all(((other_key, other)) => { other_key == key or other.identity() != identity })
   })
 }
 

@@ -27,7 +27,10 @@ fn is_allowed(user_id: Str, stage: Stage, make_edit: fn(edit State)) -> Bool {
   before.books.put(("spring", "1"), book("Emma", "ann"))
   before.books.put(("spring", "2"), book("Dune", "ann"))
   set_ballot(edit before, "ann", "ann", "1")
+  is_allowed_from(before, user_id, make_edit)
+}
 
+fn is_allowed_from(before: State, user_id: Str, make_edit: fn(edit State)) -> Bool {
   var after = copy before
   var tx = saved_state.fake_tx(user_id, Moment.epoch(), role_of(user_id).rank())
   make_edit(edit after)
@@ -82,6 +85,30 @@ test "a nomination is its reader's own, and keeps its title" {
   expect not may_put("bo", "3", book("Kim", "ann"))
   expect not may_put("newcomer", "3", book("Kim", "newcomer"))
   expect not is_allowed("bo", :nominating, db => db.books.remove(("spring", "1")))
+}
+
+test "a season never gains a second copy of a book" {
+  expect not may_put("bo", "3", book("EMMA!", "bo"))
+  expect may_put("bo", "3", Book { ..book("Emma", "bo"), author: "Austen" })
+  expect not is_allowed("bo", :nominating, db => {
+    for id in ["3", "4"] { db.books.put(("spring", id), book("Kim", "bo")) }
+  })
+}
+
+test "a change of author can't make a double, but one that's already saved can be edited" {
+  (double, other) = (book("Emma.", "bo"), Book { ..book("Emma", "bo"), author: "Austen" })
+  var saved = State {}
+  set_season(edit saved, :nominating)
+  saved.books.put(("spring", "1"), book("Emma", "ann"))
+  saved.books.put(("spring", "2"), double)
+  saved.books.put(("spring", "3"), other)
+
+  (pitched, renamed) =
+    (Book { ..double, pitch: "Fun.", pages: 474 }, Book { ..other, author: "Anon." })
+  expect not is_allowed_from(saved, "bo", db => db.books.put(("spring", "3"), renamed))
+  expect is_allowed_from(saved, "bo", db => db.books.put(("spring", "2"), pitched))
+  expect is_allowed_from(saved, "host", db => db.books.remove(("spring", "2")))
+  expect is_allowed_from(saved, "host", db => set_season(edit db, :voting))
 }
 
 test "ballots only change while voting is open" (stage: Stage) {

@@ -1,0 +1,40 @@
+// When two titles, or two authors, count as the same.
+import unicode
+
+// Two names match if their keys are equal. A key leaves out capitals, spaces, punctuation and the
+// accents on Latin letters.
+pub fn key(name: Str) -> Text {
+  folded = unicode.name_key(name)
+  var kept = "", follows_latin = false
+  for c in unicode.nfd(folded).chars {
+    if is_spacing(c) or is_punctuation(c) { continue }
+
+    // In other scripts a mark can make another word, as it does in かき and かぎ.
+    if follows_latin and unicode.mark_category(c) is not none { continue }
+    follows_latin = unicode.script(c) is :latin
+    kept.push_char(plain_letter(c))
+  }
+
+  // A name that's only punctuation has nothing else to be known by.
+  if kept.is_empty() { folded.words().list().join(" ") } else { kept }
+}
+
+// Pasted text can bring in characters that nobody sees, such as a space of no width.
+fn is_spacing(c: Char) -> Bool { c.is_space() or unicode.is_default_ignorable(c) }
+
+// Symbols aren't punctuation, so C++ isn't C. The exceptions are those that get typed for an
+// apostrophe.
+fn is_punctuation(c: Char) -> Bool {
+  unicode.category(c).label.starts_with("P") or c is '`' | '´' | 'ʼ'
+}
+
+// Unicode doesn't split these into a letter and its accent.
+table plain_letter(c: Char) -> Char {
+  'đ'        => 'd'
+  'ħ'        => 'h'
+  'ı'        => 'i'
+  'ł' or 'ŀ' => 'l'
+  'ø'        => 'o'
+  'ŧ'        => 't'
+  else       => c
+}

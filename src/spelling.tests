@@ -1,0 +1,88 @@
+fn matches(a: Str, b: Str) -> Bool { key(a) == key(b) }
+
+test matches {
+  "Stanisław Lem", "STANISLAW LEM"           => true
+  "Jo Nesbø", "Jo Nesbo"                     => true
+  "Đặng Thùy Trâm", "Dang Thuy Tram"         => true
+  "Işık İpek", "IŞIK ipek"                   => true
+  "Straße", "STRASSE"                        => true
+  "Οδυσσεύς", "ΟΔΥΣΣΕΎΣ"                     => true
+  "「雪国」", "雪　国"                       => true
+  "かぎ", "かき\u{3099}"                     => true
+
+  // Marks in other scripts count, and so do symbols.
+  "かき", "かぎ"                             => false
+  "мой", "мои"                               => false
+  "कल", "काल"                                => false
+  "Aか", "Aが"                               => false
+  "C++", "C"                                 => false
+  "🐋", "🐋!"                                => true
+  "🐋", "🐙"                                 => false
+
+  // Nothing more is guessed.
+  "Austen", "Jane Austen"                    => false
+  "The Hobbit", "Hobbit, The"                => false
+  "Pride & Prejudice", "Pride and Prejudice" => false
+  "Müller", "Mueller"                        => false
+  "Æsop", "Aesop"                            => false
+
+  // With only punctuation, just the spaces at the ends and the length of a gap are ignored.
+  "?", "!"                                   => false
+  "? !", " ?  ! "                            => true
+  "? !", "?!"                                => false
+  "'", "’"                                   => false
+}
+
+// ## Names for generated tests
+// A name is drawn as its letters and how each was typed, so a test knows which names match without
+// asking `key`.
+
+pub type Letter = e | l | two | ki | gi
+
+pub data Keystroke { letter: Letter, form: u8, gap: u8 }
+
+pub type Name = List<Keystroke> where 1 <= it.size <= 2
+
+table forms(letter: Letter) -> List<Text> {
+  :e   => ["e", "E", "ë", "É", "e\u{308}", "ệ", "E\u{302}\u{323}"]
+  :l   => ["l", "L", "ł", "Ł", "ľ"]
+  :two => ["2"]
+  :ki  => ["き"]
+  :gi  => ["ぎ", "き\u{3099}"]
+}
+
+const gaps: List<Text> = [
+  "",
+  " ",
+  ". ",
+  "'",
+  "’",
+  "´",
+  "-",
+  "—",
+  "_",
+  "…",
+  "(",
+  ")",
+  "«",
+  "。",
+  "\t",
+  "\u{a0}",
+  "\u{200b}",
+]
+
+fn letters(name: Name) -> List<Letter> { name.map(it => it.letter) }
+
+pub fn typed(name: Name) -> Text {
+  name.map(it => pick(forms(it.letter), it.form) + pick(gaps, it.gap)).join("")
+}
+
+fn pick(choices: [Text], drawn: Int) -> Text { choices[drawn % choices.size] }
+
+test "two names match just when they have the same letters" (names: List<Name>) {
+  for a in names {
+    for b in names {
+      expect matches(typed(a), typed(b)) == (letters(a) == letters(b))
+    }
+  }
+}
