@@ -19,6 +19,7 @@ Who may see and do what:
 How a season goes:
 - A season goes from nominating to voting to closed to published, a step at a time, and never back.
 - The books don't change once voting has opened, so everyone votes on the same list.
+- No nomination or change of author gives a season a second copy of a book. README.md says what makes two nominations the same book.
 - A nomination never becomes another title, so no book takes over an earlier place in line.
 - Ballots are only filled in while voting is open. Once it has closed, none is added, changed or removed.
 - The number of meetings is fixed when voting closes, and from then on the season can't be deleted.
@@ -32,7 +33,12 @@ How books are chosen:
 
 ## Other rules
 - A season has 1 to 24 meetings, and up to 200 nominations. Several seasons may be under way at once.
-- The same title by the same author can't be nominated twice in a season, whatever its capitals or spacing.
+- When titles or authors are compared:
+  - Punctuation is what Unicode calls so, which includes & and #, along with the \`, ´ and ʼ that get typed for an apostrophe. Other symbols count, so "C++" isn't "C".
+  - Invisible characters are ignored, as spaces are.
+  - The letters đ, ħ, ı, ł, ŀ, ø and ŧ match their plain ones, but æ isn't ae. Marks in other scripts count, so "かき" isn't "かぎ".
+  - One that's only punctuation has to match mark for mark. Only the spaces at its ends, and the length of a gap, are ignored.
+- Doubles that are already saved stay, and count as separate books if voting opens with both. Their pitch and pages can be edited. Any change to the author, even a respelling, is refused if the book would still be a double.
 - Voting opens only when there are at least two books, and at least one for each meeting. From then on, the meetings can't outnumber the books.
 - The meetings take their books in the order that they were chosen.
 - Nominating a book doesn't tick it.

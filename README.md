@@ -8,6 +8,8 @@ Open http://127.0.0.1:8081 and sign in with those, as the club's first host. Giv
 
 Anyone can create an account, but sees nothing until a host lets them in. Hosts can make other hosts, and can demote or disable each other. NOTES.md has the rest of the club's rules.
 
+A season refuses a book that it already has. Two nominations are the same book when their titles match and their authors match, ignoring capitals, spaces, punctuation and accents on Latin letters. The app guesses no further, so Emma by "Austen" and Emma by "Jane Austen" are different books, and each could fill a meeting. **A host should withdraw such doubles before opening voting,** along with any that an earlier version let in.
+
 ## What's proved
 `stet prove` shows these for every input.
 
@@ -21,6 +23,7 @@ Anyone can create an account, but sees nothing until a host lets them in. Hosts 
 - A season moves forward a step at a time. Once voting has closed, it can't be deleted or given another number of meetings.
 - Voting only opens with a book for every meeting, and the books are then fixed unless the season is deleted.
 - Only a reader nominates, and in their own name. Only they edit that book, never its title, and only they or a host withdraw it.
+- No nomination or change of author gives a season a second copy of a book. Which spellings make the same book is only tested.
 - Only its own reader fills in a ballot, and only while voting is open. After that, none is added, changed or removed.
 
 **Looking inside a saved ballot** (src/access.stet): only one function can. It gives a ballot only to the club's readers, and until voting has closed, only to its owner.
@@ -28,6 +31,7 @@ Anyone can create an account, but sees nothing until a host lets them in. Hosts 
 ## What's only tested
 `stet test --scripts` runs these, and needs Python and Chromium.
 - That the count is handed the saved ballots, with the books in the order of nomination, and that each reader's published count is right. A script has the built server count 200 books for 24 meetings, and compares that with a recount in Python.
+- Which titles and authors match, that a different book is accepted, and that a double that's already saved can still be edited.
 - That a tick is saved as it was made, including through a crash or a race with the close.
 - That no other reply gives a ballot away, and that visitors, newcomers and those who've left see nothing of the club.
 - Accounts and roles, meetings' dates, and everything on the page.

@@ -1,6 +1,5 @@
 // The books that readers nominate for a season.
 import calls { Edit, Seen }
-import unicode
 import server/backend { Tx, User }
 import ./access
 import ./account
@@ -53,15 +52,10 @@ export mutation nominate(
   }
 
   id = tx.new_id()
-  check_unique(db, user, season_id, Book { id, title, about })
   About { author, pages, pitch } = about
-  db.books.insert((season_id, id), state.Book {
-    title,
-    author,
-    pages,
-    pitch,
-    nominator_id: user.id,
-  })
+  book = state.Book { title, author, pages, pitch, nominator_id: user.id }
+  check_unique(db, season_id, id, book)
+  db.books.insert((season_id, id), book)
 }
 
 export mutation update(
@@ -74,9 +68,10 @@ export mutation update(
   check_nominating(db, user, season_id)
   saved = access.book(db, user, season_id, id, :update)
   about = change.over(Book(id, saved).about)
-  check_unique(db, user, season_id, Book { id, title: saved.title, about })
   About { author, pages, pitch } = about
-  db.books.put((season_id, id), state.Book { ..saved, author, pages, pitch })
+  book = state.Book { ..saved, author, pages, pitch }
+  check_unique(db, season_id, id, book)
+  db.books.put((season_id, id), book)
   about
 }
 
@@ -93,16 +88,11 @@ fn check_nominating(db: State, user: User, season_id: Str) {
   }
 }
 
-// A book that was listed twice could fill two meetings.
-fn check_unique(db: State, user: User, season_id: Str, book: Book) {
-  wanted = (spelling(book.title), spelling(book.about.author))
-  for (id, other) in access.books(db, user, season_id) {
-    if id != book.id and (spelling(other.title), spelling(other.author)) == wanted {
-      fail calls.invalid(
-        "{account.name_of(db, other.nominator_id)} has already nominated that book."
-      )
-    }
-  }
-}
+// A book that was listed twice could fill two meetings. `book` is about to be saved under `id`.
+fn check_unique(db: State, season_id: Str, id: Str, book: state.Book) {
+  // A double that's already saved can still have its pitch and pages edited.
+  if db.books.get((season_id, id))?.author == book.author { return }
 
-fn spelling(name: Str) -> Text { unicode.name_key(name).words().list().join(" ") }
+  other = db.double_of((season_id, id), book) else return
+  fail calls.invalid("{account.name_of(db, other.nominator_id)} has already nominated that book.")
+}

@@ -108,7 +108,7 @@ test "a season takes 200 books, and keeps them in the order of nomination" {
 
 const ann_was_first = "ann has already nominated that book."
 
-fn listed(client: TestClient, id: Str) -> List<Text> {
+fn shelf(client: TestClient, id: Str) -> List<Text> {
   client.send(Server.books.list(id))
     .map(it => "{it.number}. {it.book.title}, {it.book.about.author}")
 }
@@ -140,7 +140,7 @@ test "punctuation and accents don't make another book, but another season may ha
       bo.send(nomination(other_id, title, author: author))
     }
 
-    expect listed(bo, other_id)
+    expect shelf(bo, other_id)
       == ["1. The Handmaid’s Tale, Margaret Atwood", "2. jane eyre., Charlotte Bronte"]
   })
 }
@@ -162,7 +162,7 @@ test "a shorter name, another script or bare punctuation can tell two books apar
     for author in ["Jane Austen", "Austen"] { host.send(nomination(id, "Emma", author: author)) }
     for title in ["雪国", "古都"] { host.send(nomination(id, title, author: "川端康成")) }
     for title in ["?", "!"] { host.send(nomination(id, title)) }
-    expect listed(host, id).size == 6
+    expect shelf(host, id).size == 6
   })
 }
 
@@ -179,8 +179,35 @@ test "an author can be respelled, but not changed to make another nomination's b
 
     respelling = Edit.of(his.about, About { ..his.about, author: "W. H. Auden" })
     _ = bo.send(Server.books.update(id, his.id, respelling))
-    expect listed(bo, id) == ["1. Selected Poems, T.S. Eliot", "2. Selected Poems, W. H. Auden"]
+    expect shelf(bo, id) == ["1. Selected Poems, T.S. Eliot", "2. Selected Poems, W. H. Auden"]
   })
+}
+
+test "a double that's already saved is only refused if its author changes" {
+  var db = State {}
+  db.names.put("ann's id", "ann")
+  hers = state.Book {
+    title: "The Hobbit",
+    author: "J.R.R. Tolkien",
+    pages: none,
+    pitch: "",
+    nominator_id: "ann's id",
+  }
+
+  his = state.Book { ..hers, author: "J. R. R. Tolkien", nominator_id: "bo's id" }
+  db.books.put(("spring", "1"), hers)
+  db.books.put(("spring", "2"), his)
+  for (id, book) in [("1", hers), ("2", his)] {
+    expect check_unique(db, "spring", id, state.Book {
+      ..book,
+      pitch: "Dragons.",
+      pages: 310,
+    }) succeeds
+  }
+
+  expect check_unique(db, "spring", "2", state.Book { ..his, author: "Chuck Dixon" }) succeeds
+  expect check_unique(db, "spring", "2", state.Book { ..his, author: "JRR Tolkien" }) fails e
+    and e.message == ann_was_first
 }
 
 // With names of one letter, two steps often name the same book.
@@ -217,6 +244,6 @@ test "a book is refused just when the season has it, however each was typed" (st
       }
     }
 
-    expect listed(host, id).size == model.size
+    expect shelf(host, id).size == model.size
   })
 }

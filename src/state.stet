@@ -61,6 +61,22 @@ pub State is store.Tables
 
 pub fn State.stage_of(self, season_id: Str) -> Stage? { @seasons.get(season_id)?.stage }
 
+// Finds another nomination of `book`, in the same season as `key`.
+pub fn State.double_of(self, key: (Text, Text), book: Book) -> Book? {
+  claim (result is none) == every other_key: (Text, Text) {
+    if other_key.0 == key.0 and other_key != key and @books.row(other_key) is some(other) {
+      other.identity() != book.identity()
+    }
+  }
+
+  identity = book.identity()
+  for (other_key, other) in @books.all().under(key.0).to_list() {
+    if other_key != key and other.identity() == identity { return other }
+  }
+
+  none
+}
+
 pub const database = saved_state.Database<State>.new()
 
 // Users sign in with an email address that they've shown is theirs. Their session is in a cookie.
@@ -175,12 +191,7 @@ fn respects_nominators(before: State, after: State, user_id: Str, rank: Int) -> 
 fn adds_no_double(before: State, after: State) -> Bool {
   after.books.all_changes(before.books, (key, was, now) => {
     book = now else return true
-    if was?.title == book.title and was?.author == book.author { return true }
-    identity = book.identity()
-    after.books.all()
-      .under(key.0)
-      .to_list()
-      .all(((other_key, other)) => { other_key == key or other.identity() != identity })
+    (was?.title == book.title and was?.author == book.author) or after.double_of(key, book) is none
   })
 }
 
