@@ -130,6 +130,26 @@ test "a reader steps through the rounds, and sees why each book won" with test_t
   })
 }
 
+test "one and a half votes can't be taken for eleven halves" with test_tabs {
+  play(() => {
+    host = signed_in("host")
+    id = voting_season(host, 2, ["Emma", "Dune", "Kim"])
+    vote(reader("ann"), id, ["Emma", "Dune", "Kim"])
+    for name in ["bo", "cy"] { vote(reader(name), id, ["Emma", "Dune"]) }
+    close(host, id)
+    tab = host.open_tab("/seasons/{id}?round=1")
+    expect tab.texts(css("#winner, #verdict")) == [
+      "Emma wins",
+      "3 readers ticked it, for 3 votes. That tied with Dune, and the earlier nomination won.",
+    ]
+
+    tab.click("Next round")
+    expect tab.texts(css("#winner, #verdict"))
+      == ["Dune wins", "3 readers ticked it, for 1 and 1/2 votes. Kim came next, with 1/2."]
+    expect tab.texts(css(".book, .votes")) == ["Dune", "1 and 1/2", "Kim", "1/2"]
+  })
+}
+
 test "a round draws each reader's say, and their share of each bar" with test_tabs {
   play(() => {
     (id, ann) = counted_season(signed_in("host"))
