@@ -2,6 +2,22 @@ expect exactly(0) == "0" and exactly(whole_vote * 3) == "3"
 expect exactly(whole_vote / 2 + whole_vote / 3) == "5/6"
 expect exactly(whole_vote * 2 + whole_vote / 24) == "2 1/24"
 
+type Divisor = Int where 1 <= it <= 24
+
+// The votes that someone takes a figure for, if they neither see nor hear its spaces.
+fn read_without_spaces(figure: Str) -> Int? {
+  text = figure.replace(" ", "")
+  (above, some(below)) = text.cut('/') else return (try text.to_int()) * whole_vote
+  part = whole_vote / (try below.to_int())
+  (whole, some(parts)) = above.cut_text("and") else return (try above.to_int()) * part
+  (try whole.to_int()) * whole_vote + (try parts.to_int()) * part
+}
+
+test "a figure reads as exactly its votes, even without its spaces" (divisors: List<Divisor>) {
+  votes = divisors.sum(divisor => whole_vote / divisor)
+  expect read_without_spaces(exactly(votes)) == votes
+}
+
 fn verdict_after(chosen: [Int], ticks: List<List<Int>>) -> Text {
   titles: List<Text> = ["Emma", "Dune", "Kim"]
   verdict(after(chosen, 3, ticks.map(ticked => Set.of(ticked))), titles)
