@@ -114,7 +114,7 @@ test "a reader steps through the rounds, and sees why each book won" with test_t
     tab.click("Next round")
     expect tab.texts(css("#winner")) == ["Beloved wins"]
     expect tab.has_text(css("#verdict"), "More readers ticked Dune")
-    expect tab.texts(css(".votes")) == ["2", "1 1/2", "1 1/2", "1", "0"]
+    expect tab.texts(css(".votes")) == ["2", "1 and 1/2", "1 and 1/2", "1", "0"]
     expect tab.texts(css(".working"))
       == ["2 × 1", "3 × 1/2", "1 × 1 + 1 × 1/2", "1 × 1", "No ticks"]
     expect tab.texts(css(".shelf .cover-title")) == ["Emma", "Beloved"]
@@ -147,6 +147,13 @@ test "one and a half votes can't be taken for eleven halves" with test_tabs {
     expect tab.texts(css("#winner, #verdict"))
       == ["Dune wins", "3 readers ticked it, for 1 and 1/2 votes. Kim came next, with 1/2."]
     expect tab.texts(css(".book, .votes")) == ["Dune", "1 and 1/2", "Kim", "1/2"]
+
+    // Nor does the total run on from the sum, to a screen reader or on a phone.
+    expect tab.texts(css(".leader > *"))[1..4] == ["3 × 1/2", ", for a total of", "1 and 1/2"]
+    tab.resize(320, 800)
+    (total, sum) =
+      (tab.bounding_box(css(".leader .votes")), tab.bounding_box(css(".leader .working")))
+    expect sum.y >= total.y + total.height and total.x + total.width <= 320.0
   })
 }
 

@@ -1,8 +1,8 @@
 ol { display: grid; gap: 0.9rem; padding: 0; list-style: none }
-.standing { display: grid; grid-template-columns: minmax(0, 1fr) fit-content(45%) minmax(2.75rem, auto); align-items: baseline; gap: 0.25rem 0.75rem; margin: 0 }
+.standing { display: grid; grid-template-columns: minmax(0, 1fr) fit-content(45%) minmax(5.5rem, auto); align-items: baseline; gap: 0.25rem 2rem; margin: 0 }
 .book { font: 1.1rem / 1.25 var(--font-heading); overflow-wrap: anywhere }
 .leader .book { font-weight: 600 }
-.votes, .say { min-width: 2rem; text-align: end; white-space: nowrap; word-spacing: 0.15em }
+.votes, .say { min-width: 2rem; text-align: end; white-space: nowrap }
 .order { white-space: nowrap }
 .list > li { align-items: center }
 
@@ -15,6 +15,12 @@ svg { flex: none; width: 1.75rem; height: 1.75rem; rotate: -90deg; color: var(--
 .plate { fill: var(--border) }
 .slice { fill: none; stroke: currentColor; stroke-width: 200 }
 .mine { color: var(--gold) }
+
+/* A phone has no room for a sum between a title and its total, so that goes under the bar. */
+@media (max-width: 36rem) {
+  .standing { grid-template-columns: minmax(0, 1fr) auto }
+  .working { grid-column: 1 / -1; order: 1 }
+}
 
 @media (prefers-reduced-motion: no-preference) {
   .bar > span { transition: width 400ms }

@@ -28,6 +28,7 @@ pub view Race(
             <small class="order muted">"No. {standing.book + 1}"</small>
           </span>
           <small class="working muted">{standing.working()}</small>
+          <span class="sr-only">", for a total of "</span>
           <strong class="votes">{exactly(standing.votes)}</strong>
           <span class="bar" aria-hidden="true">
             for backer in standing.backers {

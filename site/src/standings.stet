@@ -33,14 +33,14 @@ fn backers_of(book: Int, ballots: [Set<Int>], chosen: [Int]) -> List<Backer> {
   backers.sorted_by(backer => backer.divisor)
 }
 
-// Writes votes as a fraction, such as "2 5/6". Rounded decimals could make a narrow win look like a
-// tie.
+// Writes votes as a fraction, such as "2 and 5/6". Rounded decimals could make a narrow win look
+// like a tie, and without the word, that figure could be seen or heard as 25/6.
 pub fn exactly(votes: Int) -> Text {
   (whole, rest) = (votes / whole_vote, votes % whole_vote)
   if rest == 0 { return "{whole}" }
   common = rest.gcd(whole_vote)
   fraction = "{rest / common}/{whole_vote / common}"
-  if whole == 0 { fraction } else { "{whole} {fraction}" }
+  if whole == 0 { fraction } else { "{whole} and {fraction}" }
 }
 
 fn in_words(votes: Int) -> Text {

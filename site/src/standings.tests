@@ -1,6 +1,6 @@
 expect exactly(0) == "0" and exactly(whole_vote * 3) == "3"
 expect exactly(whole_vote / 2 + whole_vote / 3) == "5/6"
-expect exactly(whole_vote * 2 + whole_vote / 24) == "2 1/24"
+expect exactly(whole_vote * 2 + whole_vote / 24) == "2 and 1/24"
 
 type Divisor = Int where 1 <= it <= 24
 
@@ -37,7 +37,7 @@ test "a verdict counts the books that tied" {
 
 test "a verdict explains why a book with more ticks lost" {
   text = verdict_after([0], [[0, 1], [0, 1], [0, 1], [2], [2]])
-  expect text.starts_with("2 readers ticked it, for 2 votes. Dune came next, with 1 1/2.")
+  expect text.starts_with("2 readers ticked it, for 2 votes. Dune came next, with 1 and 1/2.")
   expect text.contains("More readers ticked Dune, but their votes had shrunk")
 }
 
