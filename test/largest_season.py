@@ -62,9 +62,10 @@ def run_season(ballots):
         host.call(f"hosting/{step}", seen=host.call("seasons/one", id=season)["season"])
 
     for book in range(BOOKS):
-        about = {"author": "Anon", "pitch": "x" * 500}
-        readers[book % READERS].call("books/nominate", season_id=season, title=str(book), about=about)
-    ids = {int(it["book"]["title"]): it["book"]["id"] for it in host.call("books/list", season_id=season)}
+        # These names are as long as they may be, with two accents a letter to compare.
+        title, about = f"{book:03}" + "ệ" * 147, {"author": "ệ" * 100, "pitch": "x" * 500}
+        readers[book % READERS].call("books/nominate", season_id=season, title=title, about=about)
+    ids = {int(it["book"]["title"][:3]): it["book"]["id"] for it in host.call("books/list", season_id=season)}
     move_on("open_voting")
 
     def vote(reader, ballot):
@@ -111,7 +112,7 @@ def main():
         server.wait()
 
     chosen = recount(ballots)
-    assert [int(meeting["book"]["title"]) for meeting in program["meetings"]] == chosen
+    assert [int(meeting["book"]["title"][:3]) for meeting in program["meetings"]] == chosen
     assert [share["pleased"] for share in program["shares"]] == [len(it & set(chosen)) for it in ballots]
 
 
