@@ -20,6 +20,7 @@ How a season goes:
 - A season goes from nominating to voting to closed to published, a step at a time, and never back.
 - The books don't change once voting has opened, so everyone votes on the same list.
 - No nomination or change of author gives a season a second copy of a book. README.md says what makes two nominations the same book.
+- A new nomination goes to the end of its season's line, whatever the server's clock says.
 - A nomination never becomes another title, so no book takes over an earlier place in line.
 - Ballots are only filled in while voting is open. Once it has closed, none is added, changed or removed.
 - The number of meetings is fixed when voting closes, and from then on the season can't be deleted.

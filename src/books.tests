@@ -1,11 +1,13 @@
 import tasks
 import test_tabs { css }
-import server/scenarios { TestClient, wait }
+import server/scenarios { TestClient, kill, move_clock, power_loss, send_sigterm, start, wait }
 import ./account { joined, signed_in }
-import ./club { book_called, new_season, nomination }
+import ./club { book_called, close, new_season, nomination, seen_now, vote }
 import ./main { play }
 import ./people { reader }
 import ./spelling { Keystroke, Letter, typed }
+import ./hosting
+import ./program
 
 with scenarios
 
@@ -101,6 +103,34 @@ test "a season takes 200 books, and keeps them in the order of nomination" {
     for title in titles { host.send(nomination(id, title)) }
     expect host.send(Server.books.list(id)).map(it => Text(it.book.title)) == titles
     expect host.send(nomination(id, "Index")) fails e and e.message.contains("has 200 nominations")
+  })
+}
+
+type Ending = stopped | killed | power_cut
+
+test "a tie goes to the earlier nomination, even across a restart with the clock set back" {
+  (ending, step) = (each(Ending.stopped, Ending.killed, Ending.power_cut), each(-1h, -24h * 400))
+  play(() => {
+    id = new_season(signed_in("host"), 3)
+    titles: [Str] = ["Kim", "Emma", "Dune"]
+    for title in titles {
+      signed_in("host").send(nomination(id, title))
+      match ending {
+        :stopped => send_sigterm()
+        :killed => kill()
+        :power_cut => power_loss()
+      }
+
+      move_clock(step)
+      start([])
+    }
+
+    host = signed_in("host")
+    host.send(Server.hosting.open_voting(seen_now(host, id)))
+    vote(host, id, titles.reversed())
+    close(host, id)
+    program = host.send(Server.program.one(id)) else never
+    expect program.meetings.map(it => Text(it.book.title)) == ["Kim", "Emma", "Dune"]
   })
 }
 

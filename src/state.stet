@@ -47,7 +47,7 @@ pub type State {
   // By id.
   pub seasons: store.Table<Text, Season> = store.Table(),
 
-  // By season and id. A later id sorts after an earlier one, so they're in the order of nomination.
+  // By season and id. A rule below keeps a season's ids in the order of nomination.
   pub books: store.Table<(Text, Text), Book> = store.Table(),
 
   // By season and reader. Only access.stet can look inside one.
@@ -131,6 +131,9 @@ pub State is saved_state.Stored {
     )
     proved require kept_nominations
 
+    // Ties rest on this. It can't be proved, since no claim of `tx.new_id` says how its ids sort.
+    tx.guard_rule("a new nomination goes to the end of the line", adds_books_last(before, after))
+
     kept_single =
       tx.keeps_rule("a season never gains a second copy of a book", adds_no_double(before, after))
     proved require kept_single
@@ -183,6 +186,12 @@ fn respects_nominators(before: State, after: State, user_id: Str, rank: Int) -> 
       and book.nominator_id == user_id
       and (was is none or (was?.nominator_id == user_id and was?.title == book.title))
     none => was?.nominator_id == user_id or rank >= Role.host.rank()
+  })
+}
+
+fn adds_books_last(before: State, after: State) -> Bool {
+  after.books.all_changes(before.books, (key, was, _) => {
+    was is not none or before.books.keys_in(:under(key.0)).all(earlier => earlier < key)
   })
 }
 

@@ -87,6 +87,16 @@ test "a nomination is its reader's own, and keeps its title" {
   expect not is_allowed("bo", :nominating, db => db.books.remove(("spring", "1")))
 }
 
+test "a new nomination goes to the end of its own season's line" {
+  id = each("0", "15", "3")
+  expect may_put("bo", id, book("Kim", "bo")) == (id == "3")
+
+  var saved = State {}
+  set_season(edit saved, :nominating)
+  saved.books.put(("winter", "9"), book("Emma", "ann"))
+  expect is_allowed_from(saved, "bo", db => db.books.put(("spring", id), book("Kim", "bo")))
+}
+
 test "a season never gains a second copy of a book" {
   expect not may_put("bo", "3", book("EMMA!", "bo"))
   expect may_put("bo", "3", Book { ..book("Emma", "bo"), author: "Austen" })
