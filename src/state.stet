@@ -61,6 +61,16 @@ pub State is store.Tables
 
 pub fn State.stage_of(self, season_id: Str) -> Stage? { @seasons.get(season_id)?.stage }
 
+// What's on a saved ballot. It never runs, so only claims can use it.
+pub spec fn State.ballot_of(self, season_id: Str, reader_id: Str) -> Ballot? {
+  stored = try @ballots.row((season_id, reader_id))
+  stored.read(private_rows.read_as(stored.owner))
+}
+
+pub spec fn State.has_ticked(self, season_id: Str, reader_id: Str, book_id: Str) -> Bool {
+  @ballot_of(season_id, reader_id) is some(ballot) and ballot.ticks.has(book_id)
+}
+
 // Finds another nomination of `book`, in the same season as `key`.
 pub fn State.double_of(self, key: (Text, Text), book: Book) -> Book? {
   claim (result is none) == every other_key: (Text, Text) {

@@ -20,6 +20,30 @@ export mutation set_tick(
   season_id: Text,
   is_ticked: Bool,
 ) {
+  // A reader may tick or untick any of a season's books, just as long as its voting is open.
+  claim succeeds
+    == (user.role >= Role.reader.rank()
+      and (old db).seasons.row(season_id)?.stage is some(:voting)
+      and (old db).books.row((season_id, book_id)) is not none)
+
+  // The tick is saved as it was made, and the reader's other ticks stay.
+  claim if succeeds {
+    db.ballot_of(season_id, user.id) is some(ballot)
+      and ballot.ticks.count(id => id == book_id) == if is_ticked { 1 } else { 0 }
+  }
+
+  claim if ((old db).ballots.row((season_id, user.id))?.owner else user.id) == user.id {
+    every other_id: Text {
+      other_id == book_id
+        or db.has_ticked(season_id, user.id, other_id)
+          == (old db).has_ticked(season_id, user.id, other_id)
+    }
+  }
+
+  // Nothing else changes, not even their ballot in another season.
+  claim db.ballots.differs_only_at(old db.ballots, (season_id, user.id))
+  claim identical(db, State { ..old db, ballots: db.ballots })
+
   match access.season(db, user, season_id).stage {
     :nominating => fail calls.invalid("Voting hasn't opened yet.")
     :voting => {}
