@@ -23,6 +23,8 @@ How a season goes:
 - A new nomination goes to the end of its season's line, whatever the server's clock says.
 - A nomination never becomes another title, so no book takes over an earlier place in line.
 - Ballots are only filled in while voting is open. Once it has closed, none is added, changed or removed.
+- A tick names a book of its own season, and every book and ballot belongs to a season. The server won't start on data from another build that breaks this.
+- Ticking or unticking a book changes just that tick.
 - The number of meetings is fixed when voting closes, and from then on the season can't be deleted.
 
 How books are chosen:

@@ -17,8 +17,8 @@ import ./people
 import ./routes
 import ./state { database }
 
-// No other code can look inside a saved ballot.
-claim never uses private_rows.read_as except [access.read_ballot]
+// No other code can look inside a saved ballot. The invariants return nothing of what they see.
+claim never uses private_rows.read_as except [access.read_ballot, state.State.invariants]
 
 fn main() {
   system.private_file_modes()  // so that this machine's other users can't read what it saves

@@ -61,14 +61,39 @@ pub State is store.Tables
 
 pub fn State.stage_of(self, season_id: Str) -> Stage? { @seasons.get(season_id)?.stage }
 
+fn State.has_opened_voting(self, season_id: Str) -> Bool {
+  @stage_of(season_id) is some(:voting | :closed | :published)
+}
+
 // What's on a saved ballot. It never runs, so only claims can use it.
-pub spec fn State.ballot_of(self, season_id: Str, reader_id: Str) -> Ballot? {
+pub spec fn State.ballot_of(self, season_id: Text, reader_id: Text) -> Ballot? {
   stored = try @ballots.row((season_id, reader_id))
   stored.read(private_rows.read_as(stored.owner))
 }
 
-pub spec fn State.has_ticked(self, season_id: Str, reader_id: Str, book_id: Str) -> Bool {
+pub spec fn State.has_ticked(self, season_id: Text, reader_id: Text, book_id: Text) -> Bool {
   @ballot_of(season_id, reader_id) is some(ballot) and ballot.ticks.has(book_id)
+}
+
+// What the count takes for granted. A closed season can't be changed or deleted, so if this were
+// ever false of one, nobody could mend it.
+pub spec fn State.is_valid(self) -> Bool { @has_valid_ballots() and @has_valid_books() }
+
+pub proof fn new_club_is_valid() { claim State {}.is_valid() }
+
+spec fn State.has_valid_ballots(self) -> Bool {
+  every key: (Text, Text) {
+    if @ballots.row(key) is some(stored) {
+      stored.owner == key.1
+        and @has_opened_voting(key.0)
+        and @ballot_of(key.0, key.1) is some(ballot)
+        and every book_id in ballot.ticks { @books.row((key.0, book_id)) is not none }
+    }
+  }
+}
+
+spec fn State.has_valid_books(self) -> Bool {
+  every key: (Text, Text) { @books.row(key) is none or @seasons.row(key.0) is not none }
 }
 
 // Finds another nomination of `book`, in the same season as `key`.
@@ -157,6 +182,45 @@ pub State is saved_state.Stored {
       respects_voters(before, after, tx.user_id, tx.role),
     )
     proved require kept_voters
+
+    if not tx.skips_proof {
+      proved require if before.is_valid() { after.is_valid() }
+    }
+  }
+
+  // This runs after every change too, and at a start, on all the rows that another build saved.
+  fn invariants(before: State, after: State, edit checks: saved_state.Checks) {
+    State { names: _, seasons, books, ballots, plans: _ } = after
+
+    ticks_name_books = ballots.all_changes(before.ballots, (key, _, now) => {
+      stored = now else return true
+      stored.read(private_rows.read_as(stored.owner)) is some(ballot)
+        and ballot.ticks.all(book_id => books.has((key.0, book_id)))
+    })
+
+    checks.guard_rule("a tick names a book of its own season", ticks_name_books)
+
+    ballots_belong = ballots.all_changes(before.ballots, (key, _, now) => {
+      now is none or (now?.owner == key.1 and after.has_opened_voting(key.0))
+    })
+
+    checks.guard_rule("a ballot belongs to its reader, and to a vote", ballots_belong)
+
+    books_belong = books.all_changes(before.books, (key, _, now) => {
+      if now is none { not after.has_opened_voting(key.0) } else { seasons.has(key.0) }
+    })
+
+    checks.guard_rule("a book belongs to a season, and stays for its vote", books_belong)
+
+    leaves_no_strays = seasons.all_changes(before.seasons, (id, _, now) => {
+      (now is not none or books.count_under(id) == 0)
+        and (after.has_opened_voting(id) or ballots.count_under(id) == 0)
+    })
+
+    checks.guard_rule("a season leaves no books or ballots behind", leaves_no_strays)
+
+    proved require if before.is_valid() and checks.have_passed() { after.has_valid_ballots() }
+    proved require if before.is_valid() and checks.have_passed() { after.has_valid_books() }
   }
 }
 
@@ -177,9 +241,11 @@ fn keeps_length(before: State, after: State) -> Bool {
 }
 
 fn has_enough_books(before: State, after: State) -> Bool {
-  after.seasons.all_changes(before.seasons, (id, _, now) => {
+  after.seasons.all_changes(before.seasons, (id, was, now) => {
     season = now else return true
-    season.stage is not :voting or after.books.count_under(id) >= season.meetings
+    season.stage is :nominating
+      or after.books.count_under(id) >= season.meetings
+      or (season.stage.is_voting_over() and was?.meetings == season.meetings)
   })
 }
 

@@ -1,5 +1,6 @@
 // These tests break each rule in `State.rules` on purpose. The mutations never do, so nothing else
-// would notice if a rule were weakened or removed.
+// would notice if a rule were weakened or removed. Where a rule and an invariant overlap, a test
+// names the one that it's about, so that the other can't stand in for it.
 
 table role_of(user_id: Str) -> Role {
   "host"     => :host
@@ -19,23 +20,44 @@ fn set_ballot(edit db: State, reader_id: Str, owner: Str, book_id: Str) {
   db.ballots.put(("spring", reader_id), Private(owner, Ballot { ticks: [book_id] }))
 }
 
-// Returns whether the rules let someone make this edit, in a season that's at this stage. Ann has
-// nominated both of its books, and has a ballot.
-fn is_allowed(user_id: Str, stage: Stage, make_edit: fn(edit State)) -> Bool {
-  var before = State {}
-  set_season(edit before, stage)
-  before.books.put(("spring", "1"), book("Emma", "ann"))
-  before.books.put(("spring", "2"), book("Dune", "ann"))
-  set_ballot(edit before, "ann", "ann", "1")
-  is_allowed_from(before, user_id, make_edit)
+fn call_off(edit db: State) {
+  db.seasons.remove("spring")
+  _ = db.books.remove_range(:under("spring"))
+  _ = db.ballots.remove_range(:under("spring"))
 }
 
-fn is_allowed_from(before: State, user_id: Str, make_edit: fn(edit State)) -> Bool {
+// Ann has nominated both of this season's books, and has a ballot if voting has opened. Another
+// season has a book too.
+fn club_at(stage: Stage) -> State {
+  var db = State {}
+  set_season(edit db, stage)
+  db.books.put(("spring", "1"), book("Emma", "ann"))
+  db.books.put(("spring", "2"), book("Dune", "ann"))
+  if stage is not :nominating { set_ballot(edit db, "ann", "ann", "1") }
+  db.seasons.put("winter", Season { name: "Winter", meetings: 1 })
+  db.books.put(("winter", "9"), book("Walden", "ann"))
+  db
+}
+
+// Returns the first rule that someone would break by making this edit.
+fn broken_rule(before: State, user_id: Str, make_edit: fn(edit State)) -> Text? {
   var after = copy before
   var tx = saved_state.fake_tx(user_id, Moment.epoch(), role_of(user_id).rank())
   make_edit(edit after)
   saved_state.run_rules(before, after, edit tx)
-  tx.broken_rule is none
+  tx.broken_rule.map(rule => "{rule}")
+}
+
+fn only_if(is_broken: Bool, rule: Str) -> Text? {
+  if is_broken { rule } else { none }
+}
+
+fn is_allowed(user_id: Str, stage: Stage, make_edit: fn(edit State)) -> Bool {
+  is_allowed_from(club_at(stage), user_id, make_edit)
+}
+
+fn is_allowed_from(before: State, user_id: Str, make_edit: fn(edit State)) -> Bool {
+  broken_rule(before, user_id, make_edit) is none
 }
 
 test "only a host can set someone else's name" {
@@ -50,7 +72,9 @@ test "only a host runs a season" {
 }
 
 test "a season only moves forward, a step at a time" (from: Stage, to: Stage) {
-  expect is_allowed("host", from, db => set_season(edit db, to)) == (0 <= Int(to) - Int(from) <= 1)
+  is_a_step = 0 <= Int(to) - Int(from) <= 1
+  expect broken_rule(club_at(from), "host", db => set_season(edit db, to))
+    == only_if(not is_a_step, "a season only moves forward, a step at a time")
 
   added = Season { name: "Fall", meetings: 1, stage: to }
   expect is_allowed("host", from, db => db.seasons.put("fall", added)) == (to is :nominating)
@@ -59,18 +83,21 @@ test "a season only moves forward, a step at a time" (from: Stage, to: Stage) {
 test "a season and its length are fixed once voting closes" (stage: Stage) {
   is_open = stage is :nominating | :voting
   expect is_allowed("host", stage, db => set_season(edit db, stage, meetings: 1)) == is_open
-  expect is_allowed("host", stage, db => db.seasons.remove("spring")) == is_open
+  expect broken_rule(club_at(stage), "host", call_off)
+    == only_if(not is_open, "a season and its length are fixed once voting closes")
 }
 
 test "a vote has a book for every meeting" {
   stage = each(Stage.nominating, Stage.voting)
   expect not is_allowed("host", stage, db => set_season(edit db, :voting, meetings: 3))
+  expect not is_allowed("host", :voting, db => set_season(edit db, :closed, meetings: 3))
 }
 
 test "the books are fixed once voting opens" (stage: Stage) {
   is_open = stage is :nominating
   expect is_allowed("bo", stage, db => db.books.put(("spring", "3"), book("Kim", "bo"))) == is_open
-  expect is_allowed(each("ann", "host"), stage, db => db.books.remove(("spring", "1"))) == is_open
+  expect broken_rule(club_at(stage), each("ann", "host"), db => db.books.remove(("spring", "1")))
+    == only_if(not is_open, "the books are fixed once voting opens")
 }
 
 fn may_put(user_id: Str, id: Str, row: Book) -> Bool {
@@ -90,11 +117,6 @@ test "a nomination is its reader's own, and keeps its title" {
 test "a new nomination goes to the end of its own season's line" {
   id = each("0", "15", "3")
   expect may_put("bo", id, book("Kim", "bo")) == (id == "3")
-
-  var saved = State {}
-  set_season(edit saved, :nominating)
-  saved.books.put(("winter", "9"), book("Emma", "ann"))
-  expect is_allowed_from(saved, "bo", db => db.books.put(("spring", id), book("Kim", "bo")))
 }
 
 test "a season never gains a second copy of a book" {
@@ -123,13 +145,42 @@ test "a change of author can't make a double, but one that's already saved can b
 
 test "ballots only change while voting is open" (stage: Stage) {
   who = each("ann", "bo", "host")
-  expect is_allowed(who, stage, db => set_ballot(edit db, who, who, "2")) == (stage is :voting)
+  expect broken_rule(club_at(stage), who, db => set_ballot(edit db, who, who, "2"))
+    == only_if(stage is not :voting, "ballots only change while voting is open")
+}
+
+fn broken_in_vote(user_id: Str, make_edit: fn(edit State)) -> Text? {
+  broken_rule(club_at(:voting), user_id, make_edit)
 }
 
 test "only its reader fills in a ballot" {
-  who = each("bo", "host")
-  expect not is_allowed(who, :voting, db => set_ballot(edit db, "ann", who, "2"))
-  expect not is_allowed(who, :voting, db => set_ballot(edit db, who, "ann", "2"))
+  (who, rule) = (each("bo", "host"), "only its reader fills in a ballot")
+  expect broken_in_vote(who, db => set_ballot(edit db, "ann", who, "2")) == rule
+  expect broken_in_vote(who, db => set_ballot(edit db, who, "ann", "2")) == rule
   expect not is_allowed(who, :voting, db => db.ballots.remove(("spring", "ann")))
   expect not is_allowed("newcomer", :voting, db => set_ballot(edit db, "newcomer", "newcomer", "2"))
+}
+
+// ## Invariants
+// No change gets past the rules to the other two, but the proof of `is_valid` needs them all.
+
+test "a tick names a book of its own season" {
+  book_id = each("2", "3", "9")
+  ballot = Private("bo", Ballot { ticks: ["1", book_id] })
+  expect broken_in_vote("bo", db => db.ballots.put(("spring", "bo"), ballot))
+    == only_if(book_id != "2", "a tick names a book of its own season")
+}
+
+test "a season leaves no books or ballots behind" {
+  leaves_books = each(true, false)
+  broken = broken_in_vote("host", db => {
+    db.seasons.remove("spring")
+    if leaves_books {
+      _ = db.ballots.remove_range(:under("spring"))
+    } else {
+      _ = db.books.remove_range(:under("spring"))
+    }
+  })
+
+  expect broken == "a season leaves no books or ballots behind"
 }

@@ -32,7 +32,7 @@ export mutation set_tick(
       and ballot.ticks.count(id => id == book_id) == if is_ticked { 1 } else { 0 }
   }
 
-  claim if ((old db).ballots.row((season_id, user.id))?.owner else user.id) == user.id {
+  claim if (old db).is_valid() {
     every other_id: Text {
       other_id == book_id
         or db.has_ticked(season_id, user.id, other_id)
