@@ -39,8 +39,13 @@ pub fn may_see_program(user: User, saved: Season) -> Bool {
 
 // A season's books with their ids, in the order of nomination.
 pub fn books(db: State, user: User, season_id: Str) -> List<(Text, Book)> {
+  claim if succeeds { result.map(row => row.0) == db.book_ids(season_id) }
+  claim if succeeds {
+    every (id, saved) in result { db.books.row((season_id, id)) == saved }
+  }
+
   _ = season(db, user, season_id)
-  db.books.all().under(season_id).map(row => (row.key().1, row.value()))
+  state.ids_in(db.books, season_id).map(id => (id, db.books.get((season_id, id)) else never))
 }
 
 pub type BookAction = update | withdraw
@@ -91,5 +96,5 @@ pub fn own_ballot(db: State, user: User, season_id: Str) -> Ballot? {
 // The ids of those who have a ballot. Every reader may know this much at any time.
 pub fn voters(db: State, user: User, season_id: Str) -> List<Text> {
   _ = season(db, user, season_id)
-  db.ballots.all().under(season_id).keys().map(key => key.1)
+  state.ids_in(db.ballots, season_id)
 }

@@ -65,6 +65,29 @@ fn State.has_opened_voting(self, season_id: Str) -> Bool {
   @stage_of(season_id) is some(:voting | :closed | :published)
 }
 
+// The ids of a season's books, in the order of nomination.
+pub spec fn State.book_ids(self, season_id: Text) -> [Text] { ids_under(@books, season_id) }
+
+pub spec fn State.voter_ids(self, season_id: Text) -> [Text] { ids_under(@ballots, season_id) }
+
+spec fn ids_under<V: Copy + Owned>(rows: store.Table<(Text, Text), V>, season_id: Text) -> [Text] {
+  opaque
+
+  claim every id: Text { result.has(id) == (rows.row((season_id, id)) is not none) }
+  claim result.strictly_sorted((a, b) => a < b)
+
+  rows.entries().filter(entry => entry.0.0 == season_id).map(entry => entry.0.1)
+}
+
+// The ids of a season's rows in this table, in order.
+pub fn ids_in<V: Copy + Owned>(rows: store.Table<(Text, Text), V>, season_id: Str) -> List<Text> {
+  claim result == ids_under(rows, season_id)
+
+  ids = rows.keys_in(:under(season_id)).map(key => key.1)
+  proof same_members_sorted(ids, ids_under(rows, season_id), (a, b) => a < b)
+  ids
+}
+
 // What's on a saved ballot. It never runs, so only claims can use it.
 pub spec fn State.ballot_of(self, season_id: Text, reader_id: Text) -> Ballot? {
   stored = try @ballots.row((season_id, reader_id))
