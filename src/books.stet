@@ -3,6 +3,7 @@ import calls { Edit, Seen }
 import server/backend { Tx, User }
 import ./access
 import ./account
+import ./roles { Role }
 import ./state { Author, PageCount, Pitch, State, Title }
 
 // A longer ballot couldn't be read, and every reader's page works through all of it.
@@ -18,11 +19,29 @@ fn Book.new(id: Str, saved: state.Book) -> Book {
   Book { id, title: saved.title, about }
 }
 
+// Whether this is the saved book at that place in the order of nomination, from 0.
+pub spec fn Book.is_at(self, place: Int, db: State, season_id: Text) -> Bool {
+  db.book_ids(season_id).get(place) == @id
+    and db.books.row((season_id, @id)) is some(saved)
+    and @title == saved.title
+    and @about.author == saved.author
+}
+
 // `number` is the book's place in the order of nomination, from 1.
 pub data Nomination { book: Book, number: Int, nominator: Text, may_edit: Bool, may_withdraw: Bool }
 
 // Gives the earliest first.
 export query list(user: User, db: State, season_id: Text) -> List<Nomination> {
+  claim succeeds == (user.role >= Role.reader.rank() and db.seasons.row(season_id) is not none)
+
+  // The count and the page know a book by its place in this list.
+  claim if succeeds { result.size == db.book_ids(season_id).size }
+  claim if succeeds {
+    every place in 0..result.size {
+      result[place].number == place + 1 and result[place].book.is_at(place, db, season_id)
+    }
+  }
+
   is_open = access.season(db, user, season_id).stage is :nominating
   var nominations = List<Nomination>()
   for place, (id, saved) in access.books(db, user, season_id) {

@@ -5,6 +5,7 @@ import ./access
 import ./books { Book }
 import ./plans { Plan }
 import ./results { OpenBallot }
+import ./roles { Role }
 import ./state { State }
 
 // `fans` is how many readers ticked the book.
@@ -20,8 +21,43 @@ pub data Program {
   shares: List<Share>,
 }
 
-// This is none until the user may see it.
+// How many of these meetings have a book that's ticked on the reader's saved ballot.
+spec fn picks_ticked(meetings: [Meeting], db: State, season_id: Text, reader_id: Text) -> Int {
+  meetings.count(meeting => db.has_ticked(season_id, reader_id, meeting.book.id))
+}
+
 export query one(user: User, db: State, season_id: Text) -> Program? {
+  // Hosts get it once voting has closed, and the other readers once it's published.
+  spec stage = db.seasons.row(season_id)?.stage
+  claim succeeds == (user.role >= Role.reader.rank() and stage is not none)
+  claim if succeeds {
+    (result is not none)
+      == (stage is some(:published) or (stage is some(:closed) and user.role >= Role.host.rank()))
+  }
+
+  // The meetings take the count's winners, in order.
+  claim if succeeds and result is some(program) {
+    results.outcome(user, db, season_id) is some(counted)
+      and program.meetings.size == counted.winners.size
+      and every round in 0..counted.winners.size {
+        program.meetings[round].number == round + 1
+          and program.meetings[round].book.is_at(counted.winners[round], db, season_id)
+      }
+  }
+
+  // Everyone who voted is listed once, with the number of the program's books that they ticked.
+  claim if succeeds and result is some(program) {
+    is_permutation(program.shares.map(share => share.ballot.reader_id), db.voter_ids(season_id))
+  }
+
+  claim if succeeds and result is some(program) {
+    every share in program.shares {
+      share.pleased == picks_ticked(program.meetings, db, season_id, share.ballot.reader_id)
+        and share.ballot.name == (db.names.row(share.ballot.reader_id) else "")
+        and share.ballot.is_mine == (share.ballot.reader_id == user.id)
+    }
+  }
+
   season = access.season(db, user, season_id)
   if not access.may_see_program(user, season) { return none }
 
@@ -37,12 +73,37 @@ export query one(user: User, db: State, season_id: Text) -> Program? {
     })
   }
 
+  prove every ballot in outcome.ballots {
+    tally.pleased_by(ballot.ticks, outcome.winners)
+      == picks_ticked(meetings, db, season_id, ballot.reader_id)
+  } by {
+    counts_agree(ballot, outcome.winners, meetings, db, season_id)
+  }
+
   Program {
     season_id,
     is_published: season.stage is :published,
     meetings,
     shares: outcome.ballots.map(ballot => Share(ballot, outcome.winners)),
   }
+}
+
+// Counting a reader's picks by their places gives the same as counting them by their ids.
+proof fn counts_agree(
+  ballot: OpenBallot,
+  winners: [Int],
+  meetings: [Meeting],
+  db: State,
+  season_id: Text,
+) {
+  require meetings.size == winners.size
+  require every round in 0..winners.size {
+    ballot.ticks.has(winners[round])
+      == db.has_ticked(season_id, ballot.reader_id, meetings[round].book.id)
+  }
+
+  claim tally.pleased_by(ballot.ticks, winners)
+    == picks_ticked(meetings, db, season_id, ballot.reader_id)
 }
 
 fn Share.new(ballot: OpenBallot, winners: [Int]) -> Share {
@@ -58,6 +119,14 @@ pub data Shelf { season_id: Text, meetings: List<Meeting>, pleased_me: Int? }
 
 // What the first screen shows of each published season.
 export query shelves(user: User, db: State) -> List<Shelf> {
+  claim if succeeds {
+    every shelf in result {
+      db.seasons.row(shelf.season_id)?.stage is some(:published)
+        and (shelf.pleased_me is none
+          or shelf.pleased_me == picks_ticked(shelf.meetings, db, shelf.season_id, user.id))
+    }
+  }
+
   var found = List<Shelf>()
   for (season_id, season) in access.seasons(db, user) {
     if season.stage is not :published { continue }
