@@ -14,11 +14,17 @@ import server/private_rows
 import server/saved_state
 import ./access
 import ./people
+import ./privacy  // so that it's proved
 import ./routes
 import ./state { database }
+import ./voting
+import ./results
 
 // No other code can look inside a saved ballot. The invariants return nothing of what they see.
 claim never uses private_rows.read_as except [access.read_ballot, state.State.invariants]
+
+// A new export can only get at a ballot through these, which privacy.stet has proofs about.
+claim never uses access.read_ballot except [voting.my_ticks, voting.set_tick, results.outcome]
 
 fn main() {
   system.private_file_modes()  // so that this machine's other users can't read what it saves

@@ -2,13 +2,16 @@
 import calls { Edit }
 import time
 import server/backend { Now, Staff }
+import server/store
 import ./access
 import ./state { Place, State }
 
 pub data Plan { date: time.Date? = none, starts: time.TimeOfDay? = none, place: Place = "" }
 
-pub fn for_meeting(db: State, season_id: Str, number: Int) -> Plan {
-  saved = db.plans.get((season_id, number)) else return Plan {}
+pub type SavedPlans = store.Table<(Text, Int), state.Plan>
+
+pub fn for_meeting(saved_plans: SavedPlans, season_id: Str, number: Int) -> Plan {
+  saved = saved_plans.get((season_id, number)) else return Plan {}
   Plan { date: saved.date, starts: saved.starts, place: saved.place }
 }
 
@@ -29,7 +32,7 @@ export mutation arrange(
     fail calls.not_found("The season has no such meeting.")
   }
 
-  current = for_meeting(db, season_id, number)
+  current = for_meeting(db.plans, season_id, number)
   plan = change.over(current)
   if plan.date is some(date) and plan.date != current.date and is_over_everywhere(date, now) {
     fail calls.invalid("That day has already passed.", field: "date")

@@ -2,9 +2,9 @@
 import server/backend { User }
 import ../share/tally
 import ./access
-import ./books { Book }
-import ./plans { Plan }
-import ./results { OpenBallot }
+import ./books { Book, Nomination }
+import ./plans { Plan, SavedPlans }
+import ./results { OpenBallot, Outcome }
 import ./roles { Role }
 import ./state { State }
 
@@ -62,17 +62,7 @@ export query one(user: User, db: State, season_id: Text) -> Program? {
   if not access.may_see_program(user, season) { return none }
 
   outcome = try results.outcome(user, db, season_id)
-  nominations = books.list(user, db, season_id)
-  var meetings = List<Meeting>()
-  for round, winner in outcome.winners {
-    meetings.push(Meeting {
-      number: round + 1,
-      book: nominations[winner].book,
-      fans: outcome.ballots.count(ballot => ballot.ticks.has(winner)),
-      plan: plans.for_meeting(db, season_id, round + 1),
-    })
-  }
-
+  meetings = meetings_of(outcome, books.list(user, db, season_id), db.plans, season_id)
   prove every ballot in outcome.ballots {
     tally.pleased_by(ballot.ticks, outcome.winners)
       == picks_ticked(meetings, db, season_id, ballot.reader_id)
@@ -86,6 +76,32 @@ export query one(user: User, db: State, season_id: Text) -> Program? {
     meetings,
     shares: outcome.ballots.map(ballot => Share(ballot, outcome.winners)),
   }
+}
+
+// This isn't given the State, so the proofs in privacy.stet needn't look inside it.
+fn meetings_of(
+  outcome: Outcome,
+  nominations: [Nomination],
+  saved_plans: SavedPlans,
+  season_id: Str,
+) -> List<Meeting> {
+  claim result.size == outcome.winners.size
+  claim every round in 0..result.size {
+    result[round].number == round + 1
+      and nominations.get(outcome.winners[round])?.book == result[round].book
+  }
+
+  var meetings = List<Meeting>()
+  for round, winner in outcome.winners {
+    meetings.push(Meeting {
+      number: round + 1,
+      book: nominations[winner].book,
+      fans: outcome.ballots.count(ballot => ballot.ticks.has(winner)),
+      plan: plans.for_meeting(saved_plans, season_id, round + 1),
+    })
+  }
+
+  meetings
 }
 
 // Counting a reader's picks by their places gives the same as counting them by their ids.
@@ -127,13 +143,15 @@ export query shelves(user: User, db: State) -> List<Shelf> {
     }
   }
 
-  var found = List<Shelf>()
-  for (season_id, season) in access.seasons(db, user) {
-    if season.stage is not :published { continue }
-    program = one(user, db, season_id) else panic("every reader may see a published season")
-    pleased_me = program.shares.first_where(share => share.ballot.is_mine)?.pleased
-    found.push(Shelf { season_id, meetings: program.meetings, pleased_me })
-  }
+  access.seasons(db, user)
+    .filter(((_, season)) => season.stage is :published)
+    .map(((season_id, _)) => Shelf(user, db, season_id))
+}
 
-  found
+// `one` never refuses a reader a published season. Saying so here lets a proof follow the `map`.
+fn Shelf.new(user: User, db: State, season_id: Str) -> Shelf {
+  program = (one(user, db, season_id) catch _ { none })
+    else panic("every reader may see a published season")
+  pleased_me = program.shares.first_where(share => share.ballot.is_mine)?.pleased
+  Shelf { season_id, meetings: program.meetings, pleased_me }
 }

@@ -1,6 +1,7 @@
 // What a vote came to, once it has closed.
 import unicode
 import server/backend { User }
+import ../share/season { MeetingCount }
 import ../share/tally
 import ./access
 import ./account
@@ -54,11 +55,39 @@ export query outcome(user: User, db: State, season_id: Text) -> Outcome? {
   if not season.stage.is_voting_over() { return none }
 
   book_ids = access.books(db, user, season_id).map(row => row.0)
+  cast =
+    access.voters(db, user, season_id).map(reader_id => cast_ballot(db, user, season_id, reader_id))
+  count(season.meetings, book_ids, cast)
+}
+
+// A saved ballot and its reader. `ticks` has books' ids.
+data CastBallot { reader_id: Text, name: Text, is_mine: Bool, ticks: List<Text> }
+
+fn cast_ballot(db: State, user: User, season_id: Str, reader_id: Str) -> CastBallot {
+  claim result.reader_id == reader_id and result.is_mine == (reader_id == user.id)
+  claim result.name == (db.names.row(reader_id) else "")
+  claim db.ballot_of(season_id, reader_id) is some(saved) and result.ticks == saved.ticks
+
+  ballot = access.read_ballot(db, user, season_id, reader_id) else panic("voting has closed")
+  name = account.name_of(db, reader_id)
+  CastBallot { reader_id, name, is_mine: reader_id == user.id, ticks: ballot.ticks }
+}
+
+// This isn't given the State, so the proofs in privacy.stet needn't look inside it.
+fn count(meetings: MeetingCount, book_ids: [Text], cast: [CastBallot]) -> Outcome {
+  proved require book_ids.all_distinct(id => id)
+  claim is_permutation(result.ballots.map(it => it.reader_id), cast.map(it => it.reader_id))
+  claim every opened in result.ballots {
+    any ballot in cast { opens_as(ballot, opened, book_ids) }
+  }
+
+  claim result.winners == tally.choose(meetings, book_ids.size, result.ballots.map(it => it.ticks))
+
   places = places_of(book_ids)
-  ballots = access.voters(db, user, season_id)
-    .map(reader_id => open_ballot(db, user, season_id, reader_id, places))
+  ballots = cast
+    .map(ballot => open_ballot(ballot, places))
     .sorted_by(ballot => unicode.name_key(ballot.name))
-  winners = tally.choose(season.meetings, book_ids.size, ballots.map(ballot => ballot.ticks))
+  winners = tally.choose(meetings, book_ids.size, ballots.map(ballot => ballot.ticks))
   Outcome { winners, ballots }
 }
 
@@ -76,38 +105,24 @@ fn places_of(ids: [Text]) -> Map<Text, Int> {
   places
 }
 
-spec fn is_ready_to_open(
-  db: State,
-  user: User,
-  season_id: Text,
-  reader_id: Text,
-  places: Map<Text, Int>,
-) -> Bool {
-  user.role >= Role.reader.rank()
-    and db.seasons.row(season_id)?.stage is some(:closed | :published)
-    and db.ballots.row((season_id, reader_id)) is not none
-    and are_places_of(places, db.book_ids(season_id))
+spec fn opens_as(ballot: CastBallot, opened: OpenBallot, book_ids: [Text]) -> Bool {
+  opened.reader_id == ballot.reader_id
+    and opened.name == ballot.name
+    and opened.is_mine == ballot.is_mine
+    and every place: Int {
+      opened.ticks.has(place) == (0 <= place < book_ids.size and ballot.ticks.has(book_ids[place]))
+    }
 }
 
-fn open_ballot(
-  db: State,
-  user: User,
-  season_id: Str,
-  reader_id: Str,
-  places: Map<Text, Int>,
-) -> OpenBallot {
-  proved require is_ready_to_open(db, user, season_id, reader_id, places)
-  claim result.reader_id == reader_id and result.is_mine == (reader_id == user.id)
-  claim is_as_saved(result, db, season_id, db.book_ids(season_id))
-
-  ballot = access.read_ballot(db, user, season_id, reader_id) else panic("voting has closed")
-  ticks = ballot.ticks.map(id => places.get(id) else panic("a ticked book can't be withdrawn"))
-  OpenBallot {
-    reader_id,
-    name: account.name_of(db, reader_id),
-    is_mine: reader_id == user.id,
-    ticks: Set.of(ticks),
+fn open_ballot(ballot: CastBallot, places: Map<Text, Int>) -> OpenBallot {
+  claim result.reader_id == ballot.reader_id
+  claim every ids: List<Text> {
+    if are_places_of(places, ids) { opens_as(ballot, result, ids) }
   }
+
+  CastBallot { reader_id, name, is_mine, ticks } = ballot
+  ticked = ticks.map(id => places.get(id) else panic("a tick names a book of its own season"))
+  OpenBallot { reader_id, name, is_mine, ticks: Set.of(ticked) }
 }
 
 // No saved ballot can make a closed season unreadable. Nothing calls this, but it's proved.
@@ -118,8 +133,11 @@ pub fn every_ballot_opens(
   reader_id: Text,
   places: Map<Text, Int>,
 ) {
-  proved require db.is_valid() and is_ready_to_open(db, user, season_id, reader_id, places)
+  proved require db.is_valid() and user.role >= Role.reader.rank()
+  proved require db.seasons.row(season_id)?.stage is some(:closed | :published)
+  proved require db.voter_ids(season_id).has(reader_id)
+    and are_places_of(places, db.book_ids(season_id))
   claim never panics
 
-  _ = open_ballot(db, user, season_id, reader_id, places)
+  _ = open_ballot(cast_ballot(db, user, season_id, reader_id), places)
 }

@@ -1,6 +1,7 @@
 // A reader's own ballot, and who else has one.
 import calls
 import server/backend { User }
+import server/members { Member }
 import server/private_rows { Private }
 import ./access
 import ./account
@@ -65,16 +66,15 @@ pub data Turnout { voted: List<Text> = [], awaited: List<Text> = [] }
 
 // The names of those who have begun a ballot, and of the readers who haven't.
 export query turnout(user: User, season_id: Text) -> Turnout {
-  voters = access.voters(database.state(), user, season_id)
-  var names = Turnout {}
-  for member in database.members().list().items {
-    name = account.name_of(database.state(), member.id)
-    if voters.has(member.id) {
-      names.voted.push(name)
-    } else if member.role >= Role.reader.rank() and not member.disabled {
-      names.awaited.push(name)
-    }
-  }
+  Turnout(user, database.state(), database.members().list().items, season_id)
+}
 
-  names
+// privacy.stet can only make its proof about this, so keep the query's logic here.
+pub fn Turnout.new(user: User, db: State, everyone: [Member], season_id: Str) -> Turnout {
+  voters = access.voters(db, user, season_id)
+  readers = everyone.filter(member => member.role >= Role.reader.rank() and not member.disabled)
+  Turnout {
+    voted: everyone.filter(it => voters.has(it.id)).map(it => account.name_of(db, it.id)),
+    awaited: readers.filter(it => not voters.has(it.id)).map(it => account.name_of(db, it.id)),
+  }
 }

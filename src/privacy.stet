@@ -1,0 +1,131 @@
+// Proves that nobody can tell what's on someone else's ballot until its voting closes. Each proof
+// makes one call in two clubs that differ only in that ballot's ticks, and compares the answers.
+// Nothing calls this code, and `stet prove` proves it.
+import server/backend { User }
+import server/members { Member }
+import server/private_rows { Private }
+import ./account
+import ./books
+import ./program
+import ./results
+import ./seasons
+import ./state { Ballot, State }
+import ./voting
+
+// What a reader might have ticked instead.
+pub data Secret { season_id: Text, reader_id: Text, ballot: Ballot }
+
+// This doesn't ask access.stet, or a mistake there would change the rule along with the code.
+spec fn Secret.is_kept_from(self, user_id: Str, db: State) -> Bool {
+  user_id != @reader_id
+    and db.ballots.row((@season_id, @reader_id))?.owner == @reader_id
+    and db.seasons.row(@season_id)?.stage is not some(:closed | :published)
+}
+
+fn Secret.put_in(self, db: State) -> State {
+  claim if db.ballots.row((@season_id, @reader_id)) is not none {
+    every id: Text { identical(result.voter_ids(id), db.voter_ids(id)) }
+  }
+
+  var other = copy db
+  other.ballots.put((@season_id, @reader_id), Private(@reader_id, @ballot))
+  proof if db.ballots.row((@season_id, @reader_id)) is not none {
+    prove every id: Text { identical(other.voter_ids(id), db.voter_ids(id)) } by {
+      same_members_sorted(other.voter_ids(id), db.voter_ids(id), (a, b) => a < b)
+    }
+  }
+
+  other
+}
+
+pub type Proved = ProofOnly<Bool>
+
+// A refusal could give a ballot away too.
+type Answer<T, E> = replied(T) | refused(E)
+
+fn answer<T, E>(call: fn() -> T fails E) -> Answer<T, E> {
+  :replied(call() catch refusal { return :refused(refusal) })
+}
+
+// ## Queries
+
+fn reads_alike<T, E>(db: State, secret: Secret, query: fn(State) -> T fails E) -> Proved {
+  other = secret.put_in(db)
+  (first, second) = (answer(() => query(db)), answer(() => query(other)))
+  proof_only(identical(first, second))
+}
+
+pub fn me(db: State, secret: Secret, user: User) -> Proved fails nothing {
+  proved require secret.is_kept_from(user.id, db)
+  claim result
+
+  reads_alike(db, secret, club => account.me(user, club))
+}
+
+pub fn season_list(db: State, secret: Secret, user: User) -> Proved fails nothing {
+  proved require secret.is_kept_from(user.id, db)
+  claim result
+
+  reads_alike(db, secret, club => seasons.list(user, club))
+}
+
+pub fn season(db: State, secret: Secret, user: User, id: Text) -> Proved fails nothing {
+  proved require secret.is_kept_from(user.id, db)
+  claim result
+
+  reads_alike(db, secret, club => seasons.one(user, club, id))
+}
+
+pub fn book_list(db: State, secret: Secret, user: User, id: Text) -> Proved fails nothing {
+  proved require secret.is_kept_from(user.id, db)
+  claim result
+
+  reads_alike(db, secret, club => books.list(user, club, id))
+}
+
+pub fn my_ticks(db: State, secret: Secret, user: User, id: Text) -> Proved fails nothing {
+  proved require secret.is_kept_from(user.id, db)
+  claim result
+
+  reads_alike(db, secret, club => voting.my_ticks(user, club, id))
+}
+
+pub fn turnout(db: State, secret: Secret, user: User, everyone: [Member], id: Text) -> Proved
+    fails nothing {
+  proved require secret.is_kept_from(user.id, db)
+  claim result
+
+  reads_alike(db, secret, club => voting.Turnout(user, club, everyone, id))
+}
+
+pub fn outcome(db: State, secret: Secret, user: User, id: Text) -> Proved fails nothing {
+  proved require secret.is_kept_from(user.id, db)
+  claim result
+
+  reads_alike(db, secret, club => results.outcome(user, club, id))
+}
+
+pub fn one_program(db: State, secret: Secret, user: User, id: Text) -> Proved fails nothing {
+  proved require secret.is_kept_from(user.id, db)
+  claim result
+
+  // A program is made from these two.
+  _ = outcome(db, secret, user, id)
+  _ = book_list(db, secret, user, id)
+  reads_alike(db, secret, club => program.one(user, club, id))
+}
+
+pub fn shelves(db: State, secret: Secret, user: User) -> Proved fails nothing {
+  proved require secret.is_kept_from(user.id, db)
+  claim result
+
+  // A shelf is made from a program.
+  other = secret.put_in(db)
+  prove every id: Text {
+    if program.one(user, db, id) returns first and program.one(user, other, id) returns second {
+      identical(first, second)
+    }
+  }
+
+  reads_alike(db, secret, club => program.shelves(user, club))
+}
