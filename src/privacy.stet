@@ -1,15 +1,18 @@
 // Proves that nobody can tell what's on someone else's ballot until its voting closes. Each proof
 // makes one call in two clubs that differ only in that ballot's ticks, and compares the answers.
 // Nothing calls this code, and `stet prove` proves it.
-import server/backend { User }
+import calls { Edit, Seen }
+import server/backend { Now, Staff, Tx, User }
 import server/members { Member }
 import server/private_rows { Private }
 import ./account
-import ./books
+import ./books { About, Book }
+import ./hosting
+import ./plans { Plan }
 import ./program
 import ./results
-import ./seasons
-import ./state { Ballot, State }
+import ./seasons { Details, Season }
+import ./state { Ballot, State, Title }
 import ./voting
 
 // What a reader might have ticked instead.
@@ -128,4 +131,150 @@ pub fn shelves(db: State, secret: Secret, user: User) -> Proved fails nothing {
   }
 
   reads_alike(db, secret, club => program.shelves(user, club))
+}
+
+// ## Mutations
+
+// The answers are the same, and so is all that's saved beside that ballot. So its ticks aren't
+// copied to where a later query could show them.
+fn writes_alike<T, E>(db: State, secret: Secret, mutation: fn(edit State) -> T fails E) -> Proved {
+  var one = copy db, other = secret.put_in(db)
+
+  // allow(lost-edit): these are dry runs
+  (first, second) = (answer(() => mutation(edit one)), answer(() => mutation(edit other)))
+  proof_only(
+    identical(first, second)
+      and identical(one, State { ..other, ballots: one.ballots })
+      and every key: (Text, Text) {
+        key == (secret.season_id, secret.reader_id)
+          or identical(one.ballots.row(key), other.ballots.row(key))
+      }
+  )
+}
+
+pub fn set_tick(
+  db: State,
+  secret: Secret,
+  user: User,
+  book_id: Text,
+  id: Text,
+  is_ticked: Bool,
+) -> Proved fails nothing {
+  proved require secret.is_kept_from(user.id, db)
+  claim result
+
+  writes_alike(db, secret, club => voting.set_tick(user, edit club, book_id, id, is_ticked))
+}
+
+pub fn nominate(
+  db: State,
+  secret: Secret,
+  user: User,
+  tx: Tx,
+  id: Text,
+  title: Title,
+  about: About,
+) -> Proved fails nothing {
+  proved require secret.is_kept_from(user.id, db)
+  claim result
+
+  writes_alike(db, secret, club => {
+    var own = copy tx
+
+    // allow(lost-edit): each run gets its own copy, and so the same new id
+    books.nominate(user, edit club, edit own, id, title, about)
+  })
+}
+
+pub fn update_book(
+  db: State,
+  secret: Secret,
+  user: User,
+  id: Text,
+  book_id: Text,
+  change: Edit<About>,
+) -> Proved fails nothing {
+  proved require secret.is_kept_from(user.id, db)
+  claim result
+
+  writes_alike(db, secret, club => books.update(user, edit club, id, book_id, change))
+}
+
+pub fn withdraw_book(db: State, secret: Secret, user: User, id: Text, seen: Seen<Book>) -> Proved
+    fails nothing {
+  proved require secret.is_kept_from(user.id, db)
+  claim result
+
+  writes_alike(db, secret, club => books.withdraw(user, edit club, id, seen))
+}
+
+pub fn start(db: State, secret: Secret, host: Staff, tx: Tx, details: Details) -> Proved
+    fails nothing {
+  proved require secret.is_kept_from(host.id, db)
+  claim result
+
+  writes_alike(db, secret, club => {
+    var own = copy tx
+
+    // allow(lost-edit): each run gets its own copy, and so the same new id
+    hosting.start(host, edit club, edit own, details)
+  })
+}
+
+pub fn update_season(
+  db: State,
+  secret: Secret,
+  host: Staff,
+  id: Text,
+  change: Edit<Details>,
+) -> Proved fails nothing {
+  proved require secret.is_kept_from(host.id, db)
+  claim result
+
+  writes_alike(db, secret, club => hosting.update(host, edit club, id, change))
+}
+
+pub fn delete(db: State, secret: Secret, host: Staff, seen: Seen<Season>) -> Proved fails nothing {
+  proved require secret.is_kept_from(host.id, db)
+  claim result
+
+  writes_alike(db, secret, club => hosting.delete(host, edit club, seen))
+}
+
+pub fn open_voting(db: State, secret: Secret, host: Staff, seen: Seen<Season>) -> Proved
+    fails nothing {
+  proved require secret.is_kept_from(host.id, db)
+  claim result
+
+  writes_alike(db, secret, club => hosting.open_voting(host, edit club, seen))
+}
+
+pub fn close_voting(db: State, secret: Secret, host: Staff, seen: Seen<Season>) -> Proved
+    fails nothing {
+  proved require secret.is_kept_from(host.id, db)
+  claim result
+
+  writes_alike(db, secret, club => hosting.close_voting(host, edit club, seen))
+}
+
+pub fn publish(db: State, secret: Secret, host: Staff, seen: Seen<Season>) -> Proved fails nothing {
+  proved require secret.is_kept_from(host.id, db)
+  claim result
+
+  writes_alike(db, secret, club => hosting.publish(host, edit club, seen))
+}
+
+pub fn arrange(
+  db: State,
+  secret: Secret,
+  host: Staff,
+  now: Now,
+  id: Text,
+  number: Int,
+  change: Edit<Plan>,
+) -> Proved fails nothing {
+  proved require secret.is_kept_from(host.id, db)
+  claim result
+
+  writes_alike(db, secret, club => plans.arrange(host, edit club, now, id, number, change))
 }
