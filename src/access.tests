@@ -1,13 +1,14 @@
 import calls { Edit }
+import time
 import server/access_test { Customer }
 import server/scenarios { TestClient, anonymous }
 import server/two_worlds
 import ./account { joined, signed_in }
-import ./club { book_called, new_season, nomination, published_season, vote, voting_season }
+import ./club { book_called, make_awkward_calls, new_season, published_season, vote, voting_season }
 import ./main { play }
 import ./people { id_of, invited, reader }
 import ./plans { Plan }
-import ./books
+import ./books { About }
 
 // The club's readers share its seasons, so this is a test of roles. It finds each export by itself,
 // and fails if a visitor, a newcomer, someone who has left or a reader can use one that isn't
@@ -38,6 +39,8 @@ test "only a host can tell what a reader's email address is" with scenarios {
       () => host.post_call(Server.people.invite("Ann", "ann@example.com")),
       () => host.post_call(Server.people.invite("Ann", "amy@example.com")),
     )
+
+    make_awkward_calls(host, [bo, anonymous()])
   })
 }
 
@@ -54,9 +57,9 @@ fn set_up_users(name: Str) -> Customer {
   host.send(Server.people.set_disabled(leaver_id, true))
   newcomer = joined("new-{name}")
 
-  set_up_seasons(host, user, name)
   host.send(Server.people.invite("late-{name}", "late-{name}@example.com"))
   host.send(Server.people.withdraw(id_of(host, "late-{name}")))
+  set_up_seasons(host, user, name)
   Customer {
     people: [user],
     staff: [host],
@@ -72,10 +75,15 @@ fn set_up_users(name: Str) -> Customer {
 // This sends the requests that the test can't make up by itself.
 fn set_up_seasons(host: TestClient, user: TestClient, name: Str) {
   (id, title) = (new_season(host, 1), "The life of {name}")
-  user.send(nomination(id, title))
-  book = book_called(user, id, title)
-  _ = user.send(Server.books.update(id, book.id, Edit.of(book.about, book.about)))
+  about = About { author: "{name} the elder", pages: 100, pitch: "It's about {name}." }
+  user.send(Server.books.nominate(id, title, about))
+  _ = user.send(Server.books.update(id, book_called(user, id, title).id, Edit.of(about, about)))
   vote(user, voting_season(host, 1, [title, "Emma"]), [title])
-  arranging = Edit.of(Plan {}, Plan { place: "The library" })
-  _ = host.send(Server.plans.arrange(published_season(host), 1, arranging))
+  plan = Plan {
+    date: time.Date.parse("2027-04-06"),
+    starts: time.TimeOfDay.of(19, 30, 0),
+    place: "The library",
+  }
+
+  _ = host.send(Server.plans.arrange(published_season(host), 1, Edit.of(Plan {}, plan)))
 }

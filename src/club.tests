@@ -1,10 +1,11 @@
 // Helpers that set a season up for the scenes.
-import calls { ExportCall, Seen }
+import calls { Edit, ExportCall, Seen }
 import server/scenarios { TestClient }
 import ../share/season { MeetingCount }
 import ./books { About, Book }
 import ./hosting
 import ./people { reader }
+import ./plans { Plan }
 import ./voting
 import ./state { Author }
 import ./seasons { Details, Season }
@@ -79,4 +80,26 @@ pub fn published_season(host: TestClient) -> Text {
   close(host, id)
   host.send(Server.hosting.publish(seen_now(host, id)))
   id
+}
+
+// `two_worlds` can't make up these calls, whose arguments have to agree with a saved row. Each of
+// `others` tries them, and then the host makes them.
+pub fn make_awkward_calls(host: TestClient, others: [TestClient]) {
+  (early, late) = (new_season(host, 1), voting_season(host, 1, ["Emma", "Dune"]))
+  host.send(nomination(early, "Kim"))
+  vote(host, late, ["Dune"])
+  close(host, late)
+  seen = seen_now(host, late)
+  for caller in others + [host] {
+    replies = [
+      caller.post_call(Server.books.withdraw(early, Seen.of(book_called(host, early, "Kim")))),
+      caller.post_call(
+        Server.hosting.update(late, Edit.of(seen.value.details, seen.value.details))
+      ),
+      caller.post_call(Server.plans.arrange(late, 1, Edit.of(Plan {}, Plan { place: "Bo's" }))),
+      caller.post_call(Server.hosting.publish(seen)),
+    ]
+
+    expect replies.all(reply => (reply.status() == 200) == (caller == host))
+  }
 }

@@ -4,7 +4,7 @@ import test_tabs { css }
 import server/scenarios { anonymous, kill, start }
 import server/two_worlds
 import ./account { joined, signed_in }
-import ./club { close, counted_season, seen_now, tick, vote, voting_season }
+import ./club { close, counted_season, make_awkward_calls, seen_now, tick, vote, voting_season }
 import ./hosting
 import ./main { play }
 import ./people { reader }
@@ -60,6 +60,7 @@ test "until voting closes, nobody else can tell what's on a ballot, not even the
 
       details = seen_now(host, id).value.details
       _ = host.send(Server.hosting.update(id, Edit.of(details, details)))
+      make_awkward_calls(host, [bo, anonymous()])
     },
     except: ["POST /_calls/hosting/close_voting"],
   )
