@@ -11,14 +11,14 @@ pub const whole_vote = 26_771_144_400
 
 // ## The rule
 
-spec fn support(book: Int, ballots: [Set<Int>], chosen: [Int]) -> Int {
+pub spec fn support(book: Int, ballots: [Set<Int>], chosen: [Int]) -> Int {
   ballots.sum(ballot => {
     if ballot.has(book) { whole_vote / (1 + chosen.count(pick => ballot.has(pick))) } else { 0 }
   })
 }
 
 // A book wins if each other one that's left has less support, or as much and a later nomination.
-spec fn wins(book: Int, book_count: Int, ballots: [Set<Int>], chosen: [Int]) -> Bool {
+pub spec fn wins(book: Int, book_count: Int, ballots: [Set<Int>], chosen: [Int]) -> Bool {
   0 <= book < book_count and not chosen.has(book) and every rival in 0..book_count {
     chosen.has(rival)
       or support(rival, ballots, chosen) < support(book, ballots, chosen)

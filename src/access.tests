@@ -1,10 +1,13 @@
-import calls { Edit }
+import calls { Edit, Seen }
 import time
 import server/access_test { Customer }
+import server/request_search
 import server/scenarios { TestClient, anonymous }
 import server/two_worlds
 import ./account { joined, signed_in }
-import ./club { book_called, make_awkward_calls, new_season, published_season, vote, voting_season }
+import ./club {
+  book_called, make_awkward_calls, new_season, nomination, published_season, vote, voting_season,
+}
 import ./main { play }
 import ./people { id_of, invited, reader }
 import ./plans { Plan }
@@ -27,7 +30,14 @@ test "each route refuses those whom it isn't for" with scenarios {
   ])
 }
 
-// The test above lets a `:shared` route send anything. This one plays a scene twice, changing only
+// The rules are proved, but this also finds a route that panics, or that leaves its refusal to a
+// rule which is only checked at run time.
+test "no request breaks a rule or gets a 500" (seed: request_search.Seed) with scenarios {
+  set_time_limit(5m)
+  request_search.run(play, seed, set_up_users)
+}
+
+// The first test lets a `:shared` route send anything. This one plays a scene twice, changing only
 // a secret, and fails if any route then sends an outsider something different.
 test "only a host can tell what a reader's email address is" with scenarios {
   set_time_limit(5m)
@@ -78,6 +88,8 @@ fn set_up_seasons(host: TestClient, user: TestClient, name: Str) {
   about = About { author: "{name} the elder", pages: 100, pitch: "It's about {name}." }
   user.send(Server.books.nominate(id, title, about))
   _ = user.send(Server.books.update(id, book_called(user, id, title).id, Edit.of(about, about)))
+  user.send(nomination(id, "Kim"))
+  user.send(Server.books.withdraw(id, Seen.of(book_called(user, id, "Kim"))))
   vote(user, voting_season(host, 1, [title, "Emma"]), [title])
   plan = Plan {
     date: time.Date.parse("2027-04-06"),

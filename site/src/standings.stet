@@ -12,8 +12,26 @@ pub data Standing { key book: Int, votes: Int, backers: List<Backer> }
 
 // The books that are left once `chosen` are in, with the round's winner first.
 pub fn after(chosen: [Int], book_count: Size, ballots: [Set<Int>]) -> List<Standing> {
+  // The page can't explain a round with another winner than the count's, or with other votes.
+  claim if result.first() is some(leader) { tally.wins(leader.book, book_count, ballots, chosen) }
+  claim every standing in result {
+    standing.votes == tally.support(standing.book, ballots, chosen)
+  }
+
+  claim every book in 0..book_count { chosen.has(book) != result.any(it => it.book == book) }
+
   var standings = List<Standing>()
   for book in 0..book_count {
+    invariant every it in standings {
+      0 <= it.book < book
+        and not chosen.has(it.book)
+        and it.votes == tally.support(it.book, ballots, chosen)
+    }
+
+    invariant every earlier in 0..book {
+      chosen.has(earlier) or standings.any(it => it.book == earlier)
+    }
+
     if chosen.has(book) { continue }
     votes = tally.votes_for(book, ballots, chosen)
     standings.push(Standing { book, votes, backers: backers_of(book, ballots, chosen) })
