@@ -2,9 +2,9 @@
 import calls { Edit }
 import test_tabs { css }
 import time
-import server/scenarios { wait }
+import server/scenarios { kill, start_build, wait }
 import ./account { signed_in }
-import ./club { close, counted_season, published_season, seen_now, vote, voting_season }
+import ./club { close, counted_season, published_season, seen_now, tick, vote, voting_season }
 import ./hosting
 import ./main { play }
 import ./people { reader }
@@ -99,5 +99,78 @@ test "the first screen shows the soonest meeting that hasn't passed" with test_t
     wait(24h)
     tab.show()
     expect tab.is_visible("We meet in 3 days") and tab.texts(css(".next h2")) == ["Dune"]
+  })
+}
+
+// ## Against a plain model
+
+type Voter = ann | bo | host
+type Work = emma | dune | kim | walden
+type Term = spring | fall
+data Tick { term: Term, voter: Voter, work: Work }
+type Step = tick(Tick) | untick(Tick) | undo_oldest | deploy
+type Steps = List<Step> where 10 <= it.size <= 30
+
+// Fills three meetings, counting votes in sixths.
+fn plain_count(ticks: [Tick], nominated: [Work]) -> List<Work> {
+  var chosen = List<Work>()
+  for _ in 0..3 {
+    left = nominated.filter(work => not chosen.has(work))
+    sixths = left.map(work => ticks.filter(it => it.work == work).sum(backing => {
+      6 / (1 + ticks.count(it => it.voter == backing.voter and chosen.has(it.work)))
+    }))
+
+    chosen.push(left[sixths.find_where(votes => votes == sixths.max()) else never])
+  }
+
+  chosen
+}
+
+// Two seasons vote at once, on the same titles in opposite orders.
+test "whatever is ticked and unticked, each program agrees with a plain list" (steps: Steps) {
+  set_time_limit(2m)
+  play(() => {
+    host = signed_in("host")
+    clients = [reader("ann"), reader("bo"), copy host]
+    lines: List<List<Work>> = [Work.all, Work.all.reversed()]
+    ids = lines.map(line => voting_season(host, 3, line.map(work => work.name)))
+
+    // Voting can't close with no ballot.
+    openers = Term.all.map(term => Step.untick(Tick { term, voter: :bo, work: :kim }))
+    var model = List<Tick>(), touched = List<Tick>()
+    for number, step in openers + steps {
+      (change, is_ticked) = match step {
+        :tick(it) => (it, true)
+        :untick(it) => (it, false)
+        :undo_oldest => (copy (model.first() else continue), false)
+        :deploy => {
+          kill()
+          start_build(number, [])
+          continue
+        }
+      }
+
+      client = clients[Int(change.voter)]
+      client.send(tick(client, ids[Int(change.term)], change.work.name, is_ticked: is_ticked))
+      touched.push(change)
+      model.retain(it => it != change)
+      if is_ticked { model.push(change) }
+    }
+
+    for term in Term.all {
+      (id, ticks) = (ids[Int(term)], model.filter(it => it.term == term))
+      voters = Voter.all.filter(voter => touched.any(it => it.term == term and it.voter == voter))
+      chosen = plain_count(ticks, lines[Int(term)])
+      got = voters.map(voter => chosen.map(work => ticks.has(Tick { term, voter, work })))
+
+      close(host, id)
+      Program { meetings, shares, .. } = host.send(Server.program.one(id)) else never
+      expect meetings.map(it => Work.from_name(it.book.title)) == chosen.map(work => some(work))
+      expect meetings.map(it => it.fans)
+        == chosen.map(work => Int(ticks.count(it => it.work == work)))
+      expect shares.map(it => it.ballot.name.lower_ascii()) == voters.map(it => Text(it.name))
+      expect shares.map(it => it.got) == got
+      expect shares.map(it => it.pleased) == got.map(marks => Int(marks.count(it => it)))
+    }
   })
 }
