@@ -29,6 +29,28 @@ test "a reader's ticks are saved as they're made, and the club sees only who has
   })
 }
 
+// A page follows every save, so a message for each would let a host count someone's ticks.
+test "a host's open page is sent no more when a reader adds ticks than when nothing happens"
+    with test_tabs {
+  play(() => {
+    (host, ann) = (signed_in("host"), reader("ann"))
+    id = voting_season(host, 1, ["Emma", "Dune", "Kim"])
+    office = host.open_tab("/seasons/{id}")
+    wait(3s)
+    var sent = List<Text>()
+    bursts: List<List<Text>> = [["Emma"], [], ["Dune", "Kim"]]
+    for titles in bursts {
+      so_far = office.received_text().size
+      for title in titles { vote(ann, id, [title]) }
+      wait(4s)
+      sent.push(office.received_text()[so_far..])
+    }
+
+    expect sent[0].contains("ballot_count")
+    expect sent[2] == sent[1]
+  })
+}
+
 test "a tick that can't be saved goes back, and the reader is told" with test_tabs {
   play(() => {
     host = signed_in("host")
