@@ -11,30 +11,50 @@ Anyone can create an account, but sees nothing until a host lets them in. Hosts 
 A season refuses a book that it already has. Two nominations are the same book when their titles match and their authors match, ignoring capitals, spaces, punctuation and accents on Latin letters. The app guesses no further, so Emma by "Austen" and Emma by "Jane Austen" are different books, and each could fill a meeting. **A host should withdraw such doubles before opening voting,** along with any that an earlier version let in.
 
 ## What's proved
-`stet prove` shows these for every input.
+`stet prove` shows these for every input, taking Stet's store and sign-in on trust. The proofs are about calls that return, and stop at the exported functions, so they don't cover a panic, the network or what the page draws.
 
-**The count** (share/tally.stet), given the books in order and the ballots:
-- Each round's winner has the most votes by the rule above, with no rounding, and a tie goes to the earlier book.
+**The count** (share/tally.stet):
+- Each round's winner has the most votes by the rule above, with no rounding, and a tie goes to the book that's earlier in line.
 - No book is chosen twice, and no meeting goes without a book while one is left.
 - A book that nobody ticked never wins while one that somebody ticked is left.
+- The page's standings for a round have every book that's left, with the rule's votes and the rule's winner first (site/src/standings.stet).
 
-**Every change to the saved data** (src/state.stet), taking Stet's store and sign-in on trust:
+**From the saved ballots to the program** (src/results.stet and src/program.stet):
+- The count is given the season's number of meetings, all of its books in their line, and each saved ballot once, with just the books that it ticks.
+- Every reader gets the result once voting has closed, and nobody does before. Hosts get the program then, and the other readers once it's published.
+- The meetings take the winners in order. Everyone who voted is listed once, and their count is the number of those books that their saved ballot ticks. A count on the first screen is the user's own.
+
+**A tick** (src/voting.stet):
+- It's accepted just when a reader makes it, in an open vote, for one of that season's books.
+- It's saved as it was made. The reader's other ticks stay, and nothing else changes.
+
+**Every change to the saved data** (src/state.stet):
 - Only a host starts, edits, moves on or deletes a season, or arranges its meetings.
 - A season moves forward a step at a time. Once voting has closed, it can't be deleted or given another number of meetings.
-- Voting only opens with a book for every meeting, and the books are then fixed unless the season is deleted.
+- Voting only opens with a book for every meeting, and no later change makes the meetings outnumber the books. The books are then fixed unless the season is deleted.
 - Only a reader nominates, and in their own name. Only they edit that book, never its title, and only they or a host withdraw it.
 - No nomination or change of author gives a season a second copy of a book. Which spellings make the same book is only tested.
 - Only its own reader fills in a ballot, and only while voting is open. After that, none is added, changed or removed.
+- Every tick names a book of its own season, and no book or ballot outlives its season. So opening a saved ballot for the count never panics.
 
-**Looking inside a saved ballot** (src/access.stet): only one function can. It gives a ballot only to the club's readers, and until voting has closed, only to its owner.
+**Ballots are private until voting closes** (src/privacy.stet):
+- Whatever someone else has ticked in an open vote, every query about seasons, books, ballots or results gives the same reply or refusal, even to a host. So does every mutation of those or of a meeting's plan, and it saves the same things.
+- That doesn't hide who has voted, and says nothing of how long a reply takes. For the turnout, it covers all but the line that fetches the data.
+- It covers the exports that are listed in that file. The others are about accounts. The compiler checks that they, and any new one, can only look inside a ballot by way of three that are covered. It can't stop code from comparing a whole ballot with a guess.
+
+## What's checked as it runs
+- At each change: that a new nomination goes to the end of its season's line, which is what makes that the order of nomination, and that only a host sets someone else's name. A change that breaks either saves nothing.
+- At a start on data that another build saved: that every tick, ballot and book belongs where it is. If not, the server doesn't start, and its log names the row.
 
 ## What's only tested
 `stet test --scripts` runs these, and needs Python and Chromium.
-- That the count is handed the saved ballots, with the books in the order of nomination, and that each reader's published count is right. A script has the built server count 200 books for 24 meetings, and compares that with a recount in Python.
+- That ticks sent to the real routes give the right program, with each reader's marks and each book's fans. Generated votes are compared with a plain list, and a script has the built server count 200 books for 24 meetings, and recounts them in Python.
+- That nominations are still accepted, and in order, after a restart with the clock set back.
 - Which titles and authors match, that a different book is accepted, and that a double that's already saved can still be edited.
-- That a tick is saved as it was made, including through a crash or a race with the close.
-- That no other reply gives a ballot away, and that visitors, newcomers and those who've left see nothing of the club.
-- Accounts and roles, meetings' dates, and everything on the page.
+- That an accepted tick outlasts a crash, and that in a race with the close, just the accepted ticks count.
+- That no route and no live update gives a ballot away, and that visitors, newcomers and those who've left see nothing of the club.
+- That no request panics or gets a 500. This search takes a few minutes with `--thorough`. It can't get a password reset or a withdrawn invitation to work, so those rest on their own scenes.
+- Accounts and roles, who is listed as having voted, meetings' dates, and everything else on the page.
 
 Ballots are private from the club, but not from someone who can read the server's disk.
 
