@@ -1,5 +1,5 @@
 import test_tabs { css }
-import server/scenarios { TestClient, anonymous, becomes_true }
+import server/scenarios { TestClient, anonymous, becomes_true, wait }
 import ../share/season { MeetingCount }
 import ./account { joined, signed_in }
 import ./books { About }
@@ -80,6 +80,52 @@ test "voting opens once there's a choice, and a book for each meeting" with scen
     tab.click("Open voting")
     tab.click("Open it")
     expect tab.texts(css("[aria-current=step]")) == ["Vote"]
+  })
+}
+
+type LateChange = nominated | withdrawn | replaced | edited
+
+test "voting doesn't open on books that changed while the host was being asked"
+    with scenarios, test_tabs {
+  late = each(LateChange.all)
+  play(() => {
+    (host, ann) = (signed_in("host"), reader("ann"))
+    id = new_season(host, 2)
+    for title in ["Emma", "Dune", "Kim"] { ann.send(nomination(id, title)) }
+    tab = host.open_tab("/seasons/{id}")
+    tab.click("Open voting")
+    expect tab.has_text(css("dialog"), "the list of 3 books will be final")
+
+    kim = book_called(ann, id, "Kim")
+    if late is :withdrawn | :replaced { ann.send(Server.books.withdraw(id, Seen.of(kim))) }
+    if late is :nominated | :replaced { ann.send(nomination(id, "Emma", author: "Austen")) }
+    if late is :edited {
+      change = Edit.of(kim.about, About { ..kim.about, author: "Another" })
+      _ = ann.send(Server.books.update(id, kim.id, change))
+    }
+
+    wait(2s)
+    tab.click("Open it")
+    expect seen_now(host, id).value.stage is :nominating
+    expect tab.has_text(css("body"), "The books have changed, so voting wasn't opened.")
+
+    wait(1s)
+    tab.click("Open voting")
+    tab.click("Open it")
+    expect seen_now(host, id).value.stage is :voting
+  })
+}
+
+test "a nomination that the host watched come in doesn't hold them up" with scenarios, test_tabs {
+  play(() => {
+    (host, ann) = (signed_in("host"), reader("ann"))
+    id = new_season(host, 1)
+    tab = host.open_tab("/seasons/{id}")
+    for title in ["Emma", "Dune"] { ann.send(nomination(id, title)) }
+    wait(2s)
+    tab.click("Open voting")
+    tab.click("Open it")
+    expect seen_now(host, id).value.stage is :voting
   })
 }
 
