@@ -2,11 +2,10 @@ import tasks
 import test_tabs { css }
 import server/scenarios { TestClient, kill, move_clock, power_loss, send_sigterm, start, wait }
 import ./account { joined, signed_in }
-import ./club { book_called, close, new_season, nomination, seen_now, vote }
+import ./club { book_called, close, new_season, nomination, opening, vote }
 import ./main { play }
 import ./people { reader }
 import ./spelling { Keystroke, Letter, typed }
-import ./hosting
 import ./program
 
 with scenarios
@@ -126,7 +125,7 @@ test "a tie goes to the earlier nomination, even across a restart with the clock
     }
 
     host = signed_in("host")
-    host.send(Server.hosting.open_voting(seen_now(host, id)))
+    host.send(opening(host, id))
     vote(host, id, titles.reversed())
     close(host, id)
     program = host.send(Server.program.one(id)) else never

@@ -28,11 +28,17 @@ pub fn book_called(client: TestClient, id: Str, title: Str) -> Book {
   listed.first_where(it => it.book.title == title)?.book else panic("not nominated")
 }
 
+// The call that opens voting on the season as it is now.
+pub fn opening(host: TestClient, id: Str) -> ExportCall<()> {
+  listed = host.send(Server.books.list(id)).map(it => it.book)
+  Server.hosting.open_voting(seen_now(host, id), Seen.of(listed))
+}
+
 // Returns the id of a season whose voting is open. The host has nominated these titles, in order.
 pub fn voting_season(host: TestClient, meetings: MeetingCount, titles: [Str]) -> Text {
   id = new_season(host, meetings)
   for title in titles { host.send(nomination(id, title)) }
-  host.send(Server.hosting.open_voting(seen_now(host, id)))
+  host.send(opening(host, id))
   id
 }
 

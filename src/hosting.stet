@@ -3,6 +3,7 @@ import calls { Edit, Seen }
 import server/backend { Staff, Tx }
 import ../share/season { Stage }
 import ./access
+import ./books { Book }
 import ./seasons { Details, Season }
 import ./state { State }
 
@@ -38,7 +39,20 @@ export mutation delete(host: Staff, edit db: State, seen: Seen<Season>) {
   _ = db.ballots.remove_range(:under(id))
 }
 
-export mutation open_voting(host: Staff, edit db: State, seen: Seen<Season>) {
+export mutation open_voting(
+  host: Staff,
+  edit db: State,
+  seen: Seen<Season>,
+  seen_books: Seen<List<Book>>,
+) {
+  // The club votes on just the books that the host agreed to.
+  claim if succeeds {
+    seen_books.value.size == db.book_ids(seen.value.id).size
+      and every place in 0..seen_books.value.size {
+        seen_books.value[place].is_at(place, db, seen.value.id)
+      }
+  }
+
   id = seen.value.id
   saved = season_at(:nominating, db, host, seen)
   if db.books.count_under(id) < 2 { fail calls.invalid("A vote needs at least two books.") }

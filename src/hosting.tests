@@ -3,7 +3,7 @@ import server/scenarios { TestClient, anonymous, becomes_true, wait }
 import ../share/season { MeetingCount }
 import ./account { joined, signed_in }
 import ./books { About }
-import ./club { book_called, close, new_season, nomination, seen_now, vote, voting_season }
+import ./club { book_called, close, new_season, nomination, opening, seen_now, vote, voting_season }
 import ./main { play }
 import ./people { invited, reader }
 
@@ -69,13 +69,12 @@ test "voting opens once there's a choice, and a book for each meeting" with scen
     host = signed_in("host")
     id = new_season(host, 3)
     host.send(nomination(id, "Emma"))
-    opening = Server.hosting.open_voting(seen_now(host, id))
-    expect host.send(opening) fails e and e.message == "A vote needs at least two books."
+    expect host.send(opening(host, id)) fails e and e.message == "A vote needs at least two books."
     host.send(nomination(id, "Dune"))
-    expect host.send(opening) fails e
+    expect host.send(opening(host, id)) fails e
       and e.message == "3 meetings need 3 books, and there are only 2."
     host.send(nomination(id, "Kim"))
-    expect reader("ann").send(opening) fails e and e.kind is :forbidden
+    expect reader("ann").send(opening(host, id)) fails e and e.kind is :forbidden
     tab = host.open_tab("/seasons/{id}")
     tab.click("Open voting")
     tab.click("Open it")
@@ -162,8 +161,7 @@ test "voting closes once, for a host who has seen the season's length, which is 
     close(host, id)
     closed = seen_now(host, id)
     expect host.send(closing) fails e and e.message == "Voting has already closed."
-    expect host.send(Server.hosting.open_voting(closed)) fails e
-      and e.message == "Voting has already closed."
+    expect host.send(opening(host, id)) fails e and e.message == "Voting has already closed."
     expect host.send(Server.hosting.delete(closed)) fails e
       and e.message.contains("stays on the club's record")
     expect set_meetings(host, id, 1) fails e and e.message.contains("number of meetings is fixed")

@@ -241,12 +241,17 @@ pub fn delete(db: State, secret: Secret, host: Staff, seen: Seen<Season>) -> Pro
   writes_alike(db, secret, club => hosting.delete(host, edit club, seen))
 }
 
-pub fn open_voting(db: State, secret: Secret, host: Staff, seen: Seen<Season>) -> Proved
-    fails nothing {
+pub fn open_voting(
+  db: State,
+  secret: Secret,
+  host: Staff,
+  seen: Seen<Season>,
+  seen_books: Seen<List<Book>>,
+) -> Proved fails nothing {
   proved require secret.is_kept_from(host.id, db)
   claim result
 
-  writes_alike(db, secret, club => hosting.open_voting(host, edit club, seen))
+  writes_alike(db, secret, club => hosting.open_voting(host, edit club, seen, seen_books))
 }
 
 pub fn close_voting(db: State, secret: Secret, host: Staff, seen: Seen<Season>) -> Proved

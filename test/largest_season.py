@@ -58,15 +58,16 @@ def run_season(ballots):
     readers = [invite(host, number) for number in range(READERS)]
     season = host.call("hosting/start", details={"name": "The long one", "meetings": MEETINGS})
 
-    def move_on(step):
-        host.call(f"hosting/{step}", seen=host.call("seasons/one", id=season)["season"])
+    def move_on(step, **arguments):
+        host.call(f"hosting/{step}", seen=host.call("seasons/one", id=season)["season"], **arguments)
 
     for book in range(BOOKS):
         # These names are as long as they may be, with two accents a letter to compare.
         title, about = f"{book:03}" + "ệ" * 147, {"author": "ệ" * 100, "pitch": "x" * 500}
         readers[book % READERS].call("books/nominate", season_id=season, title=title, about=about)
-    ids = {int(it["book"]["title"][:3]): it["book"]["id"] for it in host.call("books/list", season_id=season)}
-    move_on("open_voting")
+    listed = [it["book"] for it in host.call("books/list", season_id=season)]
+    ids = {int(book["title"][:3]): book["id"] for book in listed}
+    move_on("open_voting", seen_books=listed)
 
     def vote(reader, ballot):
         for book in ballot:

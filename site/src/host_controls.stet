@@ -1,9 +1,10 @@
 // The buttons with which a host runs a season.
-import calls
+import calls { Seen }
 import icons { Icon }
 import router
 import widgets/dialog
 import widgets/menus
+import ../../src/books { Book }
 import ../../src/hosting
 import ../../src/seasons { Overview, Season }
 import ./season_forms { SeasonEditor }
@@ -39,14 +40,15 @@ pub view SeasonMenu(season: Season) {
 }
 
 // Moves the season on to its next stage. None of these can be undone, so each asks first.
-pub view NextStep(overview: Overview) {
+pub view NextStep(overview: Overview, books: List<Book>) {
   live decision = calls.deciding_on(overview.season)
 
   fn open_voting() {
-    detail =
-      "Nominations will end, and the list of {wording.books(overview.book_count)} will be final."
+    // allow(unchecked-edit): books come in as the host watches, so only a later change counts
+    seen_books = Seen.of(books)
+    detail = "Nominations will end, and the list of {wording.books(books.size)} will be final."
     if await dialog.confirm("Open voting?", detail, accept: "Open it") {
-      await Server.hosting.open_voting(@decision.seen)
+      await Server.hosting.open_voting(@decision.seen, seen_books)
     }
   }
 

@@ -26,6 +26,7 @@ view SeasonScreen(
   live outcome = await Server.results.outcome(id)
   live season_program = await Server.program.one(id)
   live season = @overview.season
+  live season_books = @nominated.map(it => it.book)
 
   <title>{@season.details.name}</title>
   <header>
@@ -35,7 +36,7 @@ view SeasonScreen(
     </hgroup>
     if @me.is_host {
       <div class="row">
-        <NextStep overview={@overview}/>
+        <NextStep overview={@overview} books={@season_books}/>
         <SeasonMenu season={@season}/>
       </div>
     }
@@ -43,7 +44,7 @@ view SeasonScreen(
   <StageSteps current={@season.stage}/>
   if @outcome is some(outcome) {
     <ResultTabs
-      books={@nominated.map(it => it.book)}
+      books={@season_books}
       outcome={outcome}
       program={@season_program}
       is_host={@me.is_host}
