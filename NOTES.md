@@ -18,6 +18,7 @@ Who may see and do what:
 
 How a season goes:
 - A season goes from nominating to voting to closed to published, a step at a time, and never back.
+- Voting opens on just the books that the host's screen had when it asked them. If one is added, edited or withdrawn before they answer, they're told, and can try again.
 - The books don't change once voting has opened, so everyone votes on the same list.
 - No nomination or change of author gives a season a second copy of a book. README.md says what makes two nominations the same book.
 - A new nomination goes to the end of its season's line, whatever the server's clock says.

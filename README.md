@@ -24,6 +24,9 @@ A season refuses a book that it already has. Two nominations are the same book w
 - Every reader gets the result once voting has closed, and nobody does before. Hosts get the program then, and the other readers once it's published.
 - The meetings take the winners in order. Everyone who voted is listed once, and their count is the number of those books that their saved ballot ticks. A count on the first screen is the user's own.
 
+**Opening the vote** (src/hosting.stet):
+- It only opens if the season's books are those that the host sent with their decision, with the same titles, authors and order. That the page sends the ones that it showed is only tested.
+
 **A tick** (src/voting.stet):
 - It's accepted just when a reader makes it, in an open vote, for one of that season's books.
 - It's saved as it was made. The reader's other ticks stay, and nothing else changes.

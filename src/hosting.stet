@@ -1,6 +1,6 @@
 // What a host does with a season.
 import calls { Edit, Seen }
-import server/backend { Staff, Tx }
+import server/backend { Staff, Tx, User }
 import ../share/season { Stage }
 import ./access
 import ./books { Book }
@@ -55,6 +55,11 @@ export mutation open_voting(
 
   id = seen.value.id
   saved = season_at(:nominating, db, host, seen)
+  seen_books.check_unchanged(
+    books.list(User.of_staff(host), db, id).map(it => it.book),
+    message: "The books have changed, so voting wasn't opened. Look them over, and try again.",
+  )
+
   if db.books.count_under(id) < 2 { fail calls.invalid("A vote needs at least two books.") }
   check_enough_books(db, id, saved.meetings)
   db.seasons.put(id, state.Season { ..saved, stage: :voting })
