@@ -4,10 +4,15 @@ import test_tabs { css }
 import server/scenarios { anonymous, kill, set_disk_fault, start, wait }
 import server/two_worlds
 import ./account { joined, signed_in }
-import ./club { close, counted_season, make_awkward_calls, seen_now, tick, vote, voting_season }
+import ./club {
+  close, counted_season, make_awkward_calls, new_season, nomination, opening, seen_now, tick, vote,
+  voting_season,
+}
+import ./books
 import ./hosting
 import ./main { play }
 import ./people { reader }
+import ./voting
 
 with scenarios
 
@@ -229,5 +234,31 @@ test "everyone's ballot can be read once voting has closed" with test_tabs {
       "ed | Beloved · Kim | 2",
       "Host | A blank ballot | 0",
     ]
+  })
+}
+
+// ## Books that share a title
+
+test "the rounds and the ballots say which of two books with one title they mean" with test_tabs {
+  play(() => {
+    (host, ann) = (signed_in("host"), reader("ann"))
+    id = new_season(host, 1)
+    for author in ["Eliot", "Auden"] { host.send(nomination(id, "Poems", author: author)) }
+    host.send(nomination(id, "Kim"))
+    host.send(opening(host, id))
+    listed = host.send(Server.books.list(id))
+    ann.send(Server.voting.set_tick(listed[0].book.id, id, true))
+    host.send(Server.voting.set_tick(listed[1].book.id, id, true))
+    close(host, id)
+
+    tab = ann.open_tab("/seasons/{id}")
+    expect tab.texts(css("#winner, #verdict")) == [
+      "Poems by Eliot wins",
+      "1 reader ticked it, for 1 vote. That tied with Poems by Auden, and the earlier nomination won.",
+    ]
+
+    expect tab.texts(css(".book")) == ["Poems by Eliot", "Poems by Auden", "Kim"]
+    tab.click("The ballots")
+    expect tab.texts(css("tbody tr > :nth-child(2)")) == ["Poems by Eliot", "Poems by Auden"]
   })
 }
