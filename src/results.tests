@@ -3,6 +3,7 @@ import tasks
 import test_tabs { css }
 import server/scenarios { anonymous, kill, set_disk_fault, start, wait }
 import server/two_worlds
+import ../share/season { MeetingCount }
 import ./account { joined, signed_in }
 import ./club {
   close, counted_season, make_awkward_calls, new_season, nomination, opening, seen_now, tick, vote,
@@ -12,6 +13,7 @@ import ./books
 import ./hosting
 import ./main { play }
 import ./people { reader }
+import ./spelling { Keystroke, Letter, typed }
 import ./voting
 
 with scenarios
@@ -260,5 +262,61 @@ test "the rounds and the ballots say which of two books with one title they mean
     expect tab.texts(css(".book")) == ["Poems by Eliot", "Poems by Auden", "Kim"]
     tab.click("The ballots")
     expect tab.texts(css("tbody tr > :nth-child(2)")) == ["Poems by Eliot", "Poems by Auden"]
+  })
+}
+
+// With titles of one letter, two books often share one.
+type Drawn = List<(Keystroke, Keystroke)> where 3 <= it.size <= 5
+
+fn books_named(labels: [Text]) -> Int { Set.of(labels.map(label => spelling.key(label))).size }
+
+test "wherever the page lists a season's books, no two read alike" (drawn: Drawn) with test_tabs {
+  set_time_limit(2m)
+  different = Map.of(drawn, it => ((it.0.letter, it.1.letter), it)).values()
+  count = MeetingCount.of(different.size + 1) else never
+  play(() => {
+    host = signed_in("host")
+    id = new_season(host, count)
+    host.send(nomination(id, "Kim"))
+    for (title, author) in different {
+      host.send(nomination(id, typed([title]), author: typed([author])))
+    }
+
+    tab = host.open_tab("/seasons/{id}")
+    for button in ["first", "last"] {
+      labels = List.filled_by(count, i => {
+        tab.name_of(css("li:nth-child({i + 1}) .buttons > :{button}-child"))
+      })
+
+      expect books_named(labels) == count
+    }
+
+    host.send(opening(host, id))
+    for it in host.send(Server.books.list(id)) {
+      host.send(Server.voting.set_tick(it.book.id, id, true))
+    }
+
+    close(host, id)
+    host.send(Server.hosting.publish(seen_now(host, id)))
+    wait(2s)
+    tips = List.filled_by(
+      count,
+      i => tab.attribute(css(".got:nth-child({i + 1})"), "data-tip") else never,
+    )
+    expect books_named(tips) == count
+    tab.click("The rounds")
+    expect books_named(tab.texts(css(".book"))) == count
+    var winners = List<Text>()
+    for round in 1..=count {
+      tab.click("Round {round}")
+      winners += tab.texts(css("#winner"))
+    }
+
+    expect books_named(winners) == count
+    tab.click("The ballots")
+    ticked = tab.texts(css("tbody tr > :nth-child(2)"))[0]
+    expect books_named(ticked.split_text(" · ").list().map(it => Text(it))) == count
+    tab.click("Seasons")
+    expect books_named(tab.texts(css("article li .sr-only"))) == count
   })
 }
