@@ -62,7 +62,7 @@ A season refuses a book that it already has. Two nominations are the same book w
 Ballots are private from the club, but not from someone who can read the server's disk.
 
 ## Finding your way
-- share/tally.stet is the count, which both the server and the page use.
+- share/tally.stet is the count, and share/spelling.stet says which names match. Both the server and the page use them.
 - src/ is the server. Start with state.stet, which has the data and its rules, and access.stet, which says who may see what.
 - site/src/ is the page. season_screen.stet draws a season at each of its stages.
 

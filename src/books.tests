@@ -1,11 +1,11 @@
 import tasks
 import test_tabs { css }
 import server/scenarios { TestClient, kill, move_clock, power_loss, send_sigterm, start, wait }
+import ../share/spelling { Keystroke, Letter, typed }
 import ./account { joined, signed_in }
 import ./club { book_called, close, new_season, nomination, opening, vote }
 import ./main { play }
 import ./people { reader }
-import ./spelling { Keystroke, Letter, typed }
 import ./program
 
 with scenarios

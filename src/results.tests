@@ -4,6 +4,7 @@ import test_tabs { css }
 import server/scenarios { anonymous, kill, set_disk_fault, start, wait }
 import server/two_worlds
 import ../share/season { MeetingCount }
+import ../share/spelling { Keystroke, typed }
 import ./account { joined, signed_in }
 import ./club {
   close, counted_season, make_awkward_calls, new_season, nomination, opening, seen_now, tick, vote,
@@ -13,7 +14,6 @@ import ./books
 import ./hosting
 import ./main { play }
 import ./people { reader }
-import ./spelling { Keystroke, Letter, typed }
 import ./voting
 
 with scenarios
@@ -262,6 +262,9 @@ test "the rounds and the ballots say which of two books with one title they mean
     expect tab.texts(css(".book")) == ["Poems by Eliot", "Poems by Auden", "Kim"]
     tab.click("The ballots")
     expect tab.texts(css("tbody tr > :nth-child(2)")) == ["Poems by Eliot", "Poems by Auden"]
+    host.send(Server.hosting.publish(seen_now(host, id)))
+    tab.click("Seasons")
+    expect tab.texts(css("article li .sr-only")) == ["Poems by Eliot"]
   })
 }
 
@@ -316,7 +319,5 @@ test "wherever the page lists a season's books, no two read alike" (drawn: Drawn
     tab.click("The ballots")
     ticked = tab.texts(css("tbody tr > :nth-child(2)"))[0]
     expect books_named(ticked.split_text(" · ").list().map(it => Text(it))) == count
-    tab.click("Seasons")
-    expect books_named(tab.texts(css("article li .sr-only"))) == count
   })
 }

@@ -6,8 +6,8 @@ import server/private_rows { Private }
 import server/saved_state
 import server/store
 import ../share/season { MeetingCount, Stage }
+import ../share/spelling
 import ./roles { Role }
-import ./spelling
 
 // A form shows the message that follows each `where`.
 pub type UserName = Text

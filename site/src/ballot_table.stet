@@ -9,10 +9,10 @@ data Row { id: Text, reader: Text, count: Int, titles: Text }
 
 Row is fields.Fields
 
-fn Row.new(ballot: OpenBallot, books: [Book]) -> Row {
+fn Row.new(ballot: OpenBallot, all_titles: [Text]) -> Row {
   var titles = List<Text>()
-  for place, book in books {
-    if ballot.ticks.has(place) { titles.push(book.title) }
+  for place, title in all_titles {
+    if ballot.ticks.has(place) { titles.push(title) }
   }
 
   Row {
@@ -24,7 +24,8 @@ fn Row.new(ballot: OpenBallot, books: [Book]) -> Row {
 }
 
 pub view BallotTable(books: List<Book>, ballots: List<OpenBallot>) {
-  live rows = ballots.map(ballot => Row(ballot, books))
+  live titles = wording.titles(books)
+  live rows = ballots.map(ballot => Row(ballot, @titles))
   live columns = [
     data_table.column("reader", "Reader"),
     data_table.column("titles", "Would be glad to read", sortable: false, cell_class: "wrap"),

@@ -7,8 +7,11 @@ import widgets/toasts
 import ../../src/books { Book, Nomination }
 import ./book_views { Blurb, Cover }
 import ./layout { Field }
+import ./wording
 
 pub view Nominations(season_id: Text, nominations: List<Nomination>) {
+  live titles = wording.titles(nominations.map(it => it.book))
+
   <div class="nominating">
     <NominationForm season_id={season_id}/>
     <div class="stack">
@@ -18,8 +21,8 @@ pub view Nominations(season_id: Text, nominations: List<Nomination>) {
       </hgroup>
       if nominations.is_empty() { <p class="empty">"No books yet. Yours can be the first."</p> }
       <ol tabindex="-1">
-        for nomination in nominations key nomination.book.id {
-          <NominationRow season_id={season_id} nomination={nomination}/>
+        for place, nomination in nominations key nomination.book.id {
+          <NominationRow season_id={season_id} nomination={nomination} title={@titles[place]}/>
         }
       </ol>
     </div>
@@ -44,19 +47,14 @@ view NominationForm(season_id: Text) {
   </form>
 }
 
-view NominationRow(season_id: Text, nomination: Nomination) {
+view NominationRow(season_id: Text, nomination: Nomination, title: Text) {
   live book = nomination.book
   live decision = calls.deciding_on(@book)
   var is_editing = false
 
   fn withdraw() {
     detail = "If it's nominated again, it goes to the end of the list."
-    if await dialog.confirm(
-      "Withdraw {@book.title}?",
-      detail,
-      accept: "Withdraw",
-      is_destructive: true,
-    ) {
+    if await dialog.confirm("Withdraw {title}?", detail, accept: "Withdraw", is_destructive: true) {
       await Server.books.withdraw(season_id, @decision.seen)
     }
   }
@@ -68,7 +66,7 @@ view NominationRow(season_id: Text, nomination: Nomination) {
       if nomination.may_edit {
         <button
           class="ghost icon"
-          aria-label="Edit {@book.title}"
+          aria-label="Edit {title}"
           data-tip="Edit"
           on.click={@is_editing = true}
         >
@@ -78,7 +76,7 @@ view NominationRow(season_id: Text, nomination: Nomination) {
       if nomination.may_withdraw {
         <button
           class="ghost icon"
-          aria-label="Withdraw {@book.title}"
+          aria-label="Withdraw {title}"
           data-tip="Withdraw"
           on.click={await withdraw()}
         >

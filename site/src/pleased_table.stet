@@ -2,7 +2,7 @@
 import avatar { Avatar }
 import fields
 import extra/data_table
-import ../../src/program { Meeting, Program }
+import ../../src/program { Program }
 import ./wording
 
 // `position` is the reader's in the program's `shares`.
@@ -32,6 +32,7 @@ fn summary(program: Program) -> Text {
 }
 
 pub view PleasedTable(program: Program) {
+  live titles = wording.titles(program.meetings.map(meeting => meeting.book))
   live rows = rows_of(program)
   live columns = [
     data_table.column("reader", "Reader"),
@@ -56,7 +57,7 @@ pub view PleasedTable(program: Program) {
           "pleased" => <span class="pleased">
             <strong>"{row.pleased}"</strong>" of {share.got.size}"
           </span>
-          "which" => <Marks meetings={program.meetings} got={share.got}/>
+          "which" => <Marks titles={@titles} got={share.got}/>
           else => <span class="ticked">"{row.ticked}"</span>
         }
       }
@@ -65,11 +66,11 @@ pub view PleasedTable(program: Program) {
   </div>
 }
 
-view Marks(meetings: List<Meeting>, got: List<Bool>) {
+view Marks(titles: List<Text>, got: List<Bool>) {
   <span class="marks">
-    for i, meeting in meetings {
+    for i, title in titles key i {
       if got[i] {
-        <span class="got" data-tip={meeting.book.title}>"{meeting.number}"</span>
+        <span class="got" data-tip={title}>"{i + 1}"</span>
       } else {
         <span></span>
       }

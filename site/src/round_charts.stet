@@ -1,6 +1,5 @@
 // The two drawings of a round: each book's votes, and each reader's say.
 import ../../share/tally
-import ../../src/books { Book }
 import ../../src/results { OpenBallot }
 import ./standings { Standing, exactly, one_over }
 import ./wording
@@ -8,7 +7,7 @@ import ./wording
 // A bar that has `most_votes` whole votes fills the width.
 pub view Race(
   ranking: List<Standing>,
-  books: List<Book>,
+  titles: List<Text>,
   ballots: List<OpenBallot>,
   most_votes: Int,
 ) {
@@ -24,7 +23,7 @@ pub view Race(
       for place, standing in ranking {
         <li class="standing" class.leader={place == 0}>
           <span>
-            <span class="book">{books[standing.book].title}</span>" "
+            <span class="book">{titles[standing.book]}</span>" "
             <small class="order muted">"No. {standing.book + 1}"</small>
           </span>
           <small class="working muted">{standing.working()}</small>

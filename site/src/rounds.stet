@@ -6,9 +6,11 @@ import ../../src/results { Outcome }
 import ./book_views { Cover }
 import ./round_charts { Race, Say }
 import ./standings
+import ./wording
 
 // `round` comes from the address, so it may be any number.
 pub view Rounds(books: List<Book>, outcome: Outcome, edit round: Int?) {
+  live titles = wording.titles(books)
   live last = outcome.winners.size
   live shown = (@round else 1).clamp(1, @last)
   live chosen: List<Int> = outcome.winners[..@shown - 1]
@@ -42,8 +44,8 @@ pub view Rounds(books: List<Book>, outcome: Outcome, edit round: Int?) {
       <div class="paper verdict">
         <div class="stack" aria-live="polite">
           <p class="eyebrow">"Round {@shown} of {@last}"</p>
-          <h2 id="winner"><cite>{books[@winner].title}</cite>" wins"</h2>
-          <p id="verdict">{standings.verdict(@ranking, books.map(book => Text(book.title)))}</p>
+          <h2 id="winner"><cite>{@titles[@winner]}</cite>" wins"</h2>
+          <p id="verdict">{standings.verdict(@ranking, @titles)}</p>
         </div>
         <div class="row">
           <button disabled={@shown == 1} on.click={@round = @shown - 1}>
@@ -54,7 +56,7 @@ pub view Rounds(books: List<Book>, outcome: Outcome, edit round: Int?) {
           </button>
         </div>
       </div>
-      <Race ranking={@ranking} books={books} ballots={outcome.ballots} most_votes={@most_votes}/>
+      <Race ranking={@ranking} titles={@titles} ballots={outcome.ballots} most_votes={@most_votes}/>
       <Say ballots={outcome.ballots} chosen={@chosen} winner={@winner}/>
     </div>
   </tabs.Panel>

@@ -74,7 +74,10 @@ pub view SeasonShelf(overview: Overview, shelf: Shelf) {
     </div>
     <ol>
       for meeting in shelf.meetings {
-        <li><Cover book={meeting.book}/><span class="sr-only">{meeting.book.title}</span></li>
+        <li>
+          <Cover book={meeting.book}/>
+          <span class="sr-only">"{meeting.book.title} by {meeting.book.about.author}"</span>
+        </li>
       }
     </ol>
   </article>

@@ -1,4 +1,6 @@
 // Phrases that several screens use.
+import ../../share/spelling
+import ../../src/books { Book }
 import ../../src/results { OpenBallot }
 import ../../src/seasons { Overview }
 
@@ -15,4 +17,18 @@ pub fn figures(overview: Overview) -> Text {
 
 pub fn voter(ballot: OpenBallot) -> Text {
   if ballot.is_mine { "{ballot.name} (you)" } else { ballot.name }
+}
+
+// What to call each of these books where its author isn't shown: its title, and also its author if
+// another of them has that title.
+pub fn titles(listed: [Book]) -> List<Text> {
+  keys = listed.map(book => spelling.key(book.title))
+  List.filled_by(listed.size, place => {
+    Book { title, about, .. } = listed[place]
+    if keys.count(key => key == keys[place]) > 1 {
+      "{title} by {about.author}"
+    } else {
+      Text(title)
+    }
+  })
 }
