@@ -1,5 +1,5 @@
 import test_tabs { css, open_tab }
-import server/scenarios { TestClient, anonymous, becomes_true, checkpoint }
+import server/scenarios { TestClient, anonymous, becomes_true, checkpoint, wait }
 import ./account { join_by_form, joined, mailed_code, signed_in }
 import ./main { play, play_without_host }
 import ./people
@@ -101,6 +101,16 @@ test "inviting someone who's already in the club doesn't change their account" w
       and e.kind is :invalid
     me = ann.send(Server.account.me())
     expect me.is_host and me.name == "ann"
+  })
+}
+
+test "sending an invitation again doesn't demote someone who was made a host" with scenarios {
+  play(() => {
+    host = signed_in("host")
+    host.send(Server.people.invite("ann", "ann@example.com"))
+    host.send(Server.people.set_role(id_of(host, "ann"), :host))
+    wait(1h)
+    expect reader("ann").send(Server.account.me()).is_host
   })
 }
 
