@@ -119,3 +119,57 @@ test "a newcomer is told if the club has no host" with scenarios, test_tabs {
     expect joined("ann").open_tab("/").has_text(css(".notice"), "This club has no host yet.")
   })
 }
+
+// ## Against a plain model
+
+type Step = invite | use_link | withdraw | let_in | set_role(Role)
+type Steps = List<Step> where 8 <= it.size <= 16
+data Account { role: Role, is_invited: Bool }
+
+// What a step makes of Ann's account, and whether it's accepted.
+fn after_step(model: Account?, step: Step) -> (Account?, Bool) {
+  was = model else {
+    if step is :invite { return (Account { role: :reader, is_invited: true }, true) }
+    return (none, step is :let_in)
+  }
+
+  admitted = if was.role is :newcomer { Account { ..was, role: :reader } } else { was }
+  match step {
+    :let_in => (admitted, true)
+    :set_role(role) => (Account { ..was, role }, true)
+    :invite if was.is_invited => (admitted, true)
+    :use_link if was.is_invited => (Account { ..was, is_invited: false }, true)
+    :withdraw if was.is_invited => (none, true)
+    else => (was, false)
+  }
+}
+
+test "only a change of role lowers one, and only a standing invitation lets someone in" (
+  steps: Steps,
+) with scenarios {
+  set_time_limit(2m)
+  play(() => {
+    host = signed_in("host")
+    var model: Account? = none, id = "", link = ""
+    for step in [Step.invite] + steps {
+      since = checkpoint()
+      reply = match step {
+        :invite => host.post_call(Server.people.invite("ann", "ann@example.com"))
+        :use_link => anonymous().post_call(Server.reset.set_password(link, "a-password"))
+        :withdraw => host.post_call(Server.people.withdraw(id))
+        :let_in => host.post_call(Server.people.let_in(id))
+        :set_role(role) => host.post_call(Server.people.set_role(id, role))
+      }
+
+      (next, is_accepted) = after_step(model, step)
+      expect reply.status() / 100 == if is_accepted { 2 } else { 4 }
+      model = next
+      if is_accepted and step is :invite {
+        (id, link) = (id_of(host, "ann"), mailed_code("ann", since))
+      }
+
+      listed = host.send(Server.people.list()).first_where(it => it.email == "ann@example.com")
+      expect listed.map(it => Account { role: it.role, is_invited: it.is_invited }) == model
+    }
+  })
+}
