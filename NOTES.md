@@ -51,6 +51,7 @@ How books are chosen:
 - Each tick is saved as it's made. A ballot whose ticks were all taken off is a blank ballot, and its reader is still listed.
 - Voting can't close until somebody has voted. A reader who didn't vote isn't listed in the counts.
 - A host may delete a season until voting closes. Its books and ballots go with it, unseen.
+- Inviting someone again, before they've accepted, sends a new link, and never lowers their role.
 - The nominations and ballots of someone whose account is disabled still count.
 - Every reader sees the rounds as soon as voting closes. Until the season is published, only hosts see its program, with the dates and each reader's count.
 - A meeting's date, time and place are optional, and a host may change them even after publishing. A meeting can't be moved to a day that's over everywhere in the world.

@@ -56,7 +56,7 @@ A season refuses a book that it already has. Two nominations are the same book w
 - Which titles and authors match, that a different book is accepted, and that a double that's already saved can still be edited.
 - That an accepted tick outlasts a crash, and that in a race with the close, just the accepted ticks count.
 - That no route and no live update gives a ballot away, and that visitors, newcomers and those who've left see nothing of the club.
-- That no request panics or gets a 500. This search takes a few minutes with `--thorough`. It can't get a password reset or a withdrawn invitation to work, so those rest on their own scenes.
+- That no request panics or gets a 500. This search takes a few minutes with `--thorough`. It can't get a password reset or a withdrawn invitation to work, so those rest on the generated scene in src/people.tests.
 - Accounts and roles, who is listed as having voted, meetings' dates, and everything else on the page.
 
 Ballots are private from the club, but not from someone who can read the server's disk.

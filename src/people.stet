@@ -69,7 +69,7 @@ data Invitation { name: UserName, email: Text }
 Invitation is backend.Change {
   fn save(self, staff: Staff, edit db: State, edit tx: Tx) {
     member = password_reset.invite(edit tx, @email, members.as_staff(staff), database)
-    members.set_role(edit tx, member.id, Role.reader.rank(), members.as_staff(staff), database)
+    admit(staff, edit tx, member.id)
     db.names.put(member.id, @name)
   }
 }
@@ -80,8 +80,12 @@ export mutation withdraw(staff: Staff, edit db: State, edit tx: Tx, id: Text) {
   db.names.remove(id)
 }
 
-// This leaves someone alone if another host has already given them a role.
 export mutation let_in(staff: Staff, edit _db: State, edit tx: Tx, id: Text) {
+  admit(staff, edit tx, id)
+}
+
+// Makes a newcomer a reader, and leaves someone alone if a host has already given them a role.
+fn admit(staff: Staff, edit tx: Tx, id: Str) {
   if tx.members.get(id)?.role != Role.newcomer.rank() { return }
   members.set_role(edit tx, id, Role.reader.rank(), members.as_staff(staff), database)
 }
