@@ -184,6 +184,17 @@ test "a hyphen doesn't make another book, but a number does" {
   })
 }
 
+// These are a control code, the placeholder for a picture, a mark for ruby text and a Braille
+// space.
+test "a stray character from a paste doesn't make another book" {
+  stray = each("\u{2}", "\u{fffc}", "\u{fff9}", "\u{2800}")
+  play(() => {
+    (id, bo) = (new_season(signed_in("host"), 2), reader("bo"))
+    reader("ann").send(nomination(id, "Emma"))
+    expect bo.send(nomination(id, "Emma{stray}")) fails e and e.message == ann_was_first
+  })
+}
+
 test "a shorter name, another script or bare punctuation can tell two books apart" {
   play(() => {
     host = signed_in("host")
