@@ -33,6 +33,19 @@ test matches {
   "'", "’"                                   => false
 }
 
+test "no character that can't be printed tells two names apart, and each letter or digit does" {
+  set_time_limit(2m)
+  for code in 0..=0x10ffff {
+    c = Char.of(u32(code)) else continue
+    if unicode.category(c) is :unassigned | :private_use { continue }
+    if not unicode.is_printable(c) or unicode.is_default_ignorable(c) {
+      expect matches("a{c}b", "ab")
+    } else if (unicode.is_letter(c) or unicode.is_digit(c)) and c != 'ʼ' {
+      expect not matches("a{c}b", "ab")
+    }
+  }
+}
+
 // ## Names for generated tests
 // A name is drawn as its letters and how each was typed, so a test knows which names match without
 // asking `key`.
