@@ -39,7 +39,7 @@ How books are chosen:
 - A season has 1 to 24 meetings, and up to 200 nominations. Several seasons may be under way at once.
 - When titles or authors are compared:
   - Punctuation is what Unicode calls so, which includes & and #, along with the \`, ´ and ʼ that get typed for an apostrophe. Other symbols count, so "C++" isn't "C".
-  - Invisible characters are ignored, as spaces are.
+  - Invisible characters and control codes are ignored, as spaces are.
   - The letters đ, ħ, ı, ł, ŀ, ø and ŧ match their plain ones, but æ isn't ae. Marks in other scripts count, so "かき" isn't "かぎ".
   - One that's only punctuation has to match mark for mark. Only the spaces at its ends, and the length of a gap, are ignored.
 - Doubles that are already saved stay, and count as separate books if voting opens with both. Their pitch and pages can be edited. Any change to the author, even a respelling, is refused if the book would still be a double.

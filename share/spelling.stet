@@ -19,8 +19,14 @@ pub fn key(name: Str) -> Text {
   if kept.is_empty() { folded.words().list().join(" ") } else { kept }
 }
 
-// Pasted text can bring in characters that nobody sees, such as a space of no width.
-fn is_spacing(c: Char) -> Bool { c.is_space() or unicode.is_default_ignorable(c) }
+// Pasted text can bring in characters that nobody sees, such as a space of no width. Unicode calls
+// the last two symbols, but one stands for a missing picture, and the other is a Braille space.
+fn is_spacing(c: Char) -> Bool {
+  c.is_space()
+    or unicode.is_default_ignorable(c)
+    or unicode.category(c) is :control | :format
+    or c is '\u{fffc}' | '\u{2800}'
+}
 
 // Symbols aren't punctuation, so C++ isn't C. The exceptions are those that get typed for an
 // apostrophe.
