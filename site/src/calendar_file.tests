@@ -12,3 +12,11 @@ test "a long line is folded between characters, and nothing is lost" {
   expect folded(line).lines().all(part => part.size <= 75)
   expect folded(line).replace("\r\n ", "") == line
 }
+
+test "whatever the meetings hold, every line is one that RFC 5545 allows" (
+  meetings: List<Meeting>,
+) {
+  for line in text(meetings, Moment.epoch()).split_text("\r\n") {
+    expect line.size <= 75 and line.bytes.all(byte => byte is '\t' | ' '..='~' or byte >= 0x80)
+  }
+}
