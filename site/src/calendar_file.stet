@@ -22,7 +22,7 @@ fn event_lines(meeting: Meeting, now: Moment) -> List<Text> {
 
   [
     "BEGIN:VEVENT",
-    "UID:{book.id}",
+    "UID:{escaped(book.id)}",
     zone.format("DTSTAMP:%Y%m%dT%H%M%SZ", now),
     start,
     "SUMMARY:Book club: {escaped(book.title)} by {escaped(book.about.author)}",
@@ -32,12 +32,19 @@ fn event_lines(meeting: Meeting, now: Moment) -> List<Text> {
 }
 
 fn escaped(value: Str) -> Text {
-  value
-    .replace(`\`, `\\`)
-    .replace(";", `\;`)
-    .replace(",", `\,`)
-    .replace("\r", "")
-    .replace("\n", `\n`)
+  var safe = ""
+  for c in value.chars {
+    match c {
+      '\\' | ';' | ',' => safe.add("\\{c}")
+      '\n' => safe.add(`\n`)
+
+      // The format has no way to write ASCII's other control codes, apart from a tab.
+      '\u{0}'..='\u{8}' | '\u{b}'..='\u{1f}' | '\u{7f}' => {}
+      else => safe.push_char(c)
+    }
+  }
+
+  safe
 }
 
 // A line may have 75 bytes, and one that starts with a space continues the one before.
