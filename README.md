@@ -43,7 +43,7 @@ A season refuses a book that it already has. Two nominations are the same book w
 **Ballots are private until voting closes** (src/privacy.stet):
 - Whatever someone else has ticked in an open vote, every query about seasons, books, ballots or results gives the same reply or refusal, even to a host. So does every mutation of those or of a meeting's plan, and it saves the same things.
 - That doesn't hide who has voted, and says nothing of how long a reply takes. For the turnout, it covers all but the line that fetches the data.
-- It covers the exports that are listed in that file. The others are about accounts. The compiler checks that they, and any new one, can only look inside a ballot by way of three that are covered. It can't stop code from comparing a whole ballot with a guess.
+- It covers the exports that are listed in that file. The others are about accounts. The compiler checks that they, and any new one, can only look inside a ballot by way of three that are covered. It also checks that no code indexes the ticks, or makes up a ballot to compare with a saved one. New code could still compare two of a reader's saved ballots, and so learn that both are blank.
 
 ## What's checked as it runs
 - At each change: that a new nomination goes to the end of its season's line, which is what makes that the order of nomination, and that only a host sets someone else's name. A change that breaks either saves nothing.

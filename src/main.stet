@@ -23,6 +23,10 @@ import ./results
 // No other code can look inside a saved ballot. The invariants return nothing of what they see.
 claim never uses private_rows.read_as except [access.read_ballot, state.State.invariants]
 
+// Nor can code index a ballot's ticks, or make up a ballot to compare with a saved one.
+claim never uses private_rows.Private.read_for_index
+claim never uses private_rows.Private.new except [voting.set_tick]
+
 // A new export can only get at a ballot through these, which privacy.stet has proofs about.
 claim never uses access.read_ballot except [voting.my_ticks, voting.set_tick, results.outcome]
 
