@@ -30,6 +30,7 @@ A season refuses a book that it already has. Two nominations are the same book w
 **A tick** (src/voting.stet):
 - It's accepted just when a reader makes it, in an open vote, for one of that season's books.
 - It's saved as it was made. The reader's other ticks stay, and nothing else changes.
+- A reader who asks for their ballot gets just the ticks that are saved for them.
 
 **Every change to the saved data** (src/state.stet):
 - Only a host starts, edits, moves on or deletes a season, or arranges its meetings.

@@ -10,6 +10,14 @@ import ./state { Ballot, State, database }
 
 // The ids of the books that the user has ticked.
 export query my_ticks(user: User, db: State, season_id: Text) -> List<Text> {
+  // A reader is shown just the ticks that will be counted for them.
+  claim succeeds == (user.role >= Role.reader.rank())
+  claim if succeeds and db.is_valid() {
+    every book_id: Text {
+      result.has(book_id) == db.has_ticked(season_id, user.id, book_id)
+    }
+  }
+
   access.own_ballot(db, user, season_id)?.ticks else []
 }
 
