@@ -45,8 +45,9 @@ test "a season's count isn't touched by another's deletion, or by a voter's leav
   })
 }
 
-// The scene is played twice, and Ann's ballot differs in which books it has and how many. Everyone
-// else then makes every call that the server has, and the test fails if any reply differs.
+// The scene is played twice, and Ann's ballot differs in which books it has, in how many, and in
+// which it makes the winner. Everyone else then makes every call that the server has, and the test
+// fails if any reply differs.
 test "until voting closes, nobody else can tell what's on a ballot, not even the host" {
   set_time_limit(5m)
   two_worlds.run(
@@ -54,7 +55,7 @@ test "until voting closes, nobody else can tell what's on a ballot, not even the
     worlds => {
       (host, ann, bo) = (signed_in("host"), reader("ann"), reader("bo"))
       id = voting_season(host, 1, ["Emma", "Dune", "Kim"])
-      vote(bo, id, ["Emma"])
+      vote(bo, id, ["Kim"])
       _ = worlds.secretly_either(
         owner: ann,
         outsiders: [host, bo, anonymous()],
