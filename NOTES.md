@@ -1,7 +1,13 @@
 # Notes
 
 ## Open questions
-There are none.
+The first four are harms that the rules below permit, so settle them before a release.
+1. **Should a name be unique, or fixed on a ballot at the close?** Today anyone can take any name at any time, even another reader's or an invisible one, and past seasons follow. So Bo can make his published ballot read as Ann's.
+2. **Should the ballot of someone who's disabled during a vote count?** Today it does, so a host who has let in somebody's second account can only take its vote back by deleting the season. If it didn't, a host could strike out a reader's vote.
+3. **Should the voters be fixed when voting opens?** Today a host can let people in, invite another address of their own, or disable someone who hasn't voted, right up to the close. Readers only see the names change in the turnout.
+4. **Should a different author send a book to the end of the line?** Today it keeps its place, so an early "Poems" by Auden can become "Poems" by Eliot, and win ties against books that were nominated in between. Moving it would also cost its place to someone who mends a typo.
+5. **Should look-alike characters match?** Today "Hawaiʻi" isn't "Hawai'i", "１Ｑ８４" isn't "1Q84", and a minus sign isn't a hyphen, so each pair can be a double.
+6. **Should the winners be saved at the close?** Today they're recounted. So a change to the count would change past seasons, and each open first screen recounts every published season after any save. That takes about 12 ms for each season of the largest size with 40 readers.
 
 ## Rules that always hold
 A server is one club. A *visitor* isn't signed in, a *newcomer* has an account and waits to be let in, a *reader* is in the club, and a *host* is a reader who also runs it.
@@ -22,7 +28,7 @@ How a season goes:
 - The books don't change once voting has opened, so everyone votes on the same list.
 - No nomination or change of author gives a season a second copy of a book. README.md says what makes two nominations the same book.
 - A new nomination goes to the end of its season's line, whatever the server's clock says.
-- A nomination never becomes another title, so no book takes over an earlier place in line.
+- A nomination never becomes another title. It keeps its place in line if its author is changed.
 - Ballots are only filled in while voting is open. Once it has closed, none is added, changed or removed.
 - A tick names a book of its own season, and every book and ballot belongs to a season. The server won't start on data from another build that breaks this.
 - Ticking or unticking a book changes just that tick.
@@ -50,6 +56,7 @@ How books are chosen:
 - Nominating a book doesn't tick it.
 - Each tick is saved as it's made. A ballot whose ticks were all taken off is a blank ballot, and its reader is still listed.
 - Voting can't close until somebody has voted. A reader who didn't vote isn't listed in the counts.
+- A ballot that's begun while the host is being asked to close is counted, though the question's figure leaves it out.
 - A host may delete a season until voting closes. Its books and ballots go with it, unseen.
 - Inviting someone again, before they've accepted, sends a new link, and never lowers their role.
 - The nominations and ballots of someone whose account is disabled still count.

@@ -44,7 +44,8 @@ A season refuses a book that it already has. Two nominations are the same book w
 **Ballots are private until voting closes** (src/privacy.stet):
 - Whatever someone else has ticked in an open vote, every query about seasons, books, ballots or results gives the same reply or refusal, even to a host. So does every mutation of those or of a meeting's plan, and it saves the same things.
 - That doesn't hide who has voted, and says nothing of how long a reply takes. For the turnout, it covers all but the line that fetches the data.
-- It covers the exports that are listed in that file. The others are about accounts. The compiler checks that they, and any new one, can only look inside a ballot by way of three that are covered. It also checks that no code indexes the ticks, or makes up a ballot to compare with a saved one. New code could still compare two of a reader's saved ballots, and so learn that both are blank.
+- It covers the exports that are listed in that file. The others are about accounts. The compiler checks that they, and any new one, can only look inside a ballot by way of three that are covered. It also checks that no code indexes the ticks, or makes up a ballot to compare with a saved one.
+- A new export could still give something away, by counting a copy of the data in which it has closed the vote, or by comparing two of a reader's saved ballots. It needs a proof of its own to rule that out.
 
 ## What's checked as it runs
 - At each change: that a new nomination goes to the end of its season's line, which is what makes that the order of nomination, and that only a host sets someone else's name. A change that breaks either saves nothing.
@@ -58,9 +59,10 @@ A season refuses a book that it already has. Two nominations are the same book w
 - That an accepted tick outlasts a crash, and that in a race with the close, just the accepted ticks count.
 - That no route and no live update gives a ballot away, and that visitors, newcomers and those who've left see nothing of the club.
 - That no request panics or gets a 500. This search takes a few minutes with `--thorough`. It can't get a password reset or a withdrawn invitation to work, so those rest on the generated scene in src/people.tests.
+- That books with one title can be told apart on the page, and that the sum beside each book's votes is right.
 - Accounts and roles, who is listed as having voted, meetings' dates, and everything else on the page.
 
-Ballots are private from the club, but not from someone who can read the server's disk.
+Ballots are private from the club, but not from someone who can read the server's disk. Its log shows who saved a tick and when, but not for which book.
 
 ## Finding your way
 - share/tally.stet is the count, and share/spelling.stet says which names match. Both the server and the page use them.
