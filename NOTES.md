@@ -1,13 +1,7 @@
 # Notes
 
 ## Open questions
-The first four are harms that the rules below permit, so settle them before a release.
 1. **Should a name be unique, or fixed on a ballot at the close?** Today anyone can take any name at any time, even another reader's or an invisible one, and past seasons follow. So Bo can make his published ballot read as Ann's.
-2. **Should the ballot of someone who's disabled during a vote count?** Today it does, so a host who has let in somebody's second account can only take its vote back by deleting the season. If it didn't, a host could strike out a reader's vote.
-3. **Should the voters be fixed when voting opens?** Today a host can let people in, invite another address of their own, or disable someone who hasn't voted, right up to the close. Readers only see the names change in the turnout.
-4. **Should a different author send a book to the end of the line?** Today it keeps its place, so an early "Poems" by Auden can become "Poems" by Eliot, and win ties against books that were nominated in between. Moving it would also cost its place to someone who mends a typo.
-5. **Should look-alike characters match?** Today "Hawaiʻi" isn't "Hawai'i", "１Ｑ８４" isn't "1Q84", and a minus sign isn't a hyphen, so each pair can be a double.
-6. **Should the winners be saved at the close?** Today they're recounted. So a change to the count would change past seasons, and each open first screen recounts every published season after any save. That takes about 12 ms for each season of the largest size with 40 readers.
 
 ## Rules that always hold
 A server is one club. A *visitor* isn't signed in, a *newcomer* has an account and waits to be let in, a *reader* is in the club, and a *host* is a reader who also runs it.
@@ -18,6 +12,8 @@ Who may see and do what:
 - Only a host starts a season, says how many meetings it has, moves it on, or arranges its meetings.
 - Nobody nominates in someone else's name. Only its nominator edits a book, and only they or a host withdraw it.
 - Nobody fills in or changes someone else's ballot.
+- No host may strike out a vote. The nominations and ballots of someone who's disabled, or made a newcomer again, still count.
+- Someone who's let in during a vote may vote in it.
 - Until voting closes, nobody sees someone else's ticks, or any total of them. That includes the hosts.
 - Once voting has closed, every reader sees the ballots, by name. The ballot says so before anyone ticks.
 - Who has voted isn't secret. While voting is open, readers see who has begun a ballot, but not what or how much is on it.
@@ -28,7 +24,7 @@ How a season goes:
 - The books don't change once voting has opened, so everyone votes on the same list.
 - No nomination or change of author gives a season a second copy of a book. README.md says what makes two nominations the same book.
 - A new nomination goes to the end of its season's line, whatever the server's clock says.
-- A nomination never becomes another title. It keeps its place in line if its author is changed.
+- A nomination never becomes another title. It keeps its place in line if its author is changed, since mending a typo shouldn't cost a tie.
 - Ballots are only filled in while voting is open. Once it has closed, none is added, changed or removed.
 - A tick names a book of its own season, and every book and ballot belongs to a season. The server won't start on data from another build that breaks this.
 - Ticking or unticking a book changes just that tick.
@@ -40,6 +36,7 @@ How books are chosen:
 - Every meeting gets a book, and no book is chosen twice.
 - A book that nobody ticked fills a meeting only when no ticked one is left. The earliest such nomination then wins, and the round says so.
 - A reader's published count is the number of chosen books that they ticked.
+- No later version may change what a closed season's count gives. The winners are recounted and not saved, so any new way of counting has to leave closed seasons on this one.
 
 ## Other rules
 - A season has 1 to 24 meetings, and up to 200 nominations. Several seasons may be under way at once.
@@ -48,6 +45,7 @@ How books are chosen:
   - Invisible characters and control codes are ignored, as spaces are.
   - The letters đ, ħ, ı, ł, ŀ, ø and ŧ match their plain ones, but æ isn't ae. Marks in other scripts count, so "かき" isn't "かぎ".
   - One that's only punctuation has to match mark for mark. Only the spaces at its ends, and the length of a gap, are ignored.
+  - Nothing is guessed about characters that only look alike.
 - Doubles that are already saved stay, and count as separate books if voting opens with both. Their pitch and pages can be edited. Any change to the author, even a respelling, is refused if the book would still be a double.
 - Voting opens only when there are at least two books, and at least one for each meeting. From then on, the meetings can't outnumber the books.
 - Votes are shown exactly, in lowest terms, with a word between a whole number and its fraction, as in "1 and 1/6".
@@ -59,6 +57,5 @@ How books are chosen:
 - A ballot that's begun while the host is being asked to close is counted, though the question's figure leaves it out.
 - A host may delete a season until voting closes. Its books and ballots go with it, unseen.
 - Inviting someone again, before they've accepted, sends a new link, and never lowers their role.
-- The nominations and ballots of someone whose account is disabled still count.
 - Every reader sees the rounds as soon as voting closes. Until the season is published, only hosts see its program, with the dates and each reader's count.
 - A meeting's date, time and place are optional, and a host may change them even after publishing. A meeting can't be moved to a day that's over everywhere in the world.

@@ -8,7 +8,9 @@ Open http://127.0.0.1:8081 and sign in with those, as the club's first host. Giv
 
 Anyone can create an account, but sees nothing until a host lets them in. Hosts can make other hosts, and can demote or disable each other. NOTES.md has the rest of the club's rules.
 
-A season refuses a book that it already has. Two nominations are the same book when their titles match and their authors match, ignoring capitals, spaces, punctuation and accents on Latin letters. The app guesses no further, so Emma by "Austen" and Emma by "Jane Austen" are different books, and each could fill a meeting. **A host should withdraw such doubles before opening voting,** along with any that an earlier version let in.
+**The club trusts its hosts with who votes.** Anyone whom a host lets in may vote, even in a vote that's under way, and nothing stops a host from inviting a second address of their own. Every reader sees the voters' names. No host can strike out a vote, so a ballot counts even if its reader is later disabled.
+
+A season refuses a book that it already has. Two nominations are the same book when their titles match and their authors match, ignoring capitals, spaces, punctuation and accents on Latin letters. The app guesses no further, so Emma by "Austen" and Emma by "Jane Austen" are different books, and each could fill a meeting. Nor does it catch characters that only look alike: "Hawaiʻi" isn't "Hawai'i", "１Ｑ８４" isn't "1Q84", and a minus sign isn't a hyphen. **A host should withdraw such doubles before opening voting,** along with any that an earlier version let in.
 
 ## What's proved
 `stet prove` shows these for every input, taking Stet's store and sign-in on trust. The proofs are about calls that return, and stop at the exported functions, so they don't cover a panic, the network or what the page draws.
