@@ -1,7 +1,7 @@
 import calls { Edit }
 import tasks
-import test_tabs { css }
-import server/scenarios { anonymous, kill, set_disk_fault, start, wait }
+import test_tabs { BrowserTab, css }
+import server/scenarios { TestClient, anonymous, kill, set_disk_fault, start, wait }
 import server/two_worlds
 import ../share/season { MeetingCount }
 import ../share/spelling { Keystroke, typed }
@@ -320,5 +320,50 @@ test "wherever the page lists a season's books, no two read alike" (drawn: Drawn
     tab.click("The ballots")
     ticked = tab.texts(css("tbody tr > :nth-child(2)"))[0]
     expect books_named(ticked.split_text(" · ").list().map(it => Text(it))) == count
+  })
+}
+
+// ## The shelf of rounds
+
+// Returns the id of a closed season that has as many meetings as one can.
+fn longest_season(host: TestClient) -> Text {
+  id = voting_season(host, 24, List.filled_by(24, i => "Volume {i + 1}").map(it => it[..]))
+  vote(host, id, ["Volume 24"])
+  close(host, id)
+  id
+}
+
+// Whether this is the round that's marked, and its cover and label are wholly in sight on the
+// shelf.
+fn shelf_shows(tab: BrowserTab, round: Int) -> Bool {
+  marked = ".shelf [aria-selected=true]"
+  shelf = tab.bounding_box(css(".shelf"))
+  tab.name_of(css(marked)) == "Round {round}"
+    and tab.bounding_boxes(css("{marked}, {marked} .cover"))
+        .count(box => shelf.x <= box.x and box.x + box.width <= shelf.x + shelf.width)
+      == 2
+}
+
+test "on a phone, the shelf follows Next round and Back, and opens at a link's round"
+    with test_tabs {
+  set_time_limit(2m)
+  play(() => {
+    host = signed_in("host")
+    id = longest_season(host)
+    tab = host.open_tab("/")
+    tab.resize(390, 800)
+    tab.visit("/seasons/{id}")
+    for round in 2..=24 {
+      tab.click("Next round")
+      expect shelf_shows(tab, round)
+    }
+
+    for round in reverse 1..24 {
+      tab.click("Back")
+      expect shelf_shows(tab, round)
+    }
+
+    tab.visit("/seasons/{id}?round=20")
+    expect shelf_shows(tab, 20)
   })
 }
