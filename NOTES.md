@@ -49,6 +49,7 @@ How books are chosen:
 - Doubles that are already saved stay, and count as separate books if voting opens with both. Their pitch and pages can be edited. Any change to the author, even a respelling, is refused if the book would still be a double.
 - Voting opens only when there are at least two books, and at least one for each meeting. From then on, the meetings can't outnumber the books.
 - Votes are shown exactly, in lowest terms, with a word between a whole number and its fraction, as in "1 and 1/6".
+- The shelf of rounds slides to show the whole of the current round's cover and label, however the reader got there. That never moves the page up or down.
 - Books that share a title are shown with their authors, as in "Poems by Eliot".
 - The meetings take their books in the order that they were chosen.
 - Nominating a book doesn't tick it.

@@ -1,5 +1,7 @@
 .shelf { --cover-width: clamp(3.5rem, 12vw, 4.75rem); min-width: 0 }
-.shelf :global([role=tablist]) { flex-wrap: nowrap; gap: 0.25rem; overflow-x: auto; border: 0; box-shadow: none }
+
+/* A box scrolls by whole pixels, so without the padding the last round could lose its edge. */
+.shelf :global([role=tablist]) { flex-wrap: nowrap; gap: 0.25rem; padding-right: 1px; overflow-x: auto; border: 0; box-shadow: none }
 .shelf :global([role=tab]) { flex: none; flex-direction: column; gap: 0.5rem; height: auto; padding: 0.5rem }
 
 .gap {

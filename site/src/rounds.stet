@@ -1,4 +1,5 @@
 // Steps through the count, a round at a time.
+import browser
 import icons { Icon }
 import widgets/tabs
 import ../../src/books { Book }
@@ -21,7 +22,14 @@ pub view Rounds(books: List<Book>, outcome: Outcome, edit round: Int?) {
   // No book ever has more votes than the first winner had, so every round is drawn to that scale.
   live most_votes = @ticks.count(ballot => ballot.has(outcome.winners[0]))
 
-  <div class="shelf">
+  task follow_round {
+    restart on @shown
+
+    await next_draw()
+    show_current_round()
+  }
+
+  <div class="shelf" on.mount={ResizeObserver(_ => show_current_round()).observe(element)}>
     <tabs.Tabs
       id="rounds"
       aria-label="Rounds"
@@ -60,4 +68,14 @@ pub view Rounds(books: List<Book>, outcome: Outcome, edit round: Int?) {
       <Say ballots={outcome.ballots} chosen={@chosen} winner={@winner}/>
     </div>
   </tabs.Panel>
+}
+
+// If any of the marked round is out of sight, this slides it toward the middle of the shelf. The
+// browser's own `scroll_into_view` would move the page up or down too.
+fn show_current_round() {
+  shelf = document.query_selector(".shelf [role=tablist]") else return
+  current = shelf.query_selector("[aria-selected=true]") else return
+  (visible, wanted) = (shelf.get_bounding_client_rect(), current.get_bounding_client_rect())
+  if visible.left <= wanted.left and wanted.right <= visible.right { return }
+  shelf.scroll_left += wanted.left - visible.left - (visible.width - wanted.width) / 2.0
 }
