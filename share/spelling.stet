@@ -19,6 +19,15 @@ pub fn key(name: Str) -> Text {
   if kept.is_empty() { folded.words().list().join(" ") } else { kept }
 }
 
+// Whether it has anything but spaces, invisible characters and control codes.
+pub fn is_visible(name: Str) -> Bool {
+  for c in name.chars {
+    if not is_spacing(c) { return true }
+  }
+
+  false
+}
+
 // Pasted text can bring in characters that nobody sees, such as a space of no width. Unicode calls
 // the last two symbols, but one stands for a missing picture, and the other is a Braille space.
 fn is_spacing(c: Char) -> Bool {

@@ -46,6 +46,19 @@ test "no character that can't be printed tells two names apart, and each letter 
   }
 }
 
+test "a name needs a character that can be printed, and any letter, digit or punctuation will do" {
+  set_time_limit(2m)
+  for code in 0..=0x10ffff {
+    c = Char.of(u32(code)) else continue
+    if unicode.category(c) is :unassigned | :private_use { continue }
+    if not unicode.is_printable(c) or unicode.is_default_ignorable(c) or "{c}".is_blank() {
+      expect not is_visible("{c} {c}")
+    } else if unicode.category(c).label[0] is 'L' | 'N' | 'P' {
+      expect is_visible(" {c}\u{ad}")
+    }
+  }
+}
+
 // ## Names for generated tests
 // A name is drawn as its letters and how each was typed, so a test knows which names match without
 // asking `key`.

@@ -161,6 +161,12 @@ pub State is saved_state.Stored {
     only_own_name = names.all_changes(before.names, (member_id, _, _) => member_id == tx.user_id)
     tx.guard_rule("only a host can set someone else's name", only_own_name or is_host)
 
+    // This isn't part of UserName, since names that an earlier version saved have to stay.
+    shows_names =
+      names.all_new_values(before.names, name => name, name => spelling.is_visible(name))
+    kept_visible = tx.keeps_rule("a new name can be seen", shows_names)
+    proved require kept_visible
+
     leaves_seasons_alone = seasons.all_changes(before.seasons, (_, _, _) => false)
       and plans.all_changes(before.plans, (_, _, _) => false)
     kept_hosting = tx.keeps_rule("only a host runs a season", leaves_seasons_alone or is_host)

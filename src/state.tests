@@ -65,6 +65,12 @@ test "only a host can set someone else's name" {
   expect is_allowed(who, :voting, db => db.names.put("ann", "Ann")) == (who != "bo")
 }
 
+test "a new name can be seen" {
+  name: UserName = each("Ann", "\u{2800}")
+  expect broken_in_vote("ann", db => db.names.put("ann", name))
+    == only_if(name != "Ann", "a new name can be seen")
+}
+
 test "only a host runs a season" {
   who = each("ann", "host")
   expect is_allowed(who, :voting, db => set_season(edit db, :closed)) == (who == "host")
