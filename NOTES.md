@@ -18,6 +18,9 @@ Who may see and do what:
 - Once voting has closed, every reader sees the ballots, by name. The ballot says so before anyone ticks.
 - Who has voted isn't secret. While voting is open, readers see who has begun a ballot, but not what or how much is on it.
 
+What people are called:
+- A name that's only spaces, invisible characters or control codes is refused as a blank one is, wherever it's entered.
+
 How a season goes:
 - A season goes from nominating to voting to closed to published, a step at a time, and never back.
 - Voting opens on just the books that the host's screen had when it asked them. If one is added, edited or withdrawn before they answer, they're told, and can try again.

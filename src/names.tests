@@ -32,7 +32,7 @@ test "a name that can't be seen is refused as a blank one is" with scenarios, te
     porch.click("Join")
 
     for tab in [his, office, porch] {
-      expect tab.texts(css("label + .field-error")) == [enter_a_name]
+      expect tab.texts(css(".field-error, .form-error")) == [enter_a_name]
     }
 
     expect host.send(Server.people.list()).map(it => it.name) == ["Host", "bo"]

@@ -10,6 +10,7 @@ import server/password_reset
 import ./account
 import ./account { UserName }
 import ./account_mail
+import ./names { NewName }
 import ./roles
 import ./roles { Role }
 import ./state { database, State }
@@ -61,10 +62,10 @@ export query waiting_count(_: Staff) -> Int {
 // and Invitation's `save` is the transaction.
 export mutation invite(_: Staff, name: UserName, email: Text) -> After<Invitation, ()> {
   account_mail.check_can_send()
-  After(Invitation { name, email })
+  After(Invitation { name: names.entered(name), email })
 }
 
-data Invitation { name: UserName, email: Text }
+data Invitation { name: NewName, email: Text }
 
 Invitation is backend.Change {
   fn save(self, staff: Staff, edit db: State, edit tx: Tx) {
