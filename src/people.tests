@@ -8,7 +8,7 @@ import ./reset
 // Returns someone whom the first host has invited, and their account's id.
 pub fn invited(name: Str, role: Role = :reader) -> (TestClient, Text) {
   (host, since) = (signed_in("host"), checkpoint())
-  host.send(Server.people.invite(name, "{name}@example.com"))
+  host.send(Server.people.invite(name, "{name.lower_ascii()}@example.com"))
   anonymous().send(Server.reset.set_password(mailed_code(name, since), "a-password"))
   id = id_of(host, name)
   if role is not :reader { host.send(Server.people.set_role(id, role)) }
