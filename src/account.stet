@@ -1,6 +1,6 @@
 // Joining, signing in, and a user's own account.
 import calls { Edit }
-import server/backend { Password, Session, User }
+import server/backend { Password, Session, Tx, User }
 import ../share/joining { anyone_may_join }
 import ./access
 import ./account_mail
@@ -23,7 +23,12 @@ export query club_has_host(_user: User) -> Bool {
   database.members().list().items.any(member => member.role >= Role.host.rank())
 }
 
-export mutation rename(user: User, edit db: State, name: Edit<UserName>) -> UserName {
+export mutation rename(user: User, edit db: State, edit tx: Tx, name: Edit<UserName>) -> UserName {
+  // Nobody can be taken for anyone whom they couldn't be before.
+  claim every id: Text, other_id: Text {
+    if db.names_clash(tx.members, id, other_id) { (old db).names_clash(tx.members, id, other_id) }
+  }
+
   new_name = names.entered(name.over(own_name(db, user)))
   db.names.put(user.id, new_name)
   new_name

@@ -10,6 +10,7 @@ import server/compression
 import server/config
 import server/earlier_pages
 import server/http
+import server/members
 import server/private_rows
 import server/saved_state
 import ./access
@@ -29,6 +30,9 @@ claim never uses private_rows.Private.new except [voting.set_tick]
 
 // A new export can only get at a ballot through these, which privacy.stet has proofs about.
 claim never uses access.read_ballot except [voting.my_ticks, voting.set_tick, results.outcome]
+
+// A role brings a name into use, and this function has the claims about that.
+claim never uses members.set_role except [people.give_role]
 
 fn main() {
   system.private_file_modes()  // so that this machine's other users can't read what it saves

@@ -1,12 +1,21 @@
 import calls { Edit, ExportCall }
+import tasks
 import test_tabs { BrowserTab, css, open_tab }
-import server/scenarios { TestClient, becomes_true, checkpoint, consistently, kill, start }
-import ./account { joined_as, signed_in }
-import ./club { close, seen_now, vote, voting_season }
+import server/scenarios {
+  TestClient, anonymous, as_user, becomes_true, checkpoint, consistently, kill, set_disk_fault,
+  start, wait,
+}
+import server/two_worlds
+import ../share/spelling { Keystroke, Letter, typed }
+import ./account { joined_as, mailed_code, post_join, signed_in }
+import ./club {
+  close, make_awkward_calls, new_season, nomination, tick, seen_now, vote, voting_season,
+}
 import ./hosting
 import ./main { play }
-import ./people { id_of, reader }
+import ./people { id_of, invited, reader }
 import ./program
+import ./roles { Role }
 import ./seasons
 
 // ## Names that can't be seen
@@ -46,15 +55,15 @@ test "a name that can't be seen is refused as a blank one is" with scenarios, te
 
 // ## Names in use
 
-const name_is_taken = "Someone in the club already has that name. Add a surname or an initial."
+pub const name_is_taken = "Someone in the club already has that name. Add a surname or an initial."
 
 fn name_of(client: TestClient) -> Text { client.send(Server.account.me()).name }
 
-fn renaming(client: TestClient, name: UserName) -> ExportCall<UserName> {
+pub fn renaming(client: TestClient, name: UserName) -> ExportCall<UserName> {
   Server.account.rename(Edit.of(client.send(Server.account.me()).name, name))
 }
 
-fn everyone(host: TestClient) -> List<Text> {
+pub fn everyone(host: TestClient) -> List<Text> {
   host.send(Server.people.list()).map(it => "{it.name}, {it.role.name}")
 }
 
@@ -167,5 +176,181 @@ test "a host who's added by a new ADMIN_EMAIL gets a name of their own" with sce
     }
 
     expect everyone(signed_in("third")) == ["Host, host", "Host 2, host", "Host 3, host"]
+  })
+}
+
+// ## Against a plain model
+// With names of one letter, two people often want the same one. The first two people have joined,
+// and the third is whoever the host invites.
+
+type Joiner = Int where 0 <= it <= 1
+type Anyone = Int where 0 <= it <= 2
+
+type Step =
+  | rename(Joiner, Keystroke)
+  | take_part(Joiner, by_voting: Bool)
+  | set_role(Anyone, Role, Keystroke?)
+  | invite(Keystroke)
+  | withdraw
+  | delete_seasons
+
+type Steps = List<Step> where 15 <= it.size <= 25
+
+data Somebody { name: Keystroke, role: Role = :newcomer, has_taken_part: Bool = false }
+
+fn Somebody.uses(self, name: Keystroke) -> Bool {
+  @name.letter == name.letter and (@role is not :newcomer or @has_taken_part)
+}
+
+fn is_free(club: Map<Int, Somebody>, who: Int, name: Keystroke) -> Bool {
+  not club.any((other, them) => other != who and them.uses(name))
+}
+
+// Takes the step if the club's rules allow it, and says whether they do.
+fn take_step(edit club: Map<Int, Somebody>, step: Step) -> Bool {
+  match step {
+    :rename(who, name) => {
+      is_newcomer = club[who].role is :newcomer
+      if is_newcomer and club[who].has_taken_part { return false }
+      if not is_newcomer and not is_free(club, who, name) { return false }
+      club[who].name = name
+    }
+    :take_part(who, _) => {
+      if club[who].role is :newcomer { return false }
+      club[who].has_taken_part = true
+    }
+    :set_role(who, role, other_name) => {
+      was = copy club.get(who) else return false
+      if was.role is :newcomer and role is not :newcomer {
+        name = if was.has_taken_part { was.name } else { other_name else was.name }
+        if not is_free(club, who, name) { return false }
+        club[who].name = name
+      }
+
+      club[who].role = role
+    }
+    :invite(name) => {
+      if not is_free(club, 2, name) { return false }
+      club[2] = Somebody {
+        name,
+        role: if club.get(2)?.role is some(:host) { :host } else { :reader },
+      }
+    }
+    :withdraw => return club.swap_remove(2) is not none
+    :delete_seasons => for who in 0..2 { club[who].has_taken_part = false }
+  }
+
+  true
+}
+
+fn written(name: Keystroke) -> UserName { typed([name]) }
+
+test "a name is refused just when the rules say, and no two in use ever match" (
+  first: Keystroke,
+  second: Keystroke,
+  steps: Steps,
+) with scenarios {
+  set_time_limit(2m)
+  play(() => {
+    host = signed_in("host")
+    clients = [joined_as(written(first), "p0"), joined_as(written(second), "p1")]
+    var club = Map.of([(0, first), (1, second)], it => (it.0, Somebody { name: it.1 }))
+    var (listing, voting) = (new_season(host, 1), voting_season(host, 1, ["Emma", "Dune"]))
+    for number, step in steps {
+      ids = host.send(Server.people.list()).map(it => it.id)[1..] + ["nobody"]
+      reply = match step {
+        :rename(who, name) => clients[who].post_call(renaming(clients[who], written(name)))
+        :take_part(who, true) => clients[who].post_call(tick(host, voting, "Emma"))
+        :take_part(who, false) => clients[who].post_call(nomination(listing, "Volume {number}"))
+        :set_role(who, role, name) =>
+          host.post_call(Server.people.set_role(ids[who], role, name: name.map(written)))
+        :invite(name) => host.post_call(Server.people.invite(written(name), "p2@example.com"))
+        :withdraw => host.post_call(Server.people.withdraw(ids[2]))
+        :delete_seasons => {
+          host.send(Server.hosting.delete(seen_now(host, listing)))
+          deleted = host.post_call(Server.hosting.delete(seen_now(host, voting)))
+          (listing, voting) = (new_season(host, 1), voting_season(host, 1, ["Emma", "Dune"]))
+          deleted
+        }
+      }
+
+      expect reply.status() / 100 == if take_step(edit club, step) { 2 } else { 4 }
+      expect everyone(host)[1..] == club.values().map(it => "{written(it.name)}, {it.role.name}")
+      expect club.all((who, them) => not them.uses(them.name) or is_free(club, who, them.name))
+    }
+  })
+}
+
+// ## At the same time
+
+// The disk is slow, so each call arrives before those ahead of it are saved. This tries all 24
+// orders. A newcomer who's let in first is a reader by the time that their change is made.
+test "however calls race for a name, just one person in the club gets it" with scenarios {
+  var order = List<Int>()
+  for call in 0..4 { order.insert(each(0..=call), call) }
+  in_club((host, ann, _) => {
+    zed = joined_as("Zed", "zed")
+    racing = [
+      ann.new_call(renaming(ann, "Cy")),
+      host.new_call(Server.people.invite("CY", "cy@example.com")),
+      zed.new_call(renaming(zed, "Cy.")),
+      host.new_call(Server.people.let_in(id_of(host, "Zed"))),
+    ]
+
+    set_disk_fault(:slow(1s))
+    replies = tasks.map_index(4, call => {
+      wait(100ms * (order.find(call) else never))
+      racing[call].send()
+    })
+
+    set_disk_fault(:ok)
+    expect replies.all(reply => reply.status() == 200 or reply.contains(name_is_taken))
+    inside = host.send(Server.people.list()).filter(it => it.role is not :newcomer)
+    expect inside.count(it => spelling.key(it.name) == "cy") == 1
+  })
+}
+
+// ## What a stranger can tell
+
+// The scene is played twice, and a reader is called Ann in only one. The strangers then make every
+// call that the server has, and the test fails if any reply differs.
+test "no reply to a visitor or a newcomer depends on other people's names" with scenarios {
+  set_time_limit(5m)
+  two_worlds.run(play, worlds => {
+    (host, cy, (bo, bo_id)) = (signed_in("host"), reader("Cy"), invited("Bo"))
+    zed = joined_as("Zed", "zed")
+    vote(bo, voting_season(host, 1, ["Emma", "Dune"]), ["Emma"])
+    host.send(Server.people.set_role(bo_id, :newcomer))
+    _ = worlds.secretly_either(
+      owner: cy,
+      outsiders: [zed, bo, anonymous()],
+      () => cy.post_call(renaming(cy, "Ann")),
+      () => cy.post_call(renaming(cy, "Amy")),
+    )
+
+    expect zed.send(renaming(zed, "Ann")) == "Ann"
+    expect bo.send(renaming(bo, "Ann")) fails e and e.kind is :forbidden
+    make_awkward_calls(host, [zed, bo, anonymous()])
+  })
+}
+
+// Every reply that someone gets as they join, and as they look at the first screen.
+fn replies_on_joining(name: Str) -> List<Text> {
+  (mailbox, since) = (name.lower_ascii() + "2", checkpoint())
+  asked = post_join(name, mailbox, none)
+  added = post_join(name, mailbox, mailed_code(mailbox, since))
+  client = as_user(mailbox).with_login(added)
+  [
+    asked,
+    added,
+    client.post_call(Server.account.me()),
+    client.post_call(Server.seasons.list()),
+  ].map(reply => "{reply.status()} {reply.body.replace(name, "NAME")}")
+}
+
+test "a stranger who joins under a name in use gets the replies that any other would"
+    with scenarios {
+  in_club((_, _, _) => {
+    expect replies_on_joining("Ann") == replies_on_joining("Zed")
   })
 }

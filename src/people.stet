@@ -13,7 +13,7 @@ import ./account_mail
 import ./names { NewName }
 import ./roles
 import ./roles { Role }
-import ./state { database, State }
+import ./state { database, is_in_club, State }
 
 // If the role went to whoever joined first, a stranger could take over a new server. If no host
 // can sign in, a new ADMIN_EMAIL adds another, who can then disable the old ones.
@@ -70,8 +70,8 @@ data Invitation { name: NewName, email: Text }
 Invitation is backend.Change {
   fn save(self, staff: Staff, edit db: State, edit tx: Tx) {
     member = password_reset.invite(edit tx, @email, members.as_staff(staff), database)
-    admit(staff, edit tx, member.id)
     db.names.put(member.id, @name)
+    admit(staff, edit db, edit tx, member.id, none)
   }
 }
 
@@ -81,17 +81,51 @@ export mutation withdraw(staff: Staff, edit db: State, edit tx: Tx, id: Text) {
   db.names.remove(id)
 }
 
-export mutation let_in(staff: Staff, edit _db: State, edit tx: Tx, id: Text) {
-  admit(staff, edit tx, id)
+export mutation let_in(
+  staff: Staff,
+  edit db: State,
+  edit tx: Tx,
+  id: Text,
+  name: UserName? = none,
+) {
+  admit(staff, edit db, edit tx, id, name)
 }
 
 // Makes a newcomer a reader, and leaves someone alone if a host has already given them a role.
-fn admit(staff: Staff, edit tx: Tx, id: Str) {
+fn admit(staff: Staff, edit db: State, edit tx: Tx, id: Str, name: UserName?) {
   if tx.members.get(id)?.role != Role.newcomer.rank() { return }
-  members.set_role(edit tx, id, Role.reader.rank(), members.as_staff(staff), database)
+  give_role(staff, edit db, edit tx, id, :reader, name)
 }
 
-export mutation set_role(staff: Staff, edit _db: State, edit tx: Tx, id: Text, role: Role) {
+export mutation set_role(
+  staff: Staff,
+  edit db: State,
+  edit tx: Tx,
+  id: Text,
+  role: Role,
+  name: UserName? = none,
+) {
+  give_role(staff, edit db, edit tx, id, role, name)
+}
+
+// main.stet has a claim that no other code sets a role.
+fn give_role(staff: Staff, edit db: State, edit tx: Tx, id: Str, role: Role, name: UserName?) {
+  spec everyone = (old tx).members
+  spec comes_in = role is not :newcomer and not is_in_club(everyone, id)
+
+  // Whoever comes into the club has a name that nobody else is using.
+  claim if succeeds and comes_in and db.names.row(id) is some(theirs) {
+    not db.is_name_taken(everyone, id, theirs)
+  }
+
+  // Only they are renamed, and a name on a nomination or a ballot only if it clashed.
+  claim db.names.differs_only_at(old db.names, id)
+  claim db.names.row(id) == (old db).names.row(id)
+    or (comes_in
+      and (not db.has_taken_part(id)
+        or any other_id: Text { (old db).names_clash(everyone, id, other_id) }))
+
+  _ = name
   members.set_role(edit tx, id, role.rank(), members.as_staff(staff), database)
 }
 

@@ -11,6 +11,7 @@ import ./hosting
 import ./plans { Plan }
 import ./program
 import ./results
+import ./roles { Role }
 import ./seasons { Details, Season }
 import ./state { Ballot, State, Title }
 import ./voting
@@ -282,4 +283,30 @@ pub fn arrange(
   claim result
 
   writes_alike(db, secret, club => plans.arrange(host, edit club, now, id, number, change))
+}
+
+// ## Names
+
+// A newcomer who changes their name gets the same answer, whatever everyone else is called.
+pub fn rename_as_newcomer(
+  db: State,
+  other: State,
+  user: User,
+  tx: Tx,
+  name: Edit<account.UserName>,
+) -> Proved fails nothing {
+  proved require tx.members.get(user.id)?.role == Role.newcomer.rank()
+  proved require identical(other, State { ..db, names: other.names })
+    and other.names.row(user.id) == db.names.row(user.id)
+  claim result
+
+  var one = copy db, one_tx = copy tx, two = copy other, two_tx = copy tx
+
+  // allow(lost-edit): these are dry runs
+  (first, second) = (
+    answer(() => account.rename(user, edit one, edit one_tx, name)),
+    answer(() => account.rename(user, edit two, edit two_tx, name)),
+  )
+
+  proof_only(identical(first, second))
 }

@@ -1,7 +1,7 @@
 // What the server saves, and the rules that it follows. Rows are held in memory, and each change is
 // synced to a log on disk before the reply is sent.
 import time
-import server/members
+import server/members { Members }
 import server/private_rows { Private }
 import server/saved_state
 import server/store
@@ -135,6 +135,57 @@ pub fn State.double_of(self, key: (Text, Text), book: Book) -> Book? {
   none
 }
 
+// Whether a saved nomination or ballot is theirs.
+pub spec fn State.has_taken_part(self, id: Text) -> Bool {
+  any key: (Text, Text) {
+    @books.row(key)?.nominator_id == id or (key.1 == id and @ballots.row(key) is not none)
+  }
+}
+
+pub fn State.participants(self) -> Set<Text> {
+  claim every id: Text { result.has(id) == @has_taken_part(id) }
+
+  nominators = @books.all().values().map(book => book.nominator_id)
+  Set.of(nominators + @ballots.keys_in(:all).map(key => key.1))
+}
+
+// Whether they're a reader or a host, even one who's invited or disabled.
+pub fn is_in_club(everyone: Members, id: Str) -> Bool {
+  claim result == (everyone.get(id) is some(member) and member.role >= Role.reader.rank())
+
+  (everyone.get(id)?.role else Role.newcomer.rank()) >= Role.reader.rank()
+}
+
+pub spec fn State.uses_name(self, everyone: Members, id: Text) -> Bool {
+  is_in_club(everyone, id) or @has_taken_part(id)
+}
+
+// Whether one of these two people could be taken for the other.
+pub spec fn State.names_clash(self, everyone: Members, id: Text, other_id: Text) -> Bool {
+  id != other_id
+    and @uses_name(everyone, id)
+    and @names.row(id) is some(name)
+    and @goes_by(everyone, other_id, name)
+}
+
+pub spec fn State.goes_by(self, everyone: Members, id: Text, name: Text) -> Bool {
+  @uses_name(everyone, id)
+    and @names.row(id) is some(theirs)
+    and spelling.key(theirs) == spelling.key(name)
+}
+
+// Whether this matches a name that's in use by anyone but `id`.
+pub fn State.is_name_taken(self, everyone: Members, id: Str, name: Str) -> Bool {
+  claim result == any other_id: Text { other_id != id and @goes_by(everyone, other_id, name) }
+
+  (wanted, participants) = (spelling.key(name), @participants())
+  @names.all().to_list().any(((other_id, theirs)) => {
+    other_id != id
+      and (is_in_club(everyone, other_id) or participants.has(other_id))
+      and spelling.key(theirs) == wanted
+  })
+}
+
 pub const database = saved_state.Database<State>.new()
 
 // Users sign in with an email address that they've shown is theirs. Their session is in a cookie.
@@ -166,6 +217,13 @@ pub State is saved_state.Stored {
       names.all_new_values(before.names, name => name, name => spelling.is_visible(name))
     kept_visible = tx.keeps_rule("a new name can be seen", shows_names)
     proved require kept_visible
+
+    // This can't be proved, since no claim says what the library does to accounts. Nor is it told
+    // what role someone had, so `people.give_role` has a claim about a name that comes into use.
+    tx.guard_rule(
+      "a name isn't changed to match one in use",
+      adds_no_namesake(before, after, tx.members),
+    )
 
     leaves_seasons_alone = seasons.all_changes(before.seasons, (_, _, _) => false)
       and plans.all_changes(before.plans, (_, _, _) => false)
@@ -251,6 +309,16 @@ pub State is saved_state.Stored {
     proved require if before.is_valid() and checks.have_passed() { after.has_valid_ballots() }
     proved require if before.is_valid() and checks.have_passed() { after.has_valid_books() }
   }
+}
+
+// Saved names may already match, so this is only about those that change.
+fn adds_no_namesake(before: State, after: State, everyone: Members) -> Bool {
+  after.names.all_changes(before.names, (id, was, now) => {
+    name = now else return true
+    was == name
+      or not (is_in_club(everyone, id) or after.participants().has(id))
+      or not after.is_name_taken(everyone, id, name)
+  })
 }
 
 fn moves_forward(before: State, after: State) -> Bool {

@@ -71,6 +71,17 @@ test "a new name can be seen" {
     == only_if(name != "Ann", "a new name can be seen")
 }
 
+// There are no accounts here, so a name is in use just if it's on a nomination or a ballot.
+test "a name isn't changed to match one in use" {
+  (who, name) = (each("bo", "newcomer"), each("ANN.", "Ann B", "Zed"))
+  var saved = club_at(:voting)
+  set_ballot(edit saved, "bo", "bo", "1")
+  saved.names.put("ann", "Ann")
+  saved.names.put("zed", "Zed")
+  expect broken_rule(saved, who, db => db.names.put(who, name))
+    == only_if(who == "bo" and name == "ANN.", "a name isn't changed to match one in use")
+}
+
 test "only a host runs a season" {
   who = each("ann", "host")
   expect is_allowed(who, :voting, db => set_season(edit db, :closed)) == (who == "host")
