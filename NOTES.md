@@ -1,7 +1,7 @@
 # Notes
 
 ## Open questions
-1. **Should a name be unique, or fixed on a ballot at the close?** Today anyone can take any name at any time, even another reader's or an invisible one, and past seasons follow. So Bo can make his published ballot read as Ann's.
+None.
 
 ## Rules that always hold
 A server is one club. A *visitor* isn't signed in, a *newcomer* has an account and waits to be let in, a *reader* is in the club, and a *host* is a reader who also runs it.
@@ -19,7 +19,15 @@ Who may see and do what:
 - Who has voted isn't secret. While voting is open, readers see who has begun a ballot, but not what or how much is on it.
 
 What people are called:
+- Names match by the same rule as titles. A name is *in use* if it belongs to a reader or a host, even an invited or disabled one, or to anyone with a saved nomination or ballot.
+- No change, by any route or by two at once, makes two people's names in use match where they didn't before.
+- No reply to a visitor or a newcomer depends on which names other people have. So joining, and a newcomer's change of name, are never refused for a clash.
+- An invitation, or a reader's change of name, is refused if it matches a name in use by someone else. Nothing is saved or mailed.
+- A newcomer who still has a nomination or a ballot can't change their name at all, and is told so.
+- When a host lets in a newcomer whose name is in use by someone else, or gives them a role, the host is asked for another name for them. They come in under that, or go on waiting if the host cancels.
+- A host can't change the name on a nomination or a ballot in any other way.
 - A name that's only spaces, invisible characters or control codes is refused as a blank one is, wherever it's entered.
+- Past seasons follow a change of name, and keep their books, ballots, winners and counts. A name that's given up is free.
 
 How a season goes:
 - A season goes from nominating to voting to closed to published, a step at a time, and never back.
@@ -43,13 +51,15 @@ How books are chosen:
 
 ## Other rules
 - A season has 1 to 24 meetings, and up to 200 nominations. Several seasons may be under way at once.
-- When titles or authors are compared:
+- When titles, authors or people's names are compared:
   - Punctuation is what Unicode calls so, which includes & and #, along with the \`, ´ and ʼ that get typed for an apostrophe. Other symbols count, so "C++" isn't "C".
   - Invisible characters and control codes are ignored, as spaces are.
   - The letters đ, ħ, ı, ł, ŀ, ø and ŧ match their plain ones, but æ isn't ae. Marks in other scripts count, so "かき" isn't "かぎ".
   - One that's only punctuation has to match mark for mark. Only the spaces at its ends, and the length of a gap, are ignored.
   - Nothing is guessed about characters that only look alike.
 - Doubles that are already saved stay, and count as separate books if voting opens with both. Their pitch and pages can be edited. Any change to the author, even a respelling, is refused if the book would still be a double.
+- Names that are already saved stay, even clashing or invisible ones. A reader may save a clashing one again, or be invited again under it, exactly as it is. Any change to it, even a respelling, is refused if it would still clash. If they're made a newcomer, they need another to be let in.
+- A host who's added by ADMIN_EMAIL is called "Host", or if that's in use, the first that's free of "Host 2", "Host 3" and so on.
 - Voting opens only when there are at least two books, and at least one for each meeting. From then on, the meetings can't outnumber the books.
 - Votes are shown exactly, in lowest terms, with a word between a whole number and its fraction, as in "1 and 1/6".
 - The shelf of rounds slides to show the whole of the current round's cover and label, however the reader got there. That never moves the page up or down.

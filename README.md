@@ -10,6 +10,10 @@ Anyone can create an account, but sees nothing until a host lets them in. Hosts 
 
 **The club trusts its hosts with who votes.** Anyone whom a host lets in may vote, even in a vote that's under way, and nothing stops a host from inviting a second address of their own. Every reader sees the voters' names. No host can strike out a vote, so a ballot counts even if its reader is later disabled.
 
+A name that someone in the club is using can't be taken by anyone else, and a host who lets in a second Ann is asked for another name for her. Names match as titles do, below. There are two limits:
+- **Names that an earlier version saved stay,** even if they clash or can't be seen. A host can look for them under People, and ask their readers to change them.
+- **Look-alike letters aren't caught,** so "Ann" with a Cyrillic А is another name.
+
 A season refuses a book that it already has. Two nominations are the same book when their titles match and their authors match, ignoring capitals, spaces, punctuation and accents on Latin letters. The app guesses no further, so Emma by "Austen" and Emma by "Jane Austen" are different books, and each could fill a meeting. Nor does it catch characters that only look alike: "Hawaiʻi" isn't "Hawai'i", "１Ｑ８４" isn't "1Q84", and a minus sign isn't a hyphen. **A host should withdraw such doubles before opening voting,** along with any that an earlier version let in.
 
 ## What's proved
@@ -34,7 +38,15 @@ A season refuses a book that it already has. Two nominations are the same book w
 - It's saved as it was made. The reader's other ticks stay, and nothing else changes.
 - A reader who asks for their ballot gets just the ticks that are saved for them.
 
+**People's names** (src/names.stet, src/account.stet and src/people.stet):
+- Changing your own name never makes two names in use match where they didn't before.
+- A reader's new name is accepted unless it's in use by someone else, and a newcomer's unless they have a nomination or a ballot. That covers the step that saves it, and not the earlier checks that it can be seen and that the form is up to date.
+- A newcomer who changes their name gets the same reply whatever everyone else is called (src/privacy.stet).
+- A newcomer is only made a reader or a host under a name that nobody else is using. Giving a role renames nobody but a newcomer who's coming in, and only changes the name on a nomination or a ballot if it clashed. The compiler checks that no other code of the app's changes a role.
+- Which spellings match is only tested, and so is that a host's invitation or choice of name is accepted when it should be.
+
 **Every change to the saved data** (src/state.stet):
+- No new name is only spaces, invisible characters or control codes. Which characters those are is only tested.
 - Only a host starts, edits, moves on or deletes a season, or arranges its meetings.
 - A season moves forward a step at a time. Once voting has closed, it can't be deleted or given another number of meetings.
 - Voting only opens with a book for every meeting, and no later change makes the meetings outnumber the books. The books are then fixed unless the season is deleted.
@@ -50,7 +62,7 @@ A season refuses a book that it already has. Two nominations are the same book w
 - A new export could still give something away, by counting a copy of the data in which it has closed the vote, or by comparing two of a reader's saved ballots. It needs a proof of its own to rule that out.
 
 ## What's checked as it runs
-- At each change: that a new nomination goes to the end of its season's line, which is what makes that the order of nomination, and that only a host sets someone else's name. A change that breaks either saves nothing.
+- At each change: that a new nomination goes to the end of its season's line, which is what makes that the order of nomination, that only a host sets someone else's name, and that nobody whose name is in use is given one that matches another in use. A change that breaks one of those saves nothing.
 - At a start on data that another build saved: that every tick, ballot and book belongs where it is. If not, the server doesn't start, and its log names the row.
 
 ## What's only tested
@@ -58,17 +70,19 @@ A season refuses a book that it already has. Two nominations are the same book w
 - That ticks sent to the real routes give the right program, with each reader's marks and each book's fans. Generated votes are compared with a plain list, and a script has the built server count 200 books for 24 meetings, and recounts them in Python.
 - That nominations are still accepted, and in order, after a restart with the clock set back.
 - Which titles and authors match, that a different book is accepted, and that a double that's already saved can still be edited.
+- That names stay apart through generated invitations, roles and changes of name, when calls race for one, and when ADMIN_EMAIL adds another host. That names from an earlier version still work, and that no other reply to a visitor or a newcomer depends on people's names.
 - That an accepted tick outlasts a crash, and that in a race with the close, just the accepted ticks count.
 - That no route and no live update gives a ballot away, and that visitors, newcomers and those who've left see nothing of the club.
 - That no request panics or gets a 500. This search takes a few minutes with `--thorough`. It can't get a password reset or a withdrawn invitation to work, so those rest on the generated scene in src/people.tests.
 - That books with one title can be told apart on the page, and that the sum beside each book's votes is right.
+- That the shelf shows the current round, however a reader got there, on screens from 300 to 1,280 wide.
 - Accounts and roles, who is listed as having voted, meetings' dates, and everything else on the page.
 
 Ballots are private from the club, but not from someone who can read the server's disk. Its log shows who saved a tick and when, but not for which book.
 
 ## Finding your way
 - share/tally.stet is the count, and share/spelling.stet says which names match. Both the server and the page use them.
-- src/ is the server. Start with state.stet, which has the data and its rules, and access.stet, which says who may see what.
+- src/ is the server. Start with state.stet, which has the data and its rules, and access.stet, which says who may see what. names.stet says what people may be called.
 - site/src/ is the page. season_screen.stet draws a season at each of its stages.
 
 The page uses Stet's look, data tables, dialogs, menus, tabs, toasts, tooltips, avatars and icons. It leaves out widgets/shortcuts, since the tabs already step through the rounds by the arrow keys, and widgets/relative_time, which needs an instant where a meeting has only a day. The covers and the rounds' charts are drawn by hand, since there's no part for them.

@@ -30,7 +30,9 @@ export mutation rename(user: User, edit db: State, edit tx: Tx, name: Edit<UserN
   }
 
   new_name = names.entered(name.over(own_name(db, user)))
-  db.names.put(user.id, new_name)
+
+  // This doesn't go by `user.role`, since a host may have let them in while the call was waiting.
+  names.change(edit db, tx.members, user.id, new_name)
   new_name
 }
 

@@ -23,7 +23,9 @@ pub fn add_first_host() {
     "ADMIN_PASSWORD",
     database,
     Role.host.rank(),
-    (draft, host) => { draft.state.names.insert(host.id, "Host") },
+    (draft, host) => {
+      draft.state.names.insert(host.id, names.for_new_host(draft.state, draft.tx.members, host.id))
+    },
   )
 }
 
@@ -70,7 +72,7 @@ data Invitation { name: NewName, email: Text }
 Invitation is backend.Change {
   fn save(self, staff: Staff, edit db: State, edit tx: Tx) {
     member = password_reset.invite(edit tx, @email, members.as_staff(staff), database)
-    db.names.put(member.id, @name)
+    names.give(edit db, tx.members, member.id, @name)
     admit(staff, edit db, edit tx, member.id, none)
   }
 }
@@ -81,6 +83,8 @@ export mutation withdraw(staff: Staff, edit db: State, edit tx: Tx, id: Text) {
   db.names.remove(id)
 }
 
+// If a newcomer's name is in use by someone else, this and `set_role` refuse until they're given
+// another `name`.
 export mutation let_in(
   staff: Staff,
   edit db: State,
@@ -125,7 +129,10 @@ fn give_role(staff: Staff, edit db: State, edit tx: Tx, id: Str, role: Role, nam
       and (not db.has_taken_part(id)
         or any other_id: Text { (old db).names_clash(everyone, id, other_id) }))
 
-  _ = name
+  if role is not :newcomer and not is_in_club(tx.members, id) {
+    names.bring_in(edit db, tx.members, id, name.map(names.entered))
+  }
+
   members.set_role(edit tx, id, role.rank(), members.as_staff(staff), database)
 }
 

@@ -5,12 +5,32 @@ import extra/data_table
 import widgets/dialog
 import widgets/menus
 import widgets/toasts
+import ../../src/account { UserName }
 import ../../src/people { Person }
+import ../../src/roles { Role }
 import ./layout { Field, Shell }
+
+data RoleChange { person: Person, role: Role }
+
+fn save(change: RoleChange, name: UserName?) {
+  if change.person.role is :newcomer and change.role is :reader {
+    await Server.people.let_in(change.person.id, name: name)
+  } else {
+    await Server.people.set_role(change.person.id, change.role, name: name)
+  }
+}
 
 view PeopleScreen() at "/people" in Shell {
   live everyone = await Server.people.list()
   live waiting = @everyone.filter(person => person.role is :newcomer and not person.is_disabled)
+  var needs_name: RoleChange? = none
+
+  fn give_role(change: RoleChange) {
+    await save(change, none) catch error {
+      if error.code != "name_taken" { fail error }
+      @needs_name = change
+    }
+  }
 
   <title>"People"</title>
   <header>
@@ -19,20 +39,29 @@ view PeopleScreen() at "/people" in Shell {
       <p>"Every reader gets one ballot, so let in only those you know."</p>
     </hgroup>
   </header>
-  if not @waiting.is_empty() { <WaitingList waiting={@waiting}/> }
+  if not @waiting.is_empty() {
+    <WaitingList waiting={@waiting} on.give_role={await give_role(value)}/>
+  }
   <div class="columns">
     <section class="wide">
       <h2>"Everyone"</h2>
-      <PeopleTable everyone={@everyone}/>
+      <PeopleTable everyone={@everyone} on.give_role={await give_role(value)}/>
     </section>
     <section>
       <h2>"Invite someone"</h2>
       <InvitationForm/>
     </section>
   </div>
+
+  // They may have changed their name since the host pressed, or been let in by another host.
+  if @needs_name is some(change)
+      and @everyone.first_where(it => it.id == change.person.id and it.role is :newcomer)
+        is some(person) {
+    <NameDialog change={RoleChange { ..change, person }} on.close={@needs_name = none}/>
+  }
 }
 
-view WaitingList(waiting: List<Person>) {
+view WaitingList(waiting: List<Person>, on.give_role: RoleChange) {
   <div class="card stack">
     <h2>"Waiting to be let in"</h2>
     <ul class="list" tabindex="-1">
@@ -50,7 +79,7 @@ view WaitingList(waiting: List<Person>) {
             </button>
             <button
               aria-label="Let {person.email} in"
-              on.click={await Server.people.let_in(person.id)}
+              on.click={await on.give_role(RoleChange { person, role: :reader })}
             >
               "Let in"
             </button>
@@ -61,7 +90,28 @@ view WaitingList(waiting: List<Person>) {
   </div>
 }
 
-view PeopleTable(everyone: List<Person>) {
+view NameDialog(change: RoleChange, on.close) {
+  fn let_in_as(name: UserName) {
+    await save(change, name)
+    await on.close()
+  }
+
+  <dialog.Dialog aria-label="That name is in use" on.close={on.close()}>
+    <form on.submit={await let_in_as(form)}>
+      <h2>"That name is in use"</h2>
+      <p>
+        "Someone in the club is already called {change.person.name}. What should the club call {change.person.email}?"
+      </p>
+      <Field label="Another name" name="name" required autocomplete="off" autofocus/>
+      <footer>
+        <button type="button" on.click={on.close()}>"Cancel"</button>
+        <button class="primary">"Let them in"</button>
+      </footer>
+    </form>
+  </dialog.Dialog>
+}
+
+view PeopleTable(everyone: List<Person>, on.give_role: RoleChange) {
   live columns = [
     data_table.column("name", "Name", cell_class: "wrap"),
     data_table.column("email", "Email"),
@@ -74,7 +124,9 @@ view PeopleTable(everyone: List<Person>) {
     view cell(person, field) {
       match field {
         "role" => <span class="badge" class.primary={person.role is :host}>{standing(person)}</span>
-        "actions" => if person.may_change { <PersonMenu person={person}/> }
+        "actions" => if person.may_change {
+          <PersonMenu person={person} on.give_role={await on.give_role(value)}/>
+        }
         else => "{@table.cell_text(person, field)}"
       }
     }
@@ -87,11 +139,11 @@ fn standing(person: Person) -> Text {
   if person.is_invited { "{person.role.name}, invited" } else { person.role.name }
 }
 
-view PersonMenu(person: Person) {
+view PersonMenu(person: Person, on.give_role: RoleChange) {
   fn make_host() {
     detail = "A host can demote or disable any other host, including you."
     if await dialog.confirm("Make {person.name} a host?", detail, accept: "Make a host") {
-      await Server.people.set_role(person.id, :host)
+      await on.give_role(RoleChange { person, role: :host })
     }
   }
 
@@ -100,7 +152,7 @@ view PersonMenu(person: Person) {
     if person.role is :reader {
       <menus.MenuItem on.click={await make_host()}>"Make a host…"</menus.MenuItem>
     } else {
-      <menus.MenuItem on.click={await Server.people.set_role(person.id, :reader)}>
+      <menus.MenuItem on.click={await on.give_role(RoleChange { person, role: :reader })}>
         "Make a reader"
       </menus.MenuItem>
     }
