@@ -9,7 +9,7 @@ A server is one club. A *visitor* isn't signed in, a *newcomer* has an account a
 Who may see and do what:
 - Visitors and newcomers see nothing of the club, and can't nominate or vote.
 - Only a host lets people in, gives roles, or sees email addresses.
-- Only a host starts a season, says how many meetings it has, moves it on, or arranges its meetings.
+- Only a host starts a season, says how many meetings it has, moves it on, arranges its meetings, or mends its program.
 - Nobody nominates in someone else's name. Only its nominator edits a book, and only they or a host withdraw it.
 - Nobody fills in or changes someone else's ballot.
 - No host may strike out a vote. The nominations and ballots of someone who's disabled, or made a newcomer again, still count.
@@ -44,10 +44,22 @@ How a season goes:
 How books are chosen:
 - In each round, a reader's vote counts as 1 ÷ (1 + the number of their ticked books already chosen), with no rounding.
 - The book with the most votes wins the round, and a tie goes to the earlier nomination.
-- Every meeting gets a book, and no book is chosen twice.
+- Every meeting has one book, and no book has two meetings.
 - A book that nobody ticked fills a meeting only when no ticked one is left. The earliest such nomination then wins, and the round says so.
-- A reader's published count is the number of chosen books that they ticked.
-- No later version may change what a closed season's count gives. The winners are recounted and not saved, so any new way of counting has to leave closed seasons on this one.
+- Every book on the program won an original or an extra round.
+- A reader's count is the number of the program's present books that they ticked.
+- No later version may change what a closed season's count gives. The winners of original and extra rounds are recounted and not saved, so any new way of counting has to leave closed seasons on this one.
+
+How a program is mended:
+- From the close of voting, published or not, a host may replace a meeting's book, take back the latest replacement, or swap two meetings' books.
+- No mending changes a ballot or an original round, or gives away anything of a vote that's still open.
+- The host never chooses what comes in. An *extra round* does, on the same ballots, among the nominations that are neither on the program nor dropped. A reader's vote counts as 1 ÷ (1 + the number of their ticked books at the season's other meetings). Ties and unticked books go as in any round.
+- The book that comes in is the one that the host was shown. It takes the dropped book's meeting, and every other meeting keeps its book.
+- A dropped book stays out until its replacement is taken back. It then returns to whichever meeting its replacement has, that extra round and its reason go, and the replacement is a candidate again.
+- A swap changes no round and no count, and nothing shows it to a reader until the season is published.
+- A meeting's date, time and place stay with it, whatever its book. So does the identity of its calendar entry, even one that an earlier version gave out.
+- A meeting whose day is over everywhere keeps its book.
+- If any meeting's book has changed since the host was asked, or another book would now come in, nothing is saved. They're told, and can try again.
 
 ## Other rules
 - A season has 1 to 24 meetings, and up to 200 nominations. Several seasons may be under way at once.
@@ -64,12 +76,17 @@ How books are chosen:
 - Votes are shown exactly, in lowest terms, with a word between a whole number and its fraction, as in "1 and 1/6".
 - The shelf of rounds slides to show the whole of the current round's cover and label, however the reader got there. That never moves the page up or down.
 - Books that share a title are shown with their authors, as in "Poems by Eliot".
-- The meetings take their books in the order that they were chosen.
+- Until a host swaps them, the meetings take their books in the order that they were chosen.
+- Dropping a book takes a reason of up to 200 characters, and one that's blank or invisible is refused. If there's no candidate, the host is told "No other book is left to take its place."
+- A book that was changed and changed back while a host was being asked counts as changed. A new date, time or place doesn't.
+- "Extra round 1", "Extra round 2" and so on follow the original rounds, in the order made. Each says which book was dropped and why, and shows the votes and each reader's say as they stood then. A link numbers them on from the last original round.
+- Any round whose winner was dropped says so, with the reason. A replacement's card says what it replaced, and why.
+- An extra round whose winner nobody ticked says so even if that was the only book left.
 - Nominating a book doesn't tick it.
 - Each tick is saved as it's made. A ballot whose ticks were all taken off is a blank ballot, and its reader is still listed.
 - Voting can't close until somebody has voted. A reader who didn't vote isn't listed in the counts.
 - A ballot that's begun while the host is being asked to close is counted, though the question's figure leaves it out.
 - A host may delete a season until voting closes. Its books and ballots go with it, unseen.
 - Inviting someone again, before they've accepted, sends a new link, and never lowers their role.
-- Every reader sees the rounds as soon as voting closes. Until the season is published, only hosts see its program, with the dates and each reader's count.
-- A meeting's date, time and place are optional, and a host may change them even after publishing. A meeting can't be moved to a day that's over everywhere in the world.
+- Every reader sees the rounds as soon as voting closes, and an extra round as soon as it's made. Until the season is published, only hosts see its program, with the meetings' order, the dates and each reader's count.
+- A meeting's date, time and place are optional, and a host may change them even after publishing. A meeting can't be moved to a day that's over everywhere in the world. One whose day is over can be given another date, or none, and its book can then be changed.
