@@ -18,12 +18,23 @@ pub spec fn support(book: Int, ballots: [Set<Int>], chosen: [Int]) -> Int {
 }
 
 // A book wins if each other one that's left has less support, or as much and a later nomination.
-pub spec fn wins(book: Int, book_count: Int, ballots: [Set<Int>], chosen: [Int]) -> Bool {
-  0 <= book < book_count and not chosen.has(book) and every rival in 0..book_count {
-    chosen.has(rival)
-      or support(rival, ballots, chosen) < support(book, ballots, chosen)
-      or (support(rival, ballots, chosen) == support(book, ballots, chosen) and book <= rival)
-  }
+// Only an extra round has `dropped` books, which neither stand nor count against anyone.
+pub spec fn wins(
+  book: Int,
+  book_count: Int,
+  ballots: [Set<Int>],
+  chosen: [Int],
+  dropped: [Int],
+) -> Bool {
+  0 <= book < book_count
+    and not chosen.has(book)
+    and not dropped.has(book)
+    and every rival in 0..book_count {
+      chosen.has(rival)
+        or dropped.has(rival)
+        or support(rival, ballots, chosen) < support(book, ballots, chosen)
+        or (support(rival, ballots, chosen) == support(book, ballots, chosen) and book <= rival)
+    }
 }
 
 // ## The count
@@ -47,22 +58,22 @@ pub fn votes_for(book: Int, ballots: [Set<Int>], chosen: [Int]) -> Int {
   ballots.sum(ballot => if ballot.has(book) { weight(pleased_by(ballot, chosen)) } else { 0 })
 }
 
-fn next_winner(book_count: Size, ballots: [Set<Int>], chosen: [Int]) -> Int? {
+pub fn next_winner(book_count: Size, ballots: [Set<Int>], chosen: [Int], dropped: [Int]) -> Int? {
   claim if result is some(winner) {
-    wins(winner, book_count, ballots, chosen)
+    wins(winner, book_count, ballots, chosen, dropped)
   } else {
-    every book in 0..book_count { chosen.has(book) }
+    every book in 0..book_count { chosen.has(book) or dropped.has(book) }
   }
 
   var leader: Int? = none, most = 0
   for book in 0..book_count {
     invariant if leader is some(so_far) {
-      wins(so_far, book, ballots, chosen) and most == support(so_far, ballots, chosen)
+      wins(so_far, book, ballots, chosen, dropped) and most == support(so_far, ballots, chosen)
     } else {
-      every earlier in 0..book { chosen.has(earlier) }
+      every earlier in 0..book { chosen.has(earlier) or dropped.has(earlier) }
     }
 
-    if chosen.has(book) { continue }
+    if chosen.has(book) or dropped.has(book) { continue }
     votes = votes_for(book, ballots, chosen)
     if leader is none or votes > most { (leader, most) = (book, votes) }
   }
@@ -72,7 +83,9 @@ fn next_winner(book_count: Size, ballots: [Set<Int>], chosen: [Int]) -> Int? {
 
 // Returns each round's winner, in order.
 pub fn choose(meetings: MeetingCount, book_count: Size, ballots: [Set<Int>]) -> List<Int> {
-  claim every round in 0..result.size { wins(result[round], book_count, ballots, result[..round]) }
+  claim every round in 0..result.size {
+    wins(result[round], book_count, ballots, result[..round], [])
+  }
 
   // No meeting goes without a book while one is left, and no book is read twice.
   claim result.size <= meetings
@@ -83,7 +96,7 @@ pub fn choose(meetings: MeetingCount, book_count: Size, ballots: [Set<Int>]) -> 
 
   var chosen = List<Int>()
   while chosen.size < meetings {
-    winner = next_winner(book_count, ballots, chosen) else break
+    winner = next_winner(book_count, ballots, chosen, []) else break
     chosen.push(winner)
   }
 
@@ -97,9 +110,12 @@ pub proof fn wanted_books_come_first(
   book_count: Int,
   ballots: [Set<Int>],
   chosen: [Int],
+  dropped: [Int],
 ) {
-  require chosen.size <= max_meetings and wins(winner, book_count, ballots, chosen)
-  require 0 <= passed_over < book_count and not chosen.has(passed_over)
+  require chosen.size <= max_meetings and wins(winner, book_count, ballots, chosen, dropped)
+  require 0 <= passed_over < book_count
+    and not chosen.has(passed_over)
+    and not dropped.has(passed_over)
   claim if ballots.any(ballot => ballot.has(passed_over)) {
     ballots.any(ballot => ballot.has(winner))
   }
