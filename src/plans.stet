@@ -4,7 +4,7 @@ import time
 import server/backend { Now, Staff }
 import server/store
 import ./access
-import ./state { Place, State }
+import ./state { Place, State, is_over_everywhere }
 
 pub data Plan { date: time.Date? = none, starts: time.TimeOfDay? = none, place: Place = "" }
 
@@ -46,6 +46,3 @@ export mutation arrange(
 
   plan
 }
-
-// The server doesn't know the club's time zone, and the last one is twelve hours behind UTC.
-fn is_over_everywhere(date: time.Date, now: Moment) -> Bool { date < time.date(now - 12h) }

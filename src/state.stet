@@ -26,6 +26,9 @@ pub type PageCount = Int where 1 <= it <= 9_999, "Enter from 1 to 9,999 pages, o
 pub type Pitch = Text where it.char_count() <= 500, "Keep it to 500 characters."
 pub type Place = Text where it.char_count() <= 120, "Keep it to 120 characters."
 
+pub type Reason = Text
+  where not it.is_blank() and it.char_count() <= 200, "Enter a reason of up to 200 characters."
+
 pub data Season { name: SeasonName, meetings: MeetingCount, stage: Stage = :nominating }
 pub data Book { title: Title, author: Author, pages: PageCount?, pitch: Pitch, nominator_id: Text }
 
@@ -38,8 +41,18 @@ pub data Ballot { ticks: List<Text> = [] }
 // When and where a meeting is held.
 pub data Plan { date: time.Date? = none, starts: time.TimeOfDay? = none, place: Place = "" }
 
+// A host dropped the book that had this seat. share/extra_rounds.stet says what a seat is.
+pub data Drop { seat: Int, reason: Reason }
+
+// What hosts have done to a season's program. `seats` has each meeting's, `drops` are in the order
+// that they were made, and `revision` counts the changes, including those that undid others.
+pub data Mending { seats: List<Int>, drops: List<Drop> = [], revision: Int = 0 }
+  where (every later in 0..seats.size { not seats[..later].has(seats[later]) })
+    and seats.all(seat => 0 <= seat < seats.size)
+    and drops.all(drop => 0 <= drop.seat < seats.size)
+
 // The winners aren't saved. They follow from the books, the ballots and the number of meetings,
-// none of which can change once voting has closed.
+// none of which can change once voting has closed, and in extra rounds from the drops too.
 pub type State {
   // By user id. Show these to others, and not email addresses.
   pub names: store.Table<Text, UserName> = store.Table(),
@@ -55,6 +68,9 @@ pub type State {
 
   // By season and the meeting's number, from 1.
   pub plans: store.Table<(Text, Int), Plan> = store.Table(),
+
+  // By season. One that has never been mended has no row.
+  pub mendings: store.Table<Text, Mending> = store.Table(),
 }
 
 pub State is store.Tables
@@ -63,6 +79,18 @@ pub fn State.stage_of(self, season_id: Str) -> Stage? { @seasons.get(season_id)?
 
 fn State.has_opened_voting(self, season_id: Str) -> Bool {
   @stage_of(season_id) is some(:voting | :closed | :published)
+}
+
+pub fn State.mending_of(self, season_id: Str, meetings: MeetingCount) -> Mending {
+  @mendings.get(season_id) else Mending { seats: List.filled_by(meetings, seat => seat) }
+}
+
+// The server doesn't know the club's time zone, and the last one is twelve hours behind UTC.
+pub fn is_over_everywhere(date: time.Date, now: Moment) -> Bool { date < time.date(now - 12h) }
+
+// `number` is the meeting's, from 1.
+pub fn State.is_meeting_over(self, season_id: Str, number: Int, now: Moment) -> Bool {
+  @plans.get((season_id, number))?.date is some(date) and is_over_everywhere(date, now)
 }
 
 // The ids of a season's books, in the order of nomination.
@@ -206,7 +234,7 @@ pub State is saved_state.Stored {
   // also has `stet prove` show that no mutation can break its rule.
   fn rules(before: State, after: State, edit tx: saved_state.Tx) {
     // A new table won't compile until it's listed here.
-    State { names, seasons, books: _, ballots: _, plans } = after
+    State { names, seasons, books: _, ballots: _, plans, mendings } = after
     is_host = tx.role >= Role.host.rank()
 
     only_own_name = names.all_changes(before.names, (member_id, _, _) => member_id == tx.user_id)
@@ -227,6 +255,7 @@ pub State is saved_state.Stored {
 
     leaves_seasons_alone = seasons.all_changes(before.seasons, (_, _, _) => false)
       and plans.all_changes(before.plans, (_, _, _) => false)
+      and mendings.all_changes(before.mendings, (_, _, _) => false)
     kept_hosting = tx.keeps_rule("only a host runs a season", leaves_seasons_alone or is_host)
     proved require kept_hosting
 
@@ -270,6 +299,18 @@ pub State is saved_state.Stored {
     )
     proved require kept_voters
 
+    kept_rounds = tx.keeps_rule(
+      "an extra round stays as it was until it's taken back",
+      keeps_earlier_drops(before, after),
+    )
+    proved require kept_rounds
+
+    kept_past = tx.keeps_rule(
+      "a meeting that's over keeps its book",
+      keeps_past_meetings(before, after, tx.now),
+    )
+    proved require kept_past
+
     if not tx.skips_proof {
       proved require if before.is_valid() { after.is_valid() }
     }
@@ -277,7 +318,7 @@ pub State is saved_state.Stored {
 
   // This runs after every change too, and at a start, on all the rows that another build saved.
   fn invariants(before: State, after: State, edit checks: saved_state.Checks) {
-    State { names: _, seasons, books, ballots, plans: _ } = after
+    State { names: _, seasons, books, ballots, plans: _, mendings } = after
 
     ticks_name_books = ballots.all_changes(before.ballots, (key, _, now) => {
       stored = now else return true
@@ -305,6 +346,19 @@ pub State is saved_state.Stored {
     })
 
     checks.guard_rule("a season leaves no books or ballots behind", leaves_no_strays)
+
+    mendings_fit = mendings.all_changes(before.mendings, (id, _, now) => {
+      mending = now else return true
+      seasons.get(id) is some(season)
+        and season.stage.is_voting_over()
+        and mending.seats.size == season.meetings
+        and mending.drops.size <= books.count_under(id) - season.meetings
+    })
+
+    checks.guard_rule(
+      "a mended program has a closed vote, and a book for every round",
+      mendings_fit,
+    )
 
     proved require if before.is_valid() and checks.have_passed() { after.has_valid_ballots() }
     proved require if before.is_valid() and checks.have_passed() { after.has_valid_books() }
@@ -388,6 +442,33 @@ fn respects_voters(before: State, after: State, user_id: Str, rank: Int) -> Bool
   after.ballots.all_changes(before.ballots, (key, _, now) => match now {
     some(ballot) => rank >= Role.reader.rank() and key.1 == user_id and ballot.owner == user_id
     none => is_called_off(key.0, before, after)
+  })
+}
+
+// A change adds a drop at the end, or takes the last one off, or leaves them alone.
+fn keeps_earlier_drops(before: State, after: State) -> Bool {
+  after.mendings.all_changes(before.mendings, (_, was, now) => {
+    mending = now else return false
+    (earlier, later) = (was?.drops else [], mending.drops)
+    common = min(earlier.size, later.size)
+    max(earlier.size, later.size) <= common + 1 and earlier[..common] == later[..common]
+  })
+}
+
+// Given the rule above, a meeting has the same book if it has the same seat, and as many books have
+// been dropped from that.
+fn keeps_past_meetings(before: State, after: State, now: Moment) -> Bool {
+  after.mendings.all_changes(before.mendings, (id, _, row) => {
+    mending = row else return true
+    season = before.seasons.get(id) else return false
+    earlier = before.mending_of(id, season.meetings)
+    for place, seat in mending.seats {
+      keeps_book = earlier.seats.get(place) == seat
+        and earlier.drops.count(it => it.seat == seat) == mending.drops.count(it => it.seat == seat)
+      if not keeps_book and before.is_meeting_over(id, place + 1, now) { return false }
+    }
+
+    true
   })
 }
 

@@ -178,8 +178,61 @@ test "only its reader fills in a ballot" {
   expect not is_allowed("newcomer", :voting, db => set_ballot(edit db, "newcomer", "newcomer", "2"))
 }
 
+// ## Mending
+
+fn mend(edit db: State, seats: List<Int>, dropped: [Int], reason: Reason = "Out of print") {
+  db.mendings.put("spring", Mending { seats, drops: dropped.map(seat => Drop { seat, reason }) })
+}
+
+// This season has three meetings and six books, and its books were dropped from these seats.
+fn mended_club(dropped: [Int], stage: Stage = :closed) -> State {
+  var db = club_at(stage)
+  set_season(edit db, stage, meetings: 3)
+  for id in ["3", "4", "5", "6"] { db.books.put(("spring", id), book("Kim", "ann")) }
+  if not dropped.is_empty() { mend(edit db, [0, 1, 2], dropped) }
+  db
+}
+
+test "only a host mends a program" {
+  who = each("ann", "host")
+  expect broken_rule(mended_club([]), who, db => mend(edit db, [1, 0, 2], []))
+    == only_if(who != "host", "only a host runs a season")
+}
+
+test "an extra round stays as it was until it's taken back" {
+  (saved, rule) = (mended_club([0, 1]), "an extra round stays as it was until it's taken back")
+  expect is_allowed_from(saved, "host", db => mend(edit db, [0, 1, 2], [0]))
+  expect is_allowed_from(saved, "host", db => mend(edit db, [0, 1, 2], [0, 1, 0]))
+  expect broken_rule(saved, "host", db => mend(edit db, [0, 1, 2], [1])) == rule
+  expect broken_rule(saved, "host", db => mend(edit db, [0, 1, 2], [])) == rule
+  expect broken_rule(saved, "host", db => mend(edit db, [0, 1, 2], [0, 1], reason: "Dull")) == rule
+  expect broken_rule(saved, "host", db => db.mendings.remove("spring")) == rule
+}
+
+test "a meeting that's over keeps its book" {
+  number = each(1, 2, 3)
+  var saved = mended_club([0])
+  saved.plans.put(("spring", number), Plan { date: time.Date.parse("1969-12-30") })
+  rule = "a meeting that's over keeps its book"
+  expect broken_rule(saved, "host", db => mend(edit db, [0, 1, 2], []))
+    == only_if(number == 1, rule)
+  expect broken_rule(saved, "host", db => mend(edit db, [0, 1, 2], [0, 1]))
+    == only_if(number == 2, rule)
+  expect broken_rule(saved, "host", db => mend(edit db, [0, 2, 1], [0]))
+    == only_if(number != 1, rule)
+}
+
 // ## Invariants
 // No change gets past the rules to the other two, but the proof of `is_valid` needs them all.
+
+test "a mended program has a closed vote, and a book for every round" (stage: Stage) {
+  rule = "a mended program has a closed vote, and a book for every round"
+  expect broken_rule(mended_club([], stage: stage), "host", db => mend(edit db, [0, 1, 2], [0]))
+    == only_if(stage is :nominating | :voting, rule)
+  expect broken_rule(mended_club([]), "host", db => mend(edit db, [0, 1], [])) == rule
+  expect broken_rule(mended_club([0, 0, 0]), "host", db => mend(edit db, [0, 1, 2], [0, 0, 0, 0]))
+    == rule
+}
 
 test "a tick names a book of its own season" {
   book_id = each("2", "3", "9")
