@@ -6,7 +6,8 @@ import server/scenarios { TestClient, anonymous }
 import server/two_worlds
 import ./account { joined, signed_in }
 import ./club {
-  book_called, make_awkward_calls, new_season, nomination, published_season, vote, voting_season,
+  book_called, dropping, make_awkward_calls, new_season, nomination, published_season, vote,
+  voting_season,
 }
 import ./main { play }
 import ./people { id_of, invited, reader }
@@ -73,7 +74,7 @@ fn set_up_users(name: Str) -> Customer {
   Customer {
     people: [user],
     staff: [host],
-    staff_only: ["/_calls/people/*", "/_calls/hosting/*", "/_calls/plans/*"],
+    staff_only: ["/_calls/people/*", "/_calls/hosting/*", "/_calls/plans/*", "/_calls/mending/*"],
     refused: [
       (signed_out, "/_calls/account/me"),
       (newcomer, only_for_readers),
@@ -97,5 +98,7 @@ fn set_up_seasons(host: TestClient, user: TestClient, name: Str) {
     place: "The library",
   }
 
-  _ = host.send(Server.plans.arrange(published_season(host), 1, Edit.of(Plan {}, plan)))
+  published = published_season(host)
+  _ = host.send(Server.plans.arrange(published, 1, Edit.of(Plan {}, plan)))
+  host.send(dropping(host, published, "Dune"))
 }

@@ -4,10 +4,12 @@ import server/scenarios { TestClient }
 import ../share/season { MeetingCount }
 import ./books { About, Book }
 import ./hosting
+import ./mending
 import ./people { reader }
 import ./plans { Plan }
+import ./program
 import ./voting
-import ./state { Author }
+import ./state { Author, Reason }
 import ./seasons { Details, Season }
 
 // Returns the season's id.
@@ -88,6 +90,52 @@ pub fn published_season(host: TestClient) -> Text {
   id
 }
 
+// Returns a season of three meetings to mend, and its readers' clients, in this order:
+//
+//   Ann   Emma, Beloved, Rebecca
+//   Bo    Kim, Beloved
+//   Cy    Dune
+//   Di    Emma, Rebecca, Ivanhoe
+//   Ed    Dune, Kim
+//
+// The rounds choose Emma with 2 votes, Dune with 2, and Kim with 1 and 1/2.
+pub fn season_to_mend(host: TestClient, is_published: Bool = true) -> (Text, List<TestClient>) {
+  id = voting_season(host, 3, ["Emma", "Dune", "Kim", "Beloved", "Rebecca", "Ulysses", "Ivanhoe"])
+  readers = ["Ann", "Bo", "Cy", "Di", "Ed"].map(name => reader(name))
+  vote(readers[0], id, ["Emma", "Beloved", "Rebecca"])
+  vote(readers[1], id, ["Kim", "Beloved"])
+  vote(readers[2], id, ["Dune"])
+  vote(readers[3], id, ["Emma", "Rebecca", "Ivanhoe"])
+  vote(readers[4], id, ["Dune", "Kim"])
+  close(host, id)
+  if is_published { host.send(Server.hosting.publish(seen_now(host, id))) }
+  (id, readers)
+}
+
+pub fn offer_for(host: TestClient, id: Str, title: Str) -> mending.Offer {
+  host.send(Server.mending.offer(id, book_called(host, id, title).id))
+}
+
+// The call that drops this book, for the one that would come in now.
+pub fn dropping(
+  host: TestClient,
+  id: Str,
+  title: Str,
+  reason: Reason = "Out of print",
+) -> ExportCall<()> {
+  Server.mending.replace(Seen.of(offer_for(host, id, title)), reason)
+}
+
+pub fn lineup(client: TestClient, id: Str) -> Text {
+  shown = client.send(Server.program.one(id)) else panic("there's no program to see")
+  shown.meetings.map(meeting => meeting.book.title).join(", ")
+}
+
+pub fn counts(client: TestClient, id: Str) -> List<Int> {
+  shown = client.send(Server.program.one(id)) else panic("there's no program to see")
+  shown.shares.map(share => share.pleased)
+}
+
 // `two_worlds` can't make up these calls, whose arguments have to agree with a saved row. Each of
 // `others` tries them, and then the host makes them.
 pub fn make_awkward_calls(host: TestClient, others: [TestClient]) {
@@ -95,7 +143,7 @@ pub fn make_awkward_calls(host: TestClient, others: [TestClient]) {
   host.send(nomination(early, "Kim"))
   vote(host, late, ["Dune"])
   close(host, late)
-  seen = seen_now(host, late)
+  (seen, drop) = (seen_now(host, late), dropping(host, late, "Dune"))
   for caller in others + [host] {
     replies = [
       caller.post_call(Server.books.withdraw(early, Seen.of(book_called(host, early, "Kim")))),
@@ -104,6 +152,8 @@ pub fn make_awkward_calls(host: TestClient, others: [TestClient]) {
       ),
       caller.post_call(Server.plans.arrange(late, 1, Edit.of(Plan {}, Plan { place: "Bo's" }))),
       caller.post_call(Server.hosting.publish(seen)),
+      caller.post_call(Server.mending.offer(late, book_called(host, late, "Dune").id)),
+      caller.post_call(drop),
     ]
 
     expect replies.all(reply => (reply.status() == 200) == (caller == host))

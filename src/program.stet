@@ -8,14 +8,29 @@ import ./results { OpenBallot, Outcome }
 import ./roles { Role }
 import ./state { State }
 
-// `fans` is how many readers ticked the book.
-pub data Meeting { key number: Int, book: Book, fans: Int, plan: Plan }
+// The book that another came in for. Only the latest replacement can be taken back.
+pub data Replaced { book: Book, reason: Text, is_latest: Bool }
+
+// `fans` is how many readers ticked the book. `calendar_id` is the id of the meeting's first book,
+// which is what downloads have always known it by.
+pub data Meeting {
+  key number: Int,
+  calendar_id: Text,
+  book: Book,
+  replaced: Replaced?,
+  fans: Int,
+  plan: Plan,
+}
+
+// A host passes this back to mend a program, so they can't change one that they haven't seen.
+pub data Version { key season_id: Text, revision: Int }
 
 // `pleased` is how many of the picks this reader ticked, and `got` says which, for each meeting.
 pub data Share { ballot: OpenBallot, pleased: Int, got: List<Bool> }
 
 pub data Program {
   key season_id: Text,
+  revision: Int,
   is_published: Bool,
   meetings: List<Meeting>,
   shares: List<Share>,
@@ -35,14 +50,37 @@ export query one(user: User, db: State, season_id: Text) -> Program? {
       == (stage is some(:published) or (stage is some(:closed) and user.role >= Role.host.rank()))
   }
 
-  // The meetings take the count's winners, in order.
+  // Each meeting has the book that's now in its seat. Until a swap, the seats are in order.
   claim if succeeds and result is some(program) {
     results.outcome(user, db, season_id) is some(counted)
       and program.meetings.size == counted.winners.size
-      and every round in 0..counted.winners.size {
-        program.meetings[round].number == round + 1
-          and program.meetings[round].book.is_at(counted.winners[round], db, season_id)
+      and every i in 0..counted.winners.size {
+        seat = if db.mendings.row(season_id) is some(mending) { mending.seats[i] } else { i }
+        program.meetings[i].number == i + 1
+          and program.meetings[i].book.is_at(counted.picks()[seat], db, season_id)
       }
+  }
+
+  // No book has two meetings, and none that's dropped has one.
+  claim if succeeds and result is some(program) {
+    program.meetings.all_distinct(meeting => meeting.book.id)
+  }
+
+  claim if succeeds
+      and result is some(program)
+      and results.outcome(user, db, season_id) is some(counted) {
+    every meeting in program.meetings {
+      every round in counted.extras { not meeting.book.is_at(round.dropped, db, season_id) }
+    }
+  }
+
+  // No mending changes what a calendar knows a meeting by.
+  claim if succeeds
+      and result is some(program)
+      and results.outcome(user, db, season_id) is some(counted) {
+    every i in 0..counted.winners.size {
+      db.book_ids(season_id).get(counted.winners[i]) == program.meetings[i].calendar_id
+    }
   }
 
   // Everyone who voted is listed once, with the number of the program's books that they ticked.
@@ -62,71 +100,93 @@ export query one(user: User, db: State, season_id: Text) -> Program? {
   if not access.may_see_program(user, season) { return none }
 
   outcome = try results.outcome(user, db, season_id)
-  meetings = meetings_of(outcome, books.list(user, db, season_id), db.plans, season_id)
+  mending = db.mending_of(season_id, season.meetings)
+  lineup = in_order(outcome, mending.seats)
+  meetings = meetings_of(lineup, outcome, books.list(user, db, season_id), db.plans, season_id)
   prove every ballot in outcome.ballots {
-    tally.pleased_by(ballot.ticks, outcome.winners)
+    tally.pleased_by(ballot.ticks, lineup)
       == picks_ticked(meetings, db, season_id, ballot.reader_id)
   } by {
-    counts_agree(ballot, outcome.winners, meetings, db, season_id)
+    counts_agree(ballot, lineup, meetings, db, season_id)
   }
 
   Program {
     season_id,
+    revision: mending.revision,
     is_published: season.stage is :published,
     meetings,
-    shares: outcome.ballots.map(ballot => Share(ballot, outcome.winners)),
+    shares: outcome.ballots.map(ballot => Share(ballot, lineup)),
   }
+}
+
+// Each meeting's book, given each meeting's seat.
+fn in_order(outcome: Outcome, seats: [Int]) -> List<Int> {
+  picks = outcome.picks()
+  if seats.size != picks.size { panic("a program has a seat for every meeting") }
+  seats.map(seat => picks[seat])
 }
 
 // This isn't given the State, so the proofs in privacy.stet needn't look inside it.
 fn meetings_of(
+  lineup: [Int],
   outcome: Outcome,
   nominations: [Nomination],
   saved_plans: SavedPlans,
   season_id: Str,
 ) -> List<Meeting> {
-  claim result.size == outcome.winners.size
-  claim every round in 0..result.size {
-    result[round].number == round + 1
-      and nominations.get(outcome.winners[round])?.book == result[round].book
+  claim result.size == lineup.size
+  claim every i in 0..result.size {
+    result[i].number == i + 1
+      and nominations.get(lineup[i])?.book == result[i].book
+      and nominations.get(outcome.winners[i])?.book.id == result[i].calendar_id
   }
 
   var meetings = List<Meeting>()
-  for round, winner in outcome.winners {
+  for i, pick in lineup {
     meetings.push(Meeting {
-      number: round + 1,
-      book: nominations[winner].book,
-      fans: outcome.ballots.count(ballot => ballot.ticks.has(winner)),
-      plan: plans.for_meeting(saved_plans, season_id, round + 1),
+      number: i + 1,
+      calendar_id: nominations[outcome.winners[i]].book.id,
+      book: nominations[pick].book,
+      replaced: replaced_by(pick, outcome, nominations),
+      fans: outcome.ballots.count(ballot => ballot.ticks.has(pick)),
+      plan: plans.for_meeting(saved_plans, season_id, i + 1),
     })
   }
 
   meetings
 }
 
+fn replaced_by(pick: Int, outcome: Outcome, nominations: [Nomination]) -> Replaced? {
+  round = try outcome.extras.find_where(it => it.winner == pick)
+  Replaced {
+    book: nominations[outcome.extras[round].dropped].book,
+    reason: outcome.reasons[round],
+    is_latest: round == outcome.extras.size - 1,
+  }
+}
+
 // Counting a reader's picks by their places gives the same as counting them by their ids.
 proof fn counts_agree(
   ballot: OpenBallot,
-  winners: [Int],
+  lineup: [Int],
   meetings: [Meeting],
   db: State,
   season_id: Text,
 ) {
-  require meetings.size == winners.size
-  require every round in 0..winners.size {
-    ballot.ticks.has(winners[round])
-      == db.has_ticked(season_id, ballot.reader_id, meetings[round].book.id)
+  require meetings.size == lineup.size
+  require every i in 0..lineup.size {
+    ballot.ticks.has(lineup[i]) == db.has_ticked(season_id, ballot.reader_id, meetings[i].book.id)
   }
 
-  claim tally.pleased_by(ballot.ticks, winners)
+  claim tally.pleased_by(ballot.ticks, lineup)
     == picks_ticked(meetings, db, season_id, ballot.reader_id)
 }
 
-fn Share.new(ballot: OpenBallot, winners: [Int]) -> Share {
+fn Share.new(ballot: OpenBallot, lineup: [Int]) -> Share {
   Share {
     ballot,
-    pleased: tally.pleased_by(ballot.ticks, winners),
-    got: winners.map(winner => ballot.ticks.has(winner)),
+    pleased: tally.pleased_by(ballot.ticks, lineup),
+    got: lineup.map(pick => ballot.ticks.has(pick)),
   }
 }
 

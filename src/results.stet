@@ -1,18 +1,28 @@
 // What a vote came to, once it has closed.
 import unicode
 import server/backend { User }
+import ../share/extra_rounds { ExtraRound }
 import ../share/season { MeetingCount }
 import ../share/tally
 import ./access
 import ./account
 import ./roles { Role }
-import ./state { State }
+import ./state { Drop, State }
 
 // Here a book is known by its place in `books.list`, from 0, as it is in the tally.
 pub data OpenBallot { key reader_id: Text, name: Text, is_mine: Bool, ticks: Set<Int> }
 
-// The winners are in the order that they were chosen, and the ballots are in that of their names.
-pub data Outcome { winners: List<Int>, ballots: List<OpenBallot> }
+// The winners are the original rounds', in the order that they were chosen, and the ballots are in
+// that of their names. `reasons` says why each extra round's book was dropped.
+pub data Outcome {
+  winners: List<Int>,
+  ballots: List<OpenBallot>,
+  extras: List<ExtraRound>,
+  reasons: List<Text>,
+}
+
+// The books that are on the program now, by seat.
+pub fn Outcome.picks(self) -> List<Int> { extra_rounds.picks_after(@winners, @extras) }
 
 // Whether `ballot` has just the books that its reader ticked, under that reader's name.
 spec fn is_as_saved(ballot: OpenBallot, db: State, season_id: Text, book_ids: [Text]) -> Bool {
@@ -21,6 +31,18 @@ spec fn is_as_saved(ballot: OpenBallot, db: State, season_id: Text, book_ids: [T
       == (0 <= place < book_ids.size
         and db.has_ticked(season_id, ballot.reader_id, book_ids[place]))
   }
+}
+
+spec fn has_rounds_for(found: Outcome, drops: [Drop], book_count: Int) -> Bool {
+  ticks = found.ballots.map(ballot => ballot.ticks)
+  found.extras.size == drops.size
+    and found.reasons.size == drops.size
+    and extra_rounds.are_sound(found.picks(), found.winners, found.extras)
+    and every i in 0..drops.size {
+      found.reasons[i] == drops[i].reason
+        and found.extras[i].seat == drops[i].seat
+        and found.extras[i].follows(found.winners, found.extras[..i], book_count, ticks)
+    }
 }
 
 export query outcome(user: User, db: State, season_id: Text) -> Outcome? {
@@ -51,13 +73,18 @@ export query outcome(user: User, db: State, season_id: Text) -> Outcome? {
     )
   }
 
+  // There's an extra round for each saved drop, on the same books and ballots.
+  claim if succeeds and result is some(found) {
+    has_rounds_for(found, db.mendings.row(season_id)?.drops else [], db.book_ids(season_id).size)
+  }
+
   season = access.season(db, user, season_id)
   if not season.stage.is_voting_over() { return none }
 
   book_ids = access.books(db, user, season_id).map(row => row.0)
   cast =
     access.voters(db, user, season_id).map(reader_id => cast_ballot(db, user, season_id, reader_id))
-  count(season.meetings, book_ids, cast)
+  count(season.meetings, book_ids, cast, db.mending_of(season_id, season.meetings).drops)
 }
 
 // A saved ballot and its reader. `ticks` has books' ids.
@@ -74,7 +101,7 @@ fn cast_ballot(db: State, user: User, season_id: Str, reader_id: Str) -> CastBal
 }
 
 // This isn't given the State, so the proofs in privacy.stet needn't look inside it.
-fn count(meetings: MeetingCount, book_ids: [Text], cast: [CastBallot]) -> Outcome {
+fn count(meetings: MeetingCount, book_ids: [Text], cast: [CastBallot], drops: [Drop]) -> Outcome {
   proved require book_ids.all_distinct(id => id)
   claim is_permutation(result.ballots.map(it => it.reader_id), cast.map(it => it.reader_id))
   claim every opened in result.ballots {
@@ -82,13 +109,16 @@ fn count(meetings: MeetingCount, book_ids: [Text], cast: [CastBallot]) -> Outcom
   }
 
   claim result.winners == tally.choose(meetings, book_ids.size, result.ballots.map(it => it.ticks))
+  claim has_rounds_for(result, drops, book_ids.size)
 
   places = places_of(book_ids)
   ballots = cast
     .map(ballot => open_ballot(ballot, places))
     .sorted_by(ballot => unicode.name_key(ballot.name))
-  winners = tally.choose(meetings, book_ids.size, ballots.map(ballot => ballot.ticks))
-  Outcome { winners, ballots }
+  ticks = ballots.map(ballot => ballot.ticks)
+  winners = tally.choose(meetings, book_ids.size, ticks)
+  extras = extra_rounds.count(drops.map(drop => drop.seat), winners, book_ids.size, ticks)
+  Outcome { winners, ballots, extras, reasons: drops.map(drop => Text(drop.reason)) }
 }
 
 spec fn are_places_of(places: Map<Text, Int>, ids: [Text]) -> Bool {

@@ -23,7 +23,7 @@ test "a closed vote gives its winners and its ballots, and still does after a re
     (id, ann) = counted_season(signed_in("host"))
     kill()
     start([])
-    Outcome { winners, ballots } = ann.send(Server.results.outcome(id)) else never
+    Outcome { winners, ballots, .. } = ann.send(Server.results.outcome(id)) else never
     expect winners == [3, 1, 4, 5]
     expect ballots.map(it => it.name) == ["ann", "bo", "cy", "di", "ed", "Host"]
     expect ballots.map(it => it.ticks.size) == [3, 2, 2, 2, 2, 0]
@@ -92,7 +92,7 @@ test "when readers race the close, the ticks that count are just those that were
 
     expect replies[closer].status() == 200
     accepted = replies.count(reply => reply.status() == 200) - 1
-    Outcome { winners, ballots } = host.send(Server.results.outcome(id)) else never
+    Outcome { winners, ballots, .. } = host.send(Server.results.outcome(id)) else never
     expect ballots.count(ballot => ballot.ticks.has(1)) == accepted
     expect winners == [if accepted > 1 { 1 } else { 0 }]
   })
@@ -125,7 +125,7 @@ test "in whatever order ticks and the close arrive, just those ahead of the clos
     in_time = turns.map(turn => turn <= turns[3])
     expect replies.map(reply => reply.status()) == in_time.map(it => if it { 200 } else { 400 })
     ticked = [not in_time[0], in_time[1], in_time[2]]
-    Outcome { winners, ballots } = host.send(Server.results.outcome(id)) else never
+    Outcome { winners, ballots, .. } = host.send(Server.results.outcome(id)) else never
     expect [0, 1, 2].map(book => ballots.any(ballot => ballot.ticks.has(book))) == ticked
     expect winners == [ticked.find(true) else 0]
   })

@@ -5,6 +5,7 @@ import ./account
 import ./account_mail
 import ./books
 import ./hosting
+import ./mending
 import ./people
 import ./plans
 import ./program
@@ -26,6 +27,7 @@ pub fn add(edit router: backend.Router) {
   account.add_routes(edit router)
   books.add_routes(edit router)
   hosting.add_routes(edit router)
+  mending.add_routes(edit router)
   people.add_routes(edit router)
   plans.add_routes(edit router)
   program.add_routes(edit router)

@@ -22,7 +22,7 @@ fn event_lines(meeting: Meeting, now: Moment) -> List<Text> {
 
   [
     "BEGIN:VEVENT",
-    "UID:{escaped(book.id)}",
+    "UID:{escaped(meeting.calendar_id)}",
     zone.format("DTSTAMP:%Y%m%dT%H%M%SZ", now),
     start,
     "SUMMARY:Book club: {escaped(book.title)} by {escaped(book.about.author)}",

@@ -13,7 +13,10 @@ pub data Standing { key book: Int, votes: Int, backers: List<Backer> }
 // The books that are left once `chosen` are in, with the round's winner first.
 pub fn after(chosen: [Int], book_count: Size, ballots: [Set<Int>]) -> List<Standing> {
   // The page can't explain a round with another winner than the count's, or with other votes.
-  claim if result.first() is some(leader) { tally.wins(leader.book, book_count, ballots, chosen, []) }
+  claim if result.first() is some(leader) {
+    tally.wins(leader.book, book_count, ballots, chosen, [])
+  }
+
   claim every standing in result {
     standing.votes == tally.support(standing.book, ballots, chosen)
   }
