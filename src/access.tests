@@ -6,8 +6,8 @@ import server/scenarios { TestClient, anonymous }
 import server/two_worlds
 import ./account { joined, signed_in }
 import ./club {
-  book_called, dropping, make_awkward_calls, new_season, nomination, published_season, vote,
-  voting_season,
+  book_called, dropping, make_awkward_calls, new_season, nomination, published_season, swapping,
+  taking_back, vote, voting_season,
 }
 import ./main { play }
 import ./people { id_of, invited, reader }
@@ -101,4 +101,6 @@ fn set_up_seasons(host: TestClient, user: TestClient, name: Str) {
   published = published_season(host)
   _ = host.send(Server.plans.arrange(published, 1, Edit.of(Plan {}, plan)))
   host.send(dropping(host, published, "Dune"))
+  host.send(swapping(host, published, 1, 2))
+  host.send(taking_back(host, published))
 }

@@ -7,7 +7,7 @@ import ./hosting
 import ./mending
 import ./people { reader }
 import ./plans { Plan }
-import ./program
+import ./program { Version }
 import ./voting
 import ./state { Author, Reason }
 import ./seasons { Details, Season }
@@ -126,6 +126,18 @@ pub fn dropping(
   Server.mending.replace(Seen.of(offer_for(host, id, title)), reason)
 }
 
+pub fn version_now(host: TestClient, id: Str) -> Seen<Version> {
+  Seen.of(Version { season_id: id, revision: host.send(Server.program.one(id))?.revision else 0 })
+}
+
+pub fn taking_back(host: TestClient, id: Str) -> ExportCall<()> {
+  Server.mending.take_back(version_now(host, id))
+}
+
+pub fn swapping(host: TestClient, id: Str, first: Int, second: Int) -> ExportCall<()> {
+  Server.mending.swap(version_now(host, id), first, second)
+}
+
 pub fn lineup(client: TestClient, id: Str) -> Text {
   shown = client.send(Server.program.one(id)) else panic("there's no program to see")
   shown.meetings.map(meeting => meeting.book.title).join(", ")
@@ -139,7 +151,7 @@ pub fn counts(client: TestClient, id: Str) -> List<Int> {
 // `two_worlds` can't make up these calls, whose arguments have to agree with a saved row. Each of
 // `others` tries them, and then the host makes them.
 pub fn make_awkward_calls(host: TestClient, others: [TestClient]) {
-  (early, late) = (new_season(host, 1), voting_season(host, 1, ["Emma", "Dune"]))
+  (early, late) = (new_season(host, 1), voting_season(host, 2, ["Emma", "Dune", "Kim"]))
   host.send(nomination(early, "Kim"))
   vote(host, late, ["Dune"])
   close(host, late)
@@ -154,6 +166,8 @@ pub fn make_awkward_calls(host: TestClient, others: [TestClient]) {
       caller.post_call(Server.hosting.publish(seen)),
       caller.post_call(Server.mending.offer(late, book_called(host, late, "Dune").id)),
       caller.post_call(drop),
+      caller.post_call(swapping(host, late, 1, 2)),
+      caller.post_call(taking_back(host, late)),
     ]
 
     expect replies.all(reply => (reply.status() == 200) == (caller == host))

@@ -65,6 +65,39 @@ export mutation replace(
   save(edit db, id, Mending { ..mending, drops: mending.drops + [drop] })
 }
 
+// Undoes the latest replacement.
+export mutation take_back(host: Staff, edit db: State, edit tx: Tx, seen: Seen<Version>) {
+  id = seen.value.season_id
+  mending = mending_as_seen(db, host, seen)
+  latest = mending.drops.last() else fail calls.invalid("There's no replacement to take back.")
+  place = mending.seats.find(latest.seat) else panic("every seat has a meeting")
+  check_not_over(db, id, place + 1, tx.now)
+  save(edit db, id, Mending { ..mending, drops: mending.drops[..mending.drops.size - 1] })
+}
+
+// Swaps the books of the meetings that have these numbers.
+export mutation swap(
+  host: Staff,
+  edit db: State,
+  edit tx: Tx,
+  seen: Seen<Version>,
+  first: Int,
+  second: Int,
+) {
+  id = seen.value.season_id
+  mending = mending_as_seen(db, host, seen)
+  if not (1 <= first <= mending.seats.size and 1 <= second <= mending.seats.size) {
+    fail calls.not_found("The season has no such meeting.")
+  }
+
+  if first == second { fail calls.invalid("Choose two different meetings.") }
+  check_not_over(db, id, first, tx.now)
+  check_not_over(db, id, second, tx.now)
+  var seats = copy mending.seats
+  seats.swap(first - 1, second - 1)
+  save(edit db, id, Mending { ..mending, seats })
+}
+
 fn mending_so_far(db: State, host: Staff, season_id: Str) -> Mending {
   season = access.season_to_host(db, host, season_id)
   if not season.stage.is_voting_over() {

@@ -10,7 +10,8 @@ import ./wording
 
 pub view ProgramView(program: Program, is_host: Bool) {
   fn download_calendar() {
-    Files.download(File([calendar_file.text(program.meetings, Clock.now())], "book-club.ics"))
+    text = calendar_file.text(program.meetings, program.revision, Clock.now())
+    Files.download(File([text], "book-club.ics"))
   }
 
   <div class="program">
