@@ -222,3 +222,109 @@ test "while a vote is open, a host can't mend it or learn what would come in" {
     }
   })
 }
+
+// ## What readers see
+
+// Each book that stood in the round that's shown, with its votes.
+fn race(tab: BrowserTab) -> Text {
+  tab.texts(css(".book, .votes")).chunks(2).map(cells => cells.join(" ")).join(", ")
+}
+
+fn expect_first_extra_round(tab: BrowserTab) {
+  expect tab.texts(css("#cause, #winner")) == ["Emma was dropped: Out of print", "Rebecca wins"]
+  expect race(tab) == "Rebecca 2, Beloved 1 and 1/2, Ivanhoe 1, Ulysses 0"
+  expect tab.texts(css(".say")) == ["1", "1/2", "1/2", "1", "1/3"]
+}
+
+test "an extra round follows the original ones, which stay as they were" with test_tabs {
+  set_time_limit(2m)
+  play(() => {
+    host = signed_in("host")
+    (id, readers) = season_to_mend(host, is_published: each(true, false))
+    tab = readers[0].open_tab("/seasons/{id}?round=1")
+    var originals = List<List<Text>>()
+    for round in 1..=3 {
+      tab.click("Round {round}")
+      originals.push(tab.texts(css(".eyebrow, #winner, #verdict, .standing, .say")))
+    }
+
+    host.send(dropping(host, id, "Emma"))
+    wait(2s)
+    for round in 1..=3 {
+      tab.click("Round {round}")
+      expect tab.texts(css(".eyebrow, #winner, #verdict, .standing, .say")) == originals[round - 1]
+      expect tab.texts(css("#cause, #dropped")).join("")
+        == if round == 1 { "Emma was later dropped: Out of print" } else { "" }
+    }
+
+    tab.click("Next round")
+    tab.reload()
+    expect tab.is_visible("Extra round 1 of 1") and tab.is_disabled("Next round")
+    expect_first_extra_round(tab)
+    expect tab.texts(css(".shelf .cover-title")) == ["Emma", "Dune", "Kim", "Rebecca"]
+
+    host.send(taking_back(host, id))
+    wait(2s)
+    expect tab.is_visible("Round 3 of 3") and not tab.is_visible("Extra round 1")
+    tab.click("Round 1")
+    expect tab.count(css("#dropped")) == 0
+  })
+}
+
+test "each extra round shows the votes as they stood then" with test_tabs {
+  set_time_limit(2m)
+  play(() => {
+    host = signed_in("host")
+    (id, readers) = season_to_mend(host)
+    host.send(dropping(host, id, "Emma"))
+    for title in ["Rebecca", "Dune", "Kim"] {
+      host.send(dropping(host, id, title, reason: "Read {title} last year"))
+    }
+
+    tab = readers[0].open_tab("/seasons/{id}")
+    expect tab.texts(css(".replaced"))
+      == ["Rebecca", "Dune", "Kim"].map(it => "Replaces {it}: Read {it} last year")
+    tab.click("The rounds")
+    tab.click("Extra round 1")
+    expect_first_extra_round(tab)
+    expect tab.texts(css("#dropped")) == ["Rebecca was later dropped: Read Rebecca last year"]
+    tab.click("Next round")
+    expect race(tab) == "Beloved 1 and 1/2, Ivanhoe 1, Ulysses 0"
+    expect tab.texts(css("#cause, #dropped")) == ["Rebecca was dropped: Read Rebecca last year"]
+    tab.click("Next round")
+    expect race(tab) == "Ivanhoe 1, Ulysses 0"
+    tab.click("Next round")
+    expect tab.is_visible("Extra round 4 of 4") and race(tab) == "Ulysses 0"
+    expect tab.texts(css("#verdict")) == ["Nobody ticked it. It was the only book left."]
+  })
+}
+
+test "open screens follow a replacement, and its taking back" with test_tabs {
+  set_time_limit(2m)
+  play(() => {
+    host = signed_in("host")
+    (id, readers) = season_to_mend(host)
+    (home, tab) = (readers[2].open_tab("/"), readers[0].open_tab("/seasons/{id}"))
+    expect home.is_visible("You ticked 1 of its 3 books.")
+    host.send(dropping(host, id, "Dune"))
+    wait(2s)
+    expect home.texts(css(".cover-title")) == ["Emma", "Beloved", "Kim"]
+    expect home.is_visible("You ticked 0 of its 3 books.")
+    expect tab.texts(css(".pleased strong")) == ["2", "2", "0", "1", "1"]
+    expect tab.texts(css(".fans")) == List.filled(3, "Ticked by 2 of 5 readers")
+    tab.visit("/seasons/{id}?round=4")
+    expect tab.texts(css("#winner, #verdict")) == [
+      "Beloved wins",
+      "2 readers ticked it, for 1 vote. That tied with Rebecca, and the earlier nomination won.",
+    ]
+
+    tab.click("The program")
+    host.send(taking_back(host, id))
+    wait(2s)
+    expect tab.texts(css(".pleased strong")) == ["1", "1", "1", "1", "2"]
+    expect tab.count(css(".replaced")) == 0
+    host.send(dropping(host, id, "Kim"))
+    tab.visit("/seasons/{id}?round=4")
+    expect tab.is_visible("Extra round 1 of 1") and race(tab).starts_with("Beloved 1 and 1/2, ")
+  })
+}

@@ -1,14 +1,18 @@
 // A season's program, which is what the host publishes.
 import browser
 import icons { Icon }
+import ../../src/books { Book }
 import ../../src/program { Meeting, Program }
 import ./book_views { Cover, byline }
 import ./calendar_file
 import ./plan_views { PlanEditor, WhenAndWhere }
 import ./pleased_table { PleasedTable }
-import ./wording
+import ./wording { Titles }
 
-pub view ProgramView(program: Program, is_host: Bool) {
+// `books` are all of the season's nominations.
+pub view ProgramView(books: List<Book>, program: Program, is_host: Bool) {
+  live titles = Titles(books)
+
   fn download_calendar() {
     text = calendar_file.text(program.meetings, program.revision, Clock.now())
     Files.download(File([text], "book-club.ics"))
@@ -32,6 +36,7 @@ pub view ProgramView(program: Program, is_host: Bool) {
       for meeting in program.meetings {
         <MeetingCard
           meeting={meeting}
+          titles={@titles}
           voters={program.shares.size}
           season_id={program.season_id}
           is_host={is_host}
@@ -42,7 +47,7 @@ pub view ProgramView(program: Program, is_host: Bool) {
   </div>
 }
 
-view MeetingCard(meeting: Meeting, voters: Int, season_id: Text, is_host: Bool) {
+view MeetingCard(meeting: Meeting, titles: Titles, voters: Int, season_id: Text, is_host: Bool) {
   var is_arranging = false
 
   <li class="paper">
@@ -51,6 +56,9 @@ view MeetingCard(meeting: Meeting, voters: Int, season_id: Text, is_host: Bool) 
       <p class="eyebrow">"Meeting {meeting.number}"</p>
       <h3>{meeting.book.title}</h3>
       <p>{byline(meeting.book)}</p>
+      if meeting.replaced is some(replaced) {
+        <small class="replaced">"Replaces {titles.of(replaced.book)}: {replaced.reason}"</small>
+      }
       <small class="fans muted">"Ticked by {meeting.fans} of {wording.readers(voters)}"</small>
       <WhenAndWhere plan={meeting.plan}/>
     </div>

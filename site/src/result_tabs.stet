@@ -43,7 +43,9 @@ pub view ResultTabs(
   </tabs.Tabs>
   <tabs.Panel id="results">
     match @shown {
-      :program => if program is some(visible) { <ProgramView program={visible} is_host={is_host}/> }
+      :program => if program is some(visible) {
+        <ProgramView books={books} program={visible} is_host={is_host}/>
+      }
       :rounds => <Rounds books={books} outcome={outcome} round={edit @round}/>
       :ballots => <BallotTable books={books} ballots={outcome.ballots}/>
     }

@@ -44,11 +44,17 @@ pub view Race(
   </div>
 }
 
-pub view Say(ballots: List<OpenBallot>, chosen: List<Int>, winner: Int) {
+pub view Say(ballots: List<OpenBallot>, chosen: List<Int>, winner: Int, is_extra: Bool) {
   <div class="stack">
     <hgroup>
       <h3>"Each reader's say"</h3>
-      <p>"A vote counts as 1 ÷ (1 + their books already in)."</p>
+      <p>
+        if is_extra {
+          "A vote counts as 1 ÷ (1 + their books at the other meetings)."
+        } else {
+          "A vote counts as 1 ÷ (1 + their books already in)."
+        }
+      </p>
     </hgroup>
     <ul class="list">
       for ballot in ballots {

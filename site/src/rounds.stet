@@ -2,6 +2,7 @@
 import browser
 import icons { Icon }
 import widgets/tabs
+import ../../share/extra_rounds { ExtraRound }
 import ../../src/books { Book }
 import ../../src/results { Outcome }
 import ./book_views { Cover }
@@ -9,15 +10,35 @@ import ./round_charts { Race, Say }
 import ./standings
 import ./wording
 
+// Extra rounds are numbered on from the original ones, but are called by their own count.
+fn name_of(number: Int, originals: Int) -> Text {
+  if number <= originals { "Round {number}" } else { "Extra round {number - originals}" }
+}
+
+// Why this book was dropped, or none if it wasn't.
+fn reason_for(book: Int, outcome: Outcome) -> Text? {
+  outcome.reasons[try outcome.extras.find_where(extra => extra.dropped == book)]
+}
+
 // `round` comes from the address, so it may be any number.
 pub view Rounds(books: List<Book>, outcome: Outcome, edit round: Int?) {
   live titles = wording.titles(books)
-  live last = outcome.winners.size
+  live originals = outcome.winners.size
+  live winners = outcome.winners + outcome.extras.map(extra => extra.winner)
+  live last = @winners.size
   live shown = (@round else 1).clamp(1, @last)
-  live chosen: List<Int> = outcome.winners[..@shown - 1]
-  live winner = outcome.winners[@shown - 1]
+  live extras_so_far: List<ExtraRound> = outcome.extras[..max(0, @shown - @originals)]
+  live extra = @extras_so_far.last()
+  live chosen: List<Int> = if @extra is some(extra) {
+    extra.others()
+  } else {
+    outcome.winners[..@shown - 1]
+  }
+
+  live winner = @winners[@shown - 1]
   live ticks = outcome.ballots.map(ballot => ballot.ticks)
-  live ranking = standings.after(@chosen, books.size, @ticks)
+  live ranking =
+    standings.after(@chosen, books.size, @ticks, dropped: extra_rounds.dropped_in(@extras_so_far))
 
   // No book ever has more votes than the first winner had, so every round is drawn to that scale.
   live most_votes = @ticks.count(ballot => ballot.has(outcome.winners[0]))
@@ -39,11 +60,11 @@ pub view Rounds(books: List<Book>, outcome: Outcome, edit round: Int?) {
     >
       view label(number) {
         if number <= @shown {
-          <Cover book={books[outcome.winners[number - 1]]}/>
+          <Cover book={books[@winners[number - 1]]}/>
         } else {
           <span class="gap" aria-hidden="true">"?"</span>
         }
-        "Round {number}"
+        {name_of(number, @originals)}
       }
     </tabs.Tabs>
   </div>
@@ -51,9 +72,27 @@ pub view Rounds(books: List<Book>, outcome: Outcome, edit round: Int?) {
     <div class="round">
       <div class="paper verdict">
         <div class="stack" aria-live="polite">
-          <p class="eyebrow">"Round {@shown} of {@last}"</p>
+          <p class="eyebrow">
+            "{name_of(@shown, @originals)} of {if @extra is none { @originals } else { outcome.extras.size }}"
+          </p>
+          if @extra is some(extra) {
+            <p id="cause" class="muted">
+              "{@titles[extra.dropped]} was dropped: {outcome.reasons[@extras_so_far.size - 1]}"
+            </p>
+          }
           <h2 id="winner"><cite>{@titles[@winner]}</cite>" wins"</h2>
-          <p id="verdict">{standings.verdict(@ranking, @titles)}</p>
+          <p id="verdict">
+            if @extra is none {
+              {standings.verdict(@ranking, @titles)}
+            } else {
+              {standings.extra_verdict(@ranking, @titles)}
+            }
+          </p>
+          if reason_for(@winner, outcome) is some(reason) {
+            <p id="dropped" class="alert warning">
+              "{@titles[@winner]} was later dropped: {reason}"
+            </p>
+          }
         </div>
         <div class="row">
           <button disabled={@shown == 1} on.click={@round = @shown - 1}>
@@ -65,7 +104,12 @@ pub view Rounds(books: List<Book>, outcome: Outcome, edit round: Int?) {
         </div>
       </div>
       <Race ranking={@ranking} titles={@titles} ballots={outcome.ballots} most_votes={@most_votes}/>
-      <Say ballots={outcome.ballots} chosen={@chosen} winner={@winner}/>
+      <Say
+        ballots={outcome.ballots}
+        chosen={@chosen}
+        winner={@winner}
+        is_extra={@extra is not none}
+      />
     </div>
   </tabs.Panel>
 }

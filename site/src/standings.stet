@@ -10,32 +10,41 @@ pub data Backer { key reader: Int, divisor: Int }
 // The strongest backers come first.
 pub data Standing { key book: Int, votes: Int, backers: List<Backer> }
 
-// The books that are left once `chosen` are in, with the round's winner first.
-pub fn after(chosen: [Int], book_count: Size, ballots: [Set<Int>]) -> List<Standing> {
+// The books that are left once `chosen` are in and `dropped` are out, with the round's winner
+// first.
+pub fn after(
+  chosen: [Int],
+  book_count: Size,
+  ballots: [Set<Int>],
+  dropped: [Int] = [],
+) -> List<Standing> {
   // The page can't explain a round with another winner than the count's, or with other votes.
   claim if result.first() is some(leader) {
-    tally.wins(leader.book, book_count, ballots, chosen, [])
+    tally.wins(leader.book, book_count, ballots, chosen, dropped)
   }
 
   claim every standing in result {
     standing.votes == tally.support(standing.book, ballots, chosen)
   }
 
-  claim every book in 0..book_count { chosen.has(book) != result.any(it => it.book == book) }
+  claim every book in 0..book_count {
+    (chosen.has(book) or dropped.has(book)) != result.any(it => it.book == book)
+  }
 
   var standings = List<Standing>()
   for book in 0..book_count {
     invariant every it in standings {
       0 <= it.book < book
         and not chosen.has(it.book)
+        and not dropped.has(it.book)
         and it.votes == tally.support(it.book, ballots, chosen)
     }
 
     invariant every earlier in 0..book {
-      chosen.has(earlier) or standings.any(it => it.book == earlier)
+      chosen.has(earlier) or dropped.has(earlier) or standings.any(it => it.book == earlier)
     }
 
-    if chosen.has(book) { continue }
+    if chosen.has(book) or dropped.has(book) { continue }
     votes = tally.votes_for(book, ballots, chosen)
     standings.push(Standing { book, votes, backers: backers_of(book, ballots, chosen) })
   }
@@ -89,8 +98,18 @@ pub fn verdict(standings: [Standing], titles: [Text]) -> Text {
     return "Nobody ticked any of the books that were left, so the earliest nomination got the meeting."
   }
 
-  support = "{wording.readers(winner.backers.size)} ticked it, for {in_words(winner.votes)}."
-  "{support} {margin(winner, second, standings, titles)}{upset(standings, titles)}"
+  "{support(winner)} {margin(winner, second, standings, titles)}{upset(standings, titles)}"
+}
+
+// Unlike an original round, an extra one says who wanted its winner even if there was no contest.
+pub fn extra_verdict(standings: [Standing], titles: [Text]) -> Text {
+  [only] = standings else return verdict(standings, titles)
+  "{support(only)} {verdict(standings, titles)}"
+}
+
+fn support(winner: Standing) -> Text {
+  if winner.votes == 0 { return "Nobody ticked it." }
+  "{wording.readers(winner.backers.size)} ticked it, for {in_words(winner.votes)}."
 }
 
 fn margin(winner: Standing, second: Standing, standings: [Standing], titles: [Text]) -> Text {

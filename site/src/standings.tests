@@ -30,6 +30,14 @@ test "a verdict says when there was no contest" {
     == "1 reader ticked it, for 1 vote. No other book that was left had any."
 }
 
+test "an extra round's verdict says who ticked the last book" {
+  (titles, ballots) = (["Emma", "Dune", "Kim"].map(it => Text(it)), [Set.of([0, 1])])
+  expect extra_verdict(after([0], 3, ballots, dropped: [1]), titles)
+    == "Nobody ticked it. It was the only book left."
+  expect extra_verdict(after([0], 3, ballots, dropped: [2]), titles)
+    == "1 reader ticked it, for 1/2 of a vote. It was the only book left."
+}
+
 test "a verdict counts the books that tied" {
   expect verdict_after([], [[0, 1, 2]])
     .ends_with("tied with 2 other books, and the earliest nomination won.")

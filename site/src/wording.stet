@@ -32,3 +32,16 @@ pub fn titles(listed: [Book]) -> List<Text> {
     }
   })
 }
+
+// The same names, to look up by book.
+pub type Titles { by_id: Map<Text, Text> }
+
+pub fn Titles.new(listed: [Book]) -> Titles {
+  var by_id = Map<Text, Text>()
+  for place, title in titles(listed) { by_id[listed[place].id] = title }
+  Titles { by_id }
+}
+
+pub fn Titles.of(self, book: Book) -> Text {
+  @by_id.get(book.id) else panic("the book is one of those that were listed")
+}
