@@ -7,7 +7,9 @@ import ./access
 import ./books { Book, Nomination }
 import ./program { Version }
 import ./results { Outcome }
-import ./state { Drop, Mending, Reason, State }
+import ./state { Drop, Mending, State }
+
+pub type Reason = state.Reason
 
 const has_changed = "The program has changed, so nothing was saved. Look it over, and try again."
 

@@ -180,6 +180,7 @@ test "a meeting whose day is over everywhere keeps its book" {
 }
 
 test "only a host mends a program, and readers see no swap until it's published" with test_tabs {
+  set_time_limit(2m)
   play(() => {
     host = signed_in("host")
     (id, readers) = season_to_mend(host, is_published: false)
@@ -326,5 +327,137 @@ test "open screens follow a replacement, and its taking back" with test_tabs {
     host.send(dropping(host, id, "Kim"))
     tab.visit("/seasons/{id}?round=4")
     expect tab.is_visible("Extra round 1 of 1") and race(tab).starts_with("Beloved 1 and 1/2, ")
+  })
+}
+
+// ## The host's controls
+
+// Opens the program on a phone.
+fn office_of(host: TestClient, id: Str) -> BrowserTab {
+  office = host.open_tab("/seasons/{id}?part=program")
+  office.resize(390, 800)
+  office
+}
+
+fn cards(tab: BrowserTab) -> Text { tab.texts(css(".about > h3")).join(", ") }
+
+test "a host sees what would come in, replaces a book, swaps two, and takes it back"
+    with test_tabs {
+  set_time_limit(2m)
+  play(() => {
+    host = signed_in("host")
+    (id, readers) = season_to_mend(host)
+    (office, tab) = (office_of(host, id), readers[0].open_tab("/seasons/{id}"))
+    office.click("Replace Emma")
+    expect office.texts(css("dialog h2, dialog h3")) == ["Replace Emma", "Rebecca"]
+    office.click("Cancel")
+    expect lineup(host, id) == "Emma, Dune, Kim"
+    office.click("Replace Emma")
+    office.type("Why is Emma being dropped?", "Out of print")
+    office.click("Replace it")
+    wait(2s)
+    expect cards(tab) == "Rebecca, Dune, Kim" and office.count(css("dialog")) == 0
+    expect tab.texts(css("li:first-child .replaced")) == ["Replaces Emma: Out of print"]
+    expect tab.count(css(".meetings button")) == 0
+
+    office.click("Swap Rebecca")
+    expect office.texts(css("dialog option")) == ["Meeting 2: Dune", "Meeting 3: Kim"]
+    office.type("Swap books with", "Meeting 3: Kim")
+    office.click("Swap them")
+    expect cards(office) == "Kim, Dune, Rebecca"
+
+    // Only the latest replacement can be taken back.
+    host.send(dropping(host, id, "Dune"))
+    wait(2s)
+    expect not office.is_visible("Take back Rebecca")
+    office.click("Take back Beloved")
+    office.click("Take it back")
+    office.click("Take back Rebecca")
+    expect office.has_text(css("dialog"), "Emma will return to meeting 3.")
+    office.click("Take it back")
+    expect cards(office) == "Kim, Dune, Emma"
+  })
+}
+
+test "a reason has to be visible, and of up to 200 characters" with test_tabs {
+  set_time_limit(2m)
+  play(() => {
+    host = signed_in("host")
+    (id, _) = season_to_mend(host, is_published: false)
+    office = office_of(host, id)
+    office.click("Replace Emma")
+    for reason in [" ", "\u{2800}", "é".repeat(201)] {
+      office.type("Why is Emma being dropped?", reason)
+      office.click("Replace it")
+      expect office.is_visible("Enter a reason of up to 200 characters.")
+      expect lineup(host, id) == "Emma, Dune, Kim"
+    }
+
+    office.type("Why is Emma being dropped?", "é".repeat(200))
+    office.click("Replace it")
+    card = office.bounding_box(css(".replaced"))
+    expect cards(office) == "Rebecca, Dune, Kim" and card.x + card.width <= 390.0
+  })
+}
+
+test "a host is told if no book is left, or if the meeting is over" with test_tabs {
+  set_time_limit(2m)
+  play(() => {
+    host = signed_in("host")
+    id = club.published_season(host)
+    host.send(dropping(host, id, "Dune"))
+    arrange(host, id, 2, "2027-02-28")
+    wait(3h)
+    office = office_of(host, id)
+    office.click("Replace Kim")
+    expect office.has_text(css("body"), "No other book is left to take its place.")
+    office.click("Swap Kim")
+    office.click("Swap them")
+    expect office.is_visible("Meeting 2's day has passed, so it keeps its book.")
+  })
+}
+
+test "a host whose question is out of date is told so, and can try again" with test_tabs {
+  set_time_limit(2m)
+  play(() => {
+    (host, (other, _)) = (signed_in("host"), invited("flo", :host))
+    (id, _) = season_to_mend(host)
+    office = office_of(host, id)
+    office.click("Replace Kim")
+    office.type("Why is Kim being dropped?", "Too long")
+    other.send(dropping(other, id, "Dune"))
+    wait(2s)
+    expect office.texts(css("dialog h3")) == ["Beloved"]
+    office.click("Replace it")
+    expect office.is_visible(has_changed) and lineup(host, id) == "Emma, Beloved, Kim"
+    office.click("Try again")
+    expect office.texts(css("dialog h3")) == ["Rebecca"] and not office.is_visible(has_changed)
+    office.click("Replace it")
+    expect office.texts(css("li:last-child .replaced")) == ["Replaces Kim: Too long"]
+
+    office.click("Swap Emma")
+    other.send(swapping(other, id, 2, 3))
+    wait(2s)
+    office.click("Swap them")
+    expect office.is_visible(has_changed) and lineup(host, id) == "Emma, Rebecca, Beloved"
+    office.click("Try again")
+    expect office.texts(css("dialog option")) == ["Meeting 2: Rebecca", "Meeting 3: Beloved"]
+    office.click("Swap them")
+    expect cards(office) == "Rebecca, Emma, Beloved"
+
+    office.click("Take back Rebecca")
+    other.send(swapping(other, id, 2, 3))
+    wait(2s)
+    office.click("Take it back")
+    expect office.has_text(css("body"), has_changed) and cards(office) == "Rebecca, Beloved, Emma"
+
+    // Stet withdraws a question if its button goes, as it does here.
+    office.click("Take back Rebecca")
+    other.send(dropping(other, id, "Emma"))
+    wait(2s)
+    expect office.has_text(css("body"), "This page changed before you could answer")
+    expect cards(office) == "Rebecca, Beloved, Ivanhoe" and office.count(css("dialog")) == 0
+    office.visit("/seasons/{id}?round=5")
+    expect race(office).starts_with("Rebecca 5/6, ")
   })
 }

@@ -5,6 +5,7 @@ import ../../src/books { Book }
 import ../../src/program { Meeting, Program }
 import ./book_views { Cover, byline }
 import ./calendar_file
+import ./mending_controls { MendingButtons }
 import ./plan_views { PlanEditor, WhenAndWhere }
 import ./pleased_table { PleasedTable }
 import ./wording { Titles }
@@ -34,20 +35,14 @@ pub view ProgramView(books: List<Book>, program: Program, is_host: Bool) {
     </div>
     <ol class="meetings">
       for meeting in program.meetings {
-        <MeetingCard
-          meeting={meeting}
-          titles={@titles}
-          voters={program.shares.size}
-          season_id={program.season_id}
-          is_host={is_host}
-        />
+        <MeetingCard meeting={meeting} titles={@titles} program={program} is_host={is_host}/>
       }
     </ol>
     <PleasedTable program={program}/>
   </div>
 }
 
-view MeetingCard(meeting: Meeting, titles: Titles, voters: Int, season_id: Text, is_host: Bool) {
+view MeetingCard(meeting: Meeting, titles: Titles, program: Program, is_host: Bool) {
   var is_arranging = false
 
   <li class="paper">
@@ -59,8 +54,13 @@ view MeetingCard(meeting: Meeting, titles: Titles, voters: Int, season_id: Text,
       if meeting.replaced is some(replaced) {
         <small class="replaced">"Replaces {titles.of(replaced.book)}: {replaced.reason}"</small>
       }
-      <small class="fans muted">"Ticked by {meeting.fans} of {wording.readers(voters)}"</small>
+      <small class="fans muted">
+        "Ticked by {meeting.fans} of {wording.readers(program.shares.size)}"
+      </small>
       <WhenAndWhere plan={meeting.plan}/>
+      if is_host {
+        <MendingButtons program={program} meeting={meeting} titles={titles}/>
+      }
     </div>
     if is_host {
       <button
@@ -72,7 +72,7 @@ view MeetingCard(meeting: Meeting, titles: Titles, voters: Int, season_id: Text,
       </button>
     }
     if @is_arranging {
-      <PlanEditor season_id={season_id} meeting={meeting} on.close={@is_arranging = false}/>
+      <PlanEditor season_id={program.season_id} meeting={meeting} on.close={@is_arranging = false}/>
     }
   </li>
 }
