@@ -1,8 +1,9 @@
 // The figures come from the ballots beside `season_to_mend`.
 import calls { Edit }
+import tasks
 import test_tabs { BrowserTab, css }
 import time
-import server/scenarios { TestClient, anonymous, kill, start, wait }
+import server/scenarios { TestClient, anonymous, kill, start, start_build, wait }
 import ./account { joined, signed_in }
 import ./club {
   book_called, counts, dropping, lineup, offer_for, season_to_mend, seen_now, swapping, taking_back,
@@ -220,6 +221,142 @@ test "while a vote is open, a host can't mend it or learn what would come in" {
       Server.mending.replace(Seen.of(Offer { version, meeting: 1, dropped, incoming }), "Dull")
     for call in [guess, taking_back(host, id), swapping(host, id, 1, 2)] {
       expect host.send(call) fails e and e.message == refusal
+    }
+  })
+}
+
+test "of several hosts' changes to the program that they all saw, just one is saved" {
+  set_time_limit(2m)
+  play(() => {
+    hosts = [signed_in("host"), invited("flo", :host).0, invited("gus", :host).0]
+    (id, _) = season_to_mend(hosts[0])
+    hosts[0].send(dropping(hosts[0], id, "Emma"))
+    changes = [
+      dropping(hosts[0], id, "Dune"),
+      swapping(hosts[1], id, 1, 3),
+      taking_back(hosts[2], id),
+    ]
+    replies = simulate(only: [], () => tasks.map_index(3, i => hosts[i].post_call(changes[i])))
+    saved = replies.find_where(reply => reply.status() == 200) else panic("none was saved")
+    expect replies.count(reply => reply.contains(has_changed)) == 2
+    expect lineup(hosts[0], id)
+      == ["Rebecca, Beloved, Kim", "Kim, Dune, Rebecca", "Emma, Dune, Kim"][saved]
+  })
+}
+
+// ## Against a plain model
+
+type Work = emma | dune | kim | walden | beloved | rebecca
+type Place = Int where 0 <= it < 3
+type Step = drop(Place) | take_back | swap(Place, Place) | hold(Place) | deploy
+type Steps = List<Step> where 8 <= it.size <= 20
+
+// This keeps each meeting's book, as someone would on paper. `replaced` has each dropped book and
+// the one that came in for it, and `held` has the meetings that are over.
+data Paper {
+  ballots: List<List<Work>>,
+  books: List<Work> = [],
+  replaced: List<(Work, Work)> = [],
+  held: List<Int> = [],
+}
+
+// Counts in sixths of a vote, against these other books.
+fn Paper.winner(self, others: [Work]) -> Work? {
+  left = Work.all.filter(work => not @books.has(work) and not @replaced.any(it => it.0 == work))
+  sixths = left.map(work => {
+    @ballots.filter(it => it.has(work)).sum(ballot => 6 / (1 + others.count(it => ballot.has(it))))
+  })
+
+  left[try sixths.find_where(votes => votes == sixths.max())]
+}
+
+// Returns false if the step is refused.
+fn Paper.apply(edit self, step: Step) -> Bool {
+  match step {
+    :drop(place) => {
+      if @held.has(place) { return false }
+      incoming = @winner(@books.filter(it => it != @books[place])) else return false
+      @replaced.push((@books[place], incoming))
+      @books[place] = incoming
+    }
+    :take_back => {
+      (dropped, incoming) = @replaced.last() else return false
+      place = @books.find(incoming) else never
+      if @held.has(place) { return false }
+      @books[place] = dropped
+      _ = @replaced.pop()
+    }
+    :swap(a, b) => {
+      if a == b or @held.has(a) or @held.has(b) { return false }
+      @books.swap(a, b)
+    }
+    :hold(place) => @held.push(place)
+    :deploy => {}
+  }
+
+  true
+}
+
+fn take_step(host: TestClient, id: Str, step: Step, paper: Paper, build: Int) {
+  match step {
+    :drop(place) => host.send(dropping(host, id, paper.books[place].name))
+    :take_back => host.send(taking_back(host, id))
+    :swap(a, b) => host.send(swapping(host, id, a + 1, b + 1))
+    :hold(place) => {
+      arrange(host, id, place + 1, "{time.date(Clock.now() - 12h)}")
+      wait(24h)
+    }
+    :deploy => {
+      kill()
+      start_build(build, [])
+    }
+  }
+}
+
+// Each byte is a ballot, on which Emma is always ticked if nothing else is.
+test "however a program is mended, it agrees with one on paper" (
+  bytes: (u8, u8, u8),
+  steps: Steps,
+) {
+  set_time_limit(3m)
+  var paper = Paper {
+    ballots: [bytes.0, bytes.1, bytes.2].map(byte => {
+      Work.all.filter(work => (max(byte % 64, 1) >> Int(work)) % 2 == 1)
+    }),
+  }
+
+  for _ in 0..3 { paper.books.push(paper.winner(paper.books) else never) }
+  play(() => {
+    host = signed_in("host")
+    id = voting_season(host, 3, Work.all.map(work => work.name))
+    for i, voter in [invited("ann").0, invited("bo").0, copy host] {
+      vote(voter, id, paper.ballots[i].map(work => work.name))
+    }
+
+    club.close(host, id)
+    closed = host.send(Server.results.outcome(id)) else never
+    for build, step in steps {
+      was_accepted = {
+        take_step(host, id, step, paper, build)
+        true
+      } catch error {
+        expect error.kind is :invalid
+        false
+      }
+
+      expect was_accepted == paper.apply(step)
+      shown = host.send(Server.program.one(id)) else never
+      expect shown.meetings.map(it => it.book.title[..]) == paper.books.map(work => work.name)
+      expect shown.meetings.map(it => Work.from_name(it.replaced?.book.title else ""))
+        == paper.books.map(work => paper.replaced.first_where(it => it.1 == work)?.0)
+      expect shown.shares.map(it => it.got)
+        == paper.ballots.map(ballot => paper.books.map(it => ballot.has(it)))
+      expect shown.shares.map(it => it.pleased)
+        == paper.ballots.map(ballot => Int(ballot.count(it => paper.books.has(it))))
+
+      outcome = host.send(Server.results.outcome(id)) else never
+      expect outcome.winners == closed.winners and outcome.ballots == closed.ballots
+      expect outcome.extras.map(it => (Work.all[it.dropped], Work.all[it.winner])) == paper.replaced
     }
   })
 }
