@@ -1,19 +1,31 @@
-// Scenes on data that was saved before names had to differ, or to be visible.
-import test_tabs
+// Scenes on data that was saved before names had to differ, or to be visible, and before programs
+// could be mended.
+import calls { Seen }
+import test_tabs { css }
+import time
 import server/members
+import server/private_rows { Private }
 import server/saved_state
 import server/scenarios { TestClient, run_command, start }
 import server/store
 import ./account { signed_in }
-import ./club { nomination, new_season, opening, vote }
+import ./club { counts, lineup, nomination, new_season, opening, vote }
 import ./main
+import ./mending { calendar_lines }
 import ./names { everyone, name_is_taken, renaming }
 import ./people { id_of }
+import ./results { shelf_marks }
 import ./roles { Role }
 import ./state
 
-// The part of an earlier version's State that has the names, without today's rules.
-type EarlierState { names: store.Table<Text, state.UserName> = store.Table() }
+// An earlier version's State, without today's rules.
+type EarlierState {
+  names: store.Table<Text, state.UserName> = store.Table(),
+  seasons: store.Table<Text, state.Season> = store.Table(),
+  books: store.Table<(Text, Text), state.Book> = store.Table(),
+  ballots: store.Table<(Text, Text), Private<state.Ballot>> = store.Table(),
+  plans: store.Table<(Text, Int), state.Plan> = store.Table(),
+}
 
 EarlierState is store.Tables
 
@@ -26,28 +38,60 @@ EarlierState is saved_state.Stored {
 
 const earlier_database = saved_state.Database<EarlierState>.new()
 
-// A program that saves a reader under any name at all.
-fn add_reader(_program: Str) -> u8 {
+// A program that saves a reader under any name at all, and if asked, a season that they voted in.
+fn add_reader(program: Str) -> u8 {
   name: state.UserName = "{Env.get("NAME") else never}"
-  save_reader(name) catch error { panic("{error}") }
+  save_reader(name, has_season: program == "with-season") catch error { panic("{error}") }
   0
 }
 
-fn save_reader(name: state.UserName) {
+fn save_reader(name: state.UserName, has_season: Bool) {
   with saved_state.Store = earlier_database.open(state.store_options) {
     members.add_admin_from_env_with(
       "EMAIL",
       "PASSWORD",
       earlier_database,
       Role.reader.rank(),
-      (draft, added) => { draft.state.names.insert(added.id, name) },
+      (draft, added) => {
+        draft.state.names.insert(added.id, name)
+        if has_season { add_largest_season(edit draft.state, added.id) }
+      },
     )
   }
 }
 
+fn volume_id(number: Int) -> Text { "volume-{number.zero_pad(3)}" }
+
+// Its one reader ticked the last of its 200 books, and the others follow in their order.
+fn add_largest_season(edit db: EarlierState, reader_id: Str) {
+  db.seasons.insert("long", state.Season { name: "The long one", meetings: 24, stage: :published })
+  for number in 1..=200 {
+    book = state.Book {
+      title: "Volume {number}",
+      author: "Anon",
+      pages: none,
+      pitch: "",
+      nominator_id: reader_id,
+    }
+
+    db.books.insert(("long", volume_id(number)), book)
+  }
+
+  db.ballots.insert(("long", reader_id), Private(reader_id, state.Ballot {
+    ticks: [volume_id(200)],
+  }))
+
+  for number in 1..=24 {
+    db.plans.insert(("long", number), state.Plan {
+      date: time.Date.parse("2027-04-{number.zero_pad(2)}"),
+    })
+  }
+}
+
+const settings: [Str] = ["ADMIN_EMAIL=host@example.com", "ADMIN_PASSWORD=a-password"]
+
 // Runs a scene with the host, two readers called Ann, and one whose name is a Braille space.
 fn on_earlier_data(scene: fn(TestClient, TestClient, TestClient, TestClient)) {
-  settings: [Str] = ["ADMIN_EMAIL=host@example.com", "ADMIN_PASSWORD=a-password"]
   scenarios.run(main.main, autostart: false, settings: settings, other_programs: add_reader, () => {
     for (mailbox, name) in [("ann", "Ann"), ("twin", "Ann"), ("ghost", "\u{2800}")] {
       variables = "DATA=data EMAIL={mailbox}@example.com PASSWORD=a-password NAME={name}"
@@ -89,5 +133,36 @@ test "a saved name that clashes has to change if its reader is let in again" wit
     expect host.send(Server.people.let_in(ann_id)) fails e and e.message == name_is_taken
     host.send(Server.people.let_in(ann_id, name: "Ann K"))
     expect everyone(host)[..2] == ["Ann K, reader", "Ann, reader"]
+  })
+}
+
+test "the largest season that was already saved reads the same, and can be mended to its last book"
+    with scenarios, test_tabs {
+  set_time_limit(5m)
+  scenarios.run(main.main, autostart: false, settings: settings, other_programs: add_reader, () => {
+    variables = "DATA=data EMAIL=ann@example.com PASSWORD=a-password NAME=Ann"
+    expect run_command(variables, program: "with-season").exit_code == 0
+    start([])
+    (host, ann) = (signed_in("host"), signed_in("ann"))
+    winners = List.filled_by(24, i => if i == 0 { 200 } else { i })
+    entries = winners.map(number => "UID:{volume_id(number)}")
+    expect lineup(ann, "long") == winners.map(number => "Volume {number}").join(", ")
+    expect counts(ann, "long") == [1]
+    before = ann.open_tab("/seasons/long")
+    expect calendar_lines(before, "UID") == entries
+    before.close()
+
+    for number in 1..=176 {
+      offer = host.send(Server.mending.offer("long", volume_id(number)))
+      host.send(Server.mending.replace(Seen.of(offer), "Out of print"))
+    }
+
+    expect host.send(Server.mending.offer("long", volume_id(177))) fails e
+      and e.message == "No other book is left to take its place."
+    tab = ann.open_tab("/seasons/long")
+    expect calendar_lines(tab, "UID") == entries
+    tab.resize(390, 800)
+    tab.visit("/seasons/long?round=200")
+    expect shelf_marks(tab, "Extra round 176") and tab.texts(css("#winner")) == ["Volume 199 wins"]
   })
 }

@@ -110,7 +110,7 @@ fn arrange(host: TestClient, id: Str, number: Int, day: Str, place: state.Place 
 }
 
 // Downloads the calendar, and returns its lines that have this name.
-fn calendar_lines(tab: BrowserTab, name: Str) -> List<Text> {
+pub fn calendar_lines(tab: BrowserTab, name: Str) -> List<Text> {
   tab.click("Add to my calendar")
   file = (tab.downloads().last() else never).text()
   file.split_text("\r\n").list().filter(line => line.starts_with(name)).map(line => Text(line))

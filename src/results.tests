@@ -335,14 +335,16 @@ fn longest_season(host: TestClient) -> Text {
 
 // Whether this is the round that's marked, and its cover and label are wholly in sight on the
 // shelf.
-fn shelf_shows(tab: BrowserTab, round: Int) -> Bool {
+pub fn shelf_marks(tab: BrowserTab, label: Str) -> Bool {
   marked = ".shelf [aria-selected=true]"
   shelf = tab.bounding_box(css(".shelf"))
-  tab.name_of(css(marked)) == "Round {round}"
+  tab.name_of(css(marked)) == label
     and tab.bounding_boxes(css("{marked}, {marked} .cover"))
         .count(box => shelf.x <= box.x and box.x + box.width <= shelf.x + shelf.width)
       == 2
 }
+
+fn shelf_shows(tab: BrowserTab, round: Int) -> Bool { shelf_marks(tab, "Round {round}") }
 
 test "on a phone, the shelf follows Next round and Back, and opens at a link's round"
     with test_tabs {

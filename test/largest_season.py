@@ -1,11 +1,12 @@
 #!/usr/bin/env python3
-"""Runs the largest season through the built server, and recounts it with Python's fractions."""
+"""Runs the largest season through the built server, and mends it, and recounts it with Python's fractions."""
 import json
 import os
 import random
 import re
 import subprocess
 import time
+import urllib.error
 import urllib.request
 import uuid
 from concurrent.futures import ThreadPoolExecutor
@@ -52,7 +53,7 @@ def invite(host, number):
 
 
 def run_season(ballots):
-    """Returns the published program, as a reader gets it."""
+    """Returns the host, a reader, and the id of a published season."""
     host = Person()
     host.call("account/sign_in", email="host@example.com", password=PASSWORD)
     readers = [invite(host, number) for number in range(READERS)]
@@ -78,23 +79,54 @@ def run_season(ballots):
     assert not any(id in LOG.read_text() for id in ids.values()), "the log shows what was ticked"
     move_on("close_voting")
     move_on("publish")
+    return host, readers[0], season
 
-    started = time.monotonic()
-    program = readers[0].call("program/one", season_id=season)
-    print(f"The program took {(time.monotonic() - started) * 1000:.0f} ms.")
-    return program
+
+def winner(ballots, others, dropped=()):
+    says = [(ballot, Fraction(1, 1 + len(ballot & set(others)))) for ballot in ballots]
+    left = [book for book in range(BOOKS) if book not in others and book not in dropped]
+
+    # Of several that are equal, max returns the first.
+    return max(left, key=lambda book: sum(say for ballot, say in says if book in ballot))
 
 
 def recount(ballots):
     chosen = []
-
-    def votes(book):
-        return sum(Fraction(1, 1 + len(ballot & set(chosen))) for ballot in ballots if book in ballot)
-
     for _ in range(MEETINGS):
-        # Of several that are equal, max returns the first.
-        chosen.append(max((book for book in range(BOOKS) if book not in chosen), key=votes))
+        chosen.append(winner(ballots, chosen))
     return chosen
+
+
+def check_program(reader, season, ballots, chosen):
+    started = time.monotonic()
+    program = reader.call("program/one", season_id=season)
+    print(f"The program took {(time.monotonic() - started) * 1000:.0f} ms.")
+    assert [int(meeting["book"]["title"][:3]) for meeting in program["meetings"]] == chosen
+    assert [share["pleased"] for share in program["shares"]] == [len(it & set(chosen)) for it in ballots]
+
+
+def mend_to_the_last_book(host, season, ballots, chosen, dice):
+    """Makes every replacement that there can be, with swaps between, and returns the books."""
+    ids = [it["book"]["id"] for it in host.call("books/list", season_id=season)]
+    chosen, dropped = list(chosen), []
+    while len(dropped) < BOOKS - MEETINGS:
+        place, other = dice.sample(range(MEETINGS), 2)
+        offer = host.call("mending/offer", season_id=season, book_id=ids[chosen[place]])
+        host.call("mending/replace", seen=offer, reason="📚" * 200)
+        dropped.append(chosen.pop(place))
+        chosen.insert(place, winner(ballots, chosen, dropped))
+        assert offer["incoming"]["id"] == ids[chosen[place]]
+
+        seen = {"season_id": season, "revision": offer["version"]["revision"] + 1}
+        host.call("mending/swap", seen=seen, first=place + 1, second=other + 1)
+        chosen[place], chosen[other] = chosen[other], chosen[place]
+
+    try:
+        host.call("mending/offer", season_id=season, book_id=ids[chosen[0]])
+    except urllib.error.HTTPError as refusal:
+        assert b"No other book is left to take its place." in refusal.read()
+        return chosen
+    raise AssertionError("a book was offered when none was left")
 
 
 def main():
@@ -107,14 +139,13 @@ def main():
         server = subprocess.Popen([os.environ["PROGRAM"]], env=os.environ | settings, stdout=log, stderr=log)
     try:
         wait_for_log(r"ready \d+", 1)
-        program = run_season(ballots)
+        host, reader, season = run_season(ballots)
+        chosen = recount(ballots)
+        check_program(reader, season, ballots, chosen)
+        check_program(reader, season, ballots, mend_to_the_last_book(host, season, ballots, chosen, dice))
     finally:
         server.terminate()
         server.wait()
-
-    chosen = recount(ballots)
-    assert [int(meeting["book"]["title"][:3]) for meeting in program["meetings"]] == chosen
-    assert [share["pleased"] for share in program["shares"]] == [len(it & set(chosen)) for it in ballots]
 
 
 main()
