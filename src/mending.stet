@@ -16,35 +16,54 @@ const has_changed = "The program has changed, so nothing was saved. Look it over
 // `incoming` would take this meeting, which is known by its number, if `dropped` were dropped.
 pub data Offer { version: Version, meeting: Int, dropped: Book, incoming: Book }
 
-// Says what would come in for this book. The host passes the answer to `replace`.
-export query offer(host: Staff, db: State, now: Now, season_id: Text, book_id: Text) -> Offer {
-  offer_at(now, host, db, season_id, book_id)
+// Whether the host had seen the latest change, this one is counted too, and nothing else differs.
+// So no ballot, book, number of meetings or plan does, and nor does any other season.
+spec fn only_mends(seen: Version, before: State, after: State) -> Bool {
+  seen.revision == (before.mendings.row(seen.season_id)?.revision else 0)
+    and after.mendings.row(seen.season_id)?.revision == seen.revision + 1
+    and after.mendings.differs_only_at(before.mendings, seen.season_id)
+    and identical(after, State { ..before, mendings: after.mendings })
 }
 
-fn offer_at(now: Moment, host: Staff, db: State, season_id: Str, book_id: Str) -> Offer {
+spec fn drops_of(db: State, season_id: Text) -> [Drop] { db.mendings.row(season_id)?.drops else [] }
+
+// The seat of the meeting that has this number.
+spec fn seat_of(db: State, season_id: Text, number: Int) -> Int {
+  if db.mendings.row(season_id) is some(mending) { mending.seats[number - 1] } else { number - 1 }
+}
+
+spec fn keeps_seats(before: State, after: State, season_id: Text) -> Bool {
+  after.mendings.row(season_id) is some(mending)
+    and every i, seat in mending.seats { seat == seat_of(before, season_id, i + 1) }
+}
+
+// Says what would come in for this book. The host passes the answer to `replace`.
+export query offer(host: Staff, db: State, now: Now, season_id: Text, book_id: Text) -> Offer {
+  claim if succeeds { not db.is_meeting_over(season_id, result.meeting, now) }
+
   mending = mending_so_far(db, host, season_id)
   user = User.of_staff(host)
   outcome = results.outcome(user, db, season_id) else panic("voting has closed")
   nominations = books.list(user, db, season_id)
-  picks = outcome.picks()
-  place = mending.seats.find_where(seat => nominations[picks[seat]].book.id == book_id)
+  meeting = meeting_with(book_id, mending.seats, outcome, nominations)
     else fail calls.invalid("That book is no longer on the program.")
-  check_not_over(db, season_id, place + 1, now)
+  check_not_over(db, season_id, meeting, now)
+  (dropped, incoming) = next_round(mending.seats[meeting - 1], outcome, nominations)
+    else fail calls.invalid("No other book is left to take its place.")
+  Offer { version: Version { season_id, revision: mending.revision }, meeting, dropped, incoming }
+}
 
+// This and the next aren't given the State, so the proofs in privacy.stet needn't look inside them.
+fn meeting_with(book_id: Str, seats: [Int], outcome: Outcome, nominations: [Nomination]) -> Int? {
+  picks = outcome.picks()
+  1 + try seats.find_where(seat => nominations[picks[seat]].book.id == book_id)
+}
+
+// The books that would leave this seat and take it, or none if no book is left.
+fn next_round(seat: Int, outcome: Outcome, nominations: [Nomination]) -> (Book, Book)? {
   ticks = outcome.ballots.map(ballot => ballot.ticks)
-  round = extra_rounds.next(
-    mending.seats[place],
-    outcome.winners,
-    outcome.extras,
-    nominations.size,
-    ticks,
-  ) else fail calls.invalid("No other book is left to take its place.")
-  Offer {
-    version: Version { season_id, revision: mending.revision },
-    meeting: place + 1,
-    dropped: nominations[round.dropped].book,
-    incoming: nominations[round.winner].book,
-  }
+  round = try extra_rounds.next(seat, outcome.winners, outcome.extras, nominations.size, ticks)
+  (nominations[round.dropped].book, nominations[round.winner].book)
 }
 
 // Only the drop is saved, and not what comes in, so a host has no way to choose that.
@@ -55,20 +74,51 @@ export mutation replace(
   seen: Seen<Offer>,
   reason: Reason,
 ) {
-  id = seen.value.version.season_id
+  spec season_id = seen.value.version.season_id
+  claim if succeeds {
+    only_mends(seen.value.version, old db, db) and keeps_seats(old db, db, season_id)
+  }
+
+  claim if succeeds {
+    drops_of(db, season_id)
+      == drops_of(old db, season_id)
+        + [Drop { seat: seat_of(db, season_id, seen.value.meeting), reason }]
+  }
+
+  save(edit db, seen.value.version.season_id, with_drop(host, db, tx.now, seen, reason))
+}
+
+// What `replace` saves. This part only reads, which makes its proof in privacy.stet a short one.
+pub fn with_drop(
+  host: Staff,
+  db: State,
+  now: Moment,
+  seen: Seen<Offer>,
+  reason: Reason,
+) -> Mending {
   mending = mending_as_seen(db, host, Seen.of(seen.value.version))
   if not spelling.is_visible(reason) {
     fail calls.invalid("Enter a reason of up to 200 characters.", field: "reason")
   }
 
-  offered = offer_at(tx.now, host, db, id, seen.value.dropped.id)
+  offered = offer(host, db, now, seen.value.version.season_id, seen.value.dropped.id)
   seen.check_unchanged(offered, message: has_changed)
   drop = Drop { seat: mending.seats[offered.meeting - 1], reason }
-  save(edit db, id, Mending { ..mending, drops: mending.drops + [drop] })
+  Mending { ..mending, drops: mending.drops + [drop] }
 }
 
 // Undoes the latest replacement.
 export mutation take_back(host: Staff, edit db: State, edit tx: Tx, seen: Seen<Version>) {
+  spec season_id = seen.value.season_id
+  spec drops = drops_of(old db, season_id)
+  claim if succeeds {
+    only_mends(seen.value, old db, db) and keeps_seats(old db, db, season_id)
+  }
+
+  claim if succeeds {
+    drops.size > 0 and drops_of(db, season_id) == drops[..drops.size - 1]
+  }
+
   id = seen.value.season_id
   mending = mending_as_seen(db, host, seen)
   latest = mending.drops.last() else fail calls.invalid("There's no replacement to take back.")
@@ -86,6 +136,19 @@ export mutation swap(
   first: Int,
   second: Int,
 ) {
+  // The rounds are counted from the drops, so a swap changes none.
+  spec season_id = seen.value.season_id
+  claim if succeeds {
+    only_mends(seen.value, old db, db) and drops_of(db, season_id) == drops_of(old db, season_id)
+  }
+
+  claim if succeeds and db.mendings.row(season_id) is some(mending) {
+    every number in 1..=mending.seats.size {
+      from = if number == first { second } else if number == second { first } else { number }
+      seat_of(db, season_id, number) == seat_of(old db, season_id, from)
+    }
+  }
+
   id = seen.value.season_id
   mending = mending_as_seen(db, host, seen)
   if not (1 <= first <= mending.seats.size and 1 <= second <= mending.seats.size) {

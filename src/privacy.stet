@@ -8,8 +8,9 @@ import server/private_rows { Private }
 import ./account
 import ./books { About, Book }
 import ./hosting
+import ./mending { Offer, Reason }
 import ./plans { Plan }
-import ./program
+import ./program { Version }
 import ./results
 import ./roles { Role }
 import ./seasons { Details, Season }
@@ -132,6 +133,33 @@ pub fn shelves(db: State, secret: Secret, user: User) -> Proved fails nothing {
   }
 
   reads_alike(db, secret, club => program.shelves(user, club))
+}
+
+pub fn offer(db: State, secret: Secret, host: Staff, now: Now, id: Text, book_id: Text) -> Proved
+    fails nothing {
+  proved require secret.is_kept_from(User.of_staff(host).id, db)
+  claim result
+
+  // An offer is made from these two.
+  _ = outcome(db, secret, User.of_staff(host), id)
+  _ = book_list(db, secret, User.of_staff(host), id)
+  reads_alike(db, secret, club => mending.offer(host, club, now, id, book_id))
+}
+
+pub fn with_drop(
+  db: State,
+  secret: Secret,
+  host: Staff,
+  now: Now,
+  seen: Seen<Offer>,
+  reason: Reason,
+) -> Proved fails nothing {
+  proved require secret.is_kept_from(User.of_staff(host).id, db)
+  claim result
+
+  // It compares what the host saw with a new offer.
+  _ = offer(db, secret, host, now, seen.value.version.season_id, seen.value.dropped.id)
+  reads_alike(db, secret, club => mending.with_drop(host, club, now, seen, reason))
 }
 
 // ## Mutations
@@ -283,6 +311,59 @@ pub fn arrange(
   claim result
 
   writes_alike(db, secret, club => plans.arrange(host, edit club, now, id, number, change))
+}
+
+pub fn replace(
+  db: State,
+  secret: Secret,
+  host: Staff,
+  tx: Tx,
+  seen: Seen<Offer>,
+  reason: Reason,
+) -> Proved fails nothing {
+  proved require secret.is_kept_from(User.of_staff(host).id, db)
+  claim result
+
+  _ = with_drop(db, secret, host, tx.now, seen, reason)
+  writes_alike(db, secret, club => {
+    var own = copy tx
+
+    // allow(lost-edit): each run gets its own copy, and so the same time
+    mending.replace(host, edit club, edit own, seen, reason)
+  })
+}
+
+pub fn take_back(db: State, secret: Secret, host: Staff, tx: Tx, seen: Seen<Version>) -> Proved
+    fails nothing {
+  proved require secret.is_kept_from(host.id, db)
+  claim result
+
+  writes_alike(db, secret, club => {
+    var own = copy tx
+
+    // allow(lost-edit): each run gets its own copy, and so the same time
+    mending.take_back(host, edit club, edit own, seen)
+  })
+}
+
+pub fn swap(
+  db: State,
+  secret: Secret,
+  host: Staff,
+  tx: Tx,
+  seen: Seen<Version>,
+  first: Int,
+  second: Int,
+) -> Proved fails nothing {
+  proved require secret.is_kept_from(host.id, db)
+  claim result
+
+  writes_alike(db, secret, club => {
+    var own = copy tx
+
+    // allow(lost-edit): each run gets its own copy, and so the same time
+    mending.swap(host, edit club, edit own, seen, first, second)
+  })
 }
 
 // ## Names
