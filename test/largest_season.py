@@ -46,7 +46,7 @@ def wait_for_log(pattern, count):
 def invite(host, number):
     reader, email = Person(), f"reader{number}@example.com"
     host.call("people/invite", name=f"Reader {number:02}", email=email)
-    code = wait_for_log(r"/reset#([\w.-]+)", number + 1)
+    code = wait_for_log(r'/reset#([\w.-]+)"', number + 1)  # The quote shows that it's all there.
     reader.call("reset/set_password", code=code, password=PASSWORD)
     reader.call("account/sign_in", email=email, password=PASSWORD)
     return reader
