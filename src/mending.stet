@@ -104,6 +104,8 @@ pub fn with_drop(
   offered = offer(host, db, now, seen.value.version.season_id, seen.value.dropped.id)
   seen.check_unchanged(offered, message: has_changed)
   drop = Drop { seat: mending.seats[offered.meeting - 1], reason }
+
+  // allow(slow-guard): a season has at most 176 drops to check
   Mending { ..mending, drops: mending.drops + [drop] }
 }
 
