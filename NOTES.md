@@ -80,6 +80,7 @@ How a program is mended:
 - Dropping a book takes a reason of up to 200 characters, and one that's blank or invisible is refused. If there's no candidate, the host is told "No other book is left to take its place."
 - A book that was changed and changed back while a host was being asked counts as changed. A new date, time or place doesn't.
 - "Extra round 1", "Extra round 2" and so on follow the original rounds, in the order made. Each says which book was dropped and why, and shows the votes and each reader's say as they stood then. A link numbers them on from the last original round.
+- A mended season's calendar entries have a sequence number that rises with each mending, since some calendars won't update an entry without one.
 - Any round whose winner was dropped says so, with the reason. A replacement's card says what it replaced, and why.
 - An extra round whose winner nobody ticked says so even if that was the only book left.
 - Nominating a book doesn't tick it.

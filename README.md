@@ -2,6 +2,8 @@
 
 A web app in which a book club picks a whole season at once. Readers nominate books, and tick all those they'd be glad to read. The meetings are then filled one book at a time, and a reader's vote counts as 1, ½, ⅓ and so on as more of their books get in. Everyone can step through the rounds to see why each book won. The host adds dates and publishes the season, with a count of how many picks pleased each reader.
 
+Once voting has closed, a host can mend the program from its cards. **Replace** drops a book, with a reason, and an extra round on the same ballots chooses what comes in. **Take back** undoes the latest replacement, and **Swap** exchanges two meetings' books. Each meeting keeps its date, its place and its calendar entry.
+
     ADMIN_EMAIL=you@example.com ADMIN_PASSWORD=a-long-password stet run --watch
 
 Open http://127.0.0.1:8081 and sign in with those, as the club's first host. Give yourself a name under Account, and invite readers under People. `stet run` prints the mail that it would send, and needs Node 22.15 or later.
@@ -23,15 +25,25 @@ A season refuses a book that it already has. Two nominations are the same book w
 - Each round's winner has the most votes by the rule above, with no rounding, and a tie goes to the book that's earlier in line.
 - No book is chosen twice, and no meeting goes without a book while one is left.
 - A book that nobody ticked never wins while one that somebody ticked is left.
-- The page's standings for a round have every book that's left, with the rule's votes and the rule's winner first (site/src/standings.stet).
+- An extra round's winner has the most votes among the books that are neither on the program nor dropped, counting only the other meetings' books against each reader. Ties and unticked books go as above. There's no winner just when no book is left (share/extra_rounds.stet).
+- The page's standings for a round have every book that's left, with the rule's votes and the rule's winner first (site/src/standings.stet). That the page asks for the right round's is only tested.
 
 **From the saved ballots to the program** (src/results.stet and src/program.stet):
 - The count is given the season's number of meetings, all of its books in their line, and each saved ballot once, with just the books that it ticks.
+- There's an extra round for each saved drop, in order and with its reason, on those same books and ballots.
 - Every reader gets the result once voting has closed, and nobody does before. Hosts get the program then, and the other readers once it's published.
-- The meetings take the winners in order. Everyone who voted is listed once, and their count is the number of those books that their saved ballot ticks. A count on the first screen is the user's own.
+- The meetings take the winners in order, apart from the saved replacements and swaps. So each has one book, which won an original or an extra round. No book has two meetings, and none that's dropped has one.
+- A meeting's id for calendars is that of its first book, however it's mended. That the download uses it is only tested.
+- Everyone who voted is listed once, and their count is the number of the program's present books that their saved ballot ticks. A count on the first screen is the user's own.
 
 **Opening the vote** (src/hosting.stet):
 - It only opens if the season's books are those that the host sent with their decision, with the same titles, authors and order. That the page sends the ones that it showed is only tested.
+
+**Mending a program** (src/mending.stet):
+- A replacement adds one drop, for the meeting that was offered, and a take-back removes just the latest. A swap exchanges just its two meetings' books, and changes no drop.
+- Nothing else changes, so no ballot, original round, date or other season does.
+- None is saved unless the host sent the program's latest revision, and each makes a new one.
+- That the book which comes in is the one that the host was shown, and that a fair change is accepted, are only tested.
 
 **A tick** (src/voting.stet):
 - It's accepted just when a reader makes it, in an open vote, for one of that season's books.
@@ -47,7 +59,8 @@ A season refuses a book that it already has. Two nominations are the same book w
 
 **Every change to the saved data** (src/state.stet):
 - No new name is only spaces, invisible characters or control codes. Which characters those are is only tested.
-- Only a host starts, edits, moves on or deletes a season, or arranges its meetings.
+- Only a host starts, edits, moves on or deletes a season, arranges its meetings, or mends its program.
+- Drops are only added or taken back at the end, one at a time. No swap, drop or take-back touches a meeting whose day is over. When a day is over is only tested.
 - A season moves forward a step at a time. Once voting has closed, it can't be deleted or given another number of meetings.
 - Voting only opens with a book for every meeting, and no later change makes the meetings outnumber the books. The books are then fixed unless the season is deleted.
 - Only a reader nominates, and in their own name. Only they edit that book, never its title, and only they or a host withdraw it.
@@ -56,18 +69,20 @@ A season refuses a book that it already has. Two nominations are the same book w
 - Every tick names a book of its own season, and no book or ballot outlives its season. So opening a saved ballot for the count never panics.
 
 **Ballots are private until voting closes** (src/privacy.stet):
-- Whatever someone else has ticked in an open vote, every query about seasons, books, ballots or results gives the same reply or refusal, even to a host. So does every mutation of those or of a meeting's plan, and it saves the same things.
+- Whatever someone else has ticked in an open vote, every query about seasons, books, ballots, results or what would replace a book gives the same reply or refusal, even to a host. So does every mutation of those, of a meeting's plan or of a program, and it saves the same things.
 - That doesn't hide who has voted, and says nothing of how long a reply takes. For the turnout, it covers all but the line that fetches the data.
 - It covers the exports that are listed in that file. The others are about accounts. The compiler checks that they, and any new one, can only look inside a ballot by way of three that are covered. It also checks that no code indexes the ticks, or makes up a ballot to compare with a saved one.
 - A new export could still give something away, by counting a copy of the data in which it has closed the vote, or by comparing two of a reader's saved ballots. It needs a proof of its own to rule that out.
 
 ## What's checked as it runs
-- At each change: that a new nomination goes to the end of its season's line, which is what makes that the order of nomination, that only a host sets someone else's name, and that nobody whose name is in use is given one that matches another in use. A change that breaks one of those saves nothing.
-- At a start on data that another build saved: that every tick, ballot and book belongs where it is. If not, the server doesn't start, and its log names the row.
+- At each change: that a new nomination goes to the end of its season's line, which is what makes that the order of nomination, that only a host sets someone else's name, that nobody whose name is in use is given one that matches another in use, and that a mended program has a closed vote, all of its meetings and a book for every extra round. A change that breaks one of those saves nothing.
+- At a start on data that another build saved: that every tick, ballot, book and mending belongs where it is. If not, the server doesn't start, and its log names the row.
 
 ## What's only tested
 `stet test --scripts` runs these, and needs Python and Chromium.
-- That ticks sent to the real routes give the right program, with each reader's marks and each book's fans. Generated votes are compared with a plain list, and a script has the built server count 200 books for 24 meetings, and recounts them in Python.
+- That ticks sent to the real routes give the right program, with each reader's marks and each book's fans. Generated votes are compared with a plain list, and a script has the built server count 200 books for 24 meetings and make all 176 replacements, and recounts them in Python.
+- That generated replacements, take-backs and swaps agree with a program that's kept on paper, and that of several hosts' changes at once, just one is saved.
+- Which reasons are refused, that a reader can't see a swap before publishing, and that a season from an earlier version reads the same and keeps its calendar entries. No real calendar app was tried.
 - That nominations are still accepted, and in order, after a restart with the clock set back.
 - Which titles and authors match, that a different book is accepted, and that a double that's already saved can still be edited.
 - That names stay apart through generated invitations, roles and changes of name, when calls race for one, and when ADMIN_EMAIL adds another host. That names from an earlier version still work, and that no other reply to a visitor or a newcomer depends on people's names.
@@ -81,11 +96,11 @@ A season refuses a book that it already has. Two nominations are the same book w
 Ballots are private from the club, but not from someone who can read the server's disk. Its log shows who saved a tick and when, but not for which book.
 
 ## Finding your way
-- share/tally.stet is the count, and share/spelling.stet says which names match. Both the server and the page use them.
-- src/ is the server. Start with state.stet, which has the data and its rules, and access.stet, which says who may see what. names.stet says what people may be called.
+- share/tally.stet is the count, share/extra_rounds.stet replaces a dropped book, and share/spelling.stet says which names match. Both the server and the page use them.
+- src/ is the server. Start with state.stet, which has the data and its rules, and access.stet, which says who may see what. names.stet says what people may be called, and mending.stet how a program is changed.
 - site/src/ is the page. season_screen.stet draws a season at each of its stages.
 
-The page uses Stet's look, data tables, dialogs, menus, tabs, toasts, tooltips, avatars and icons. It leaves out widgets/shortcuts, since the tabs already step through the rounds by the arrow keys, and widgets/relative_time, which needs an instant where a meeting has only a day. The covers and the rounds' charts are drawn by hand, since there's no part for them.
+The page uses Stet's look, data tables, dialogs, menus, tabs, toasts, tooltips, avatars and icons. It leaves out widgets/shortcuts, since the tabs already step through the rounds by the arrow keys, widgets/relative_time, which needs an instant where a meeting has only a day, and extra/sortable, which shifts every row between two places where a swap changes just those two. The covers and the rounds' charts are drawn by hand, since there's no part for them.
 
 ## Putting it online
 Stet's pages are experimental, and `stet doc KNOWN.pages` lists their known bugs.
@@ -93,6 +108,6 @@ Stet's pages are experimental, and `stet doc KNOWN.pages` lists their known bugs
 For a hosting service, run `stet release --verify --target x86_64-linux-gnu` and then `stet deploy docker`, which adds a Dockerfile and out/backup. Ship everything in out/, and give it these settings. `stet doc DEPLOY BACKUPS` has the rest.
 - HOST=0.0.0.0 serves other machines, and PORT is 8080 by default. HOSTS lists the names that people call it by, separated by commas, such as notes.example.com or a router's nas.lan or nas.fritz.box. The server refuses any other, apart from an address or a local name such as localhost.
 - STET_BEHIND_PROXY=https says that a proxy in front of it handles TLS. With no proxy, as on a local network, set it to `none`. Passwords and cookies then travel unencrypted.
-- DATA is the folder that it saves in, which has to be on a disk that lasts. After the first start, set DATA_THERE=1, so that it won't start empty if that disk is missing. Back it up with `out/backup --from FOLDER --to NEW_FOLDER`, and never with cp.
+- DATA is the folder that it saves in, which has to be on a disk that lasts. After the first start, set DATA_THERE=1, so that it won't start empty if that disk is missing. Back it up with `out/backup --from FOLDER --to NEW_FOLDER`, and never with cp. Do that before an upgrade too, since a version from before programs could be mended refuses this one's data.
 - ADMIN_EMAIL and ADMIN_PASSWORD add the first host. Use an address that's yours, since its mail can reset the password. If no host can sign in, a new address adds another.
 - SMTP is the mail relay's HOST:PORT, and SMTP_LOGIN is user:password@HOST if it needs a login. MAIL_FROM is the sender's address, and SITE_URL is where a mail's links lead.
