@@ -1,7 +1,7 @@
 # Notes
 
 ## Open questions
-None.
+1. What should a book's history say of a season that isn't published yet? The ticket's lines would give away an open vote's totals, or the meetings' order, so the rules below win. For now, an open vote reads "On the ballot for Winter. Voting is still open." Between the close and publishing, a reader's line for a pick leaves out its meeting: "Picked for Winter. Ticked by 3 of 6 readers."
 
 ## Rules that always hold
 A server is one club. A *visitor* isn't signed in, a *newcomer* has an account and waits to be let in, a *reader* is in the club, and a *host* is a reader who also runs it.
@@ -61,6 +61,11 @@ How a program is mended:
 - A meeting whose day is over everywhere keeps its book.
 - If any meeting's book has changed since the host was asked, or another book would now come in, nothing is saved. They're told, and can try again.
 
+What a book's history says:
+- While a season takes nominations or votes, each book's card has one line for each other season whose voting has opened on the same book, newest season first. "The same book" means what it does when a double is refused.
+- A line never disagrees with the season that it names, or tells anyone more than that season does. So it has no count while voting is open there, and only a host's has the meeting before it's published.
+- A book's history changes no nomination, no place in line, no tick and no count. Following a line's link doesn't tick its book.
+
 ## Other rules
 - A season has 1 to 24 meetings, and up to 200 nominations. Several seasons may be under way at once.
 - When titles, authors or people's names are compared:
@@ -83,6 +88,9 @@ How a program is mended:
 - A mended season's calendar entries have a sequence number that rises with each mending, since some calendars won't update an entry without one.
 - Any round whose winner was dropped says so, with the reason. A replacement's card says what it replaced, and why.
 - An extra round whose winner nobody ticked says so even if that was the only book left.
+- A line of history says that the book is picked, and for which meeting, or dropped, and why, or not picked. Its readers are counted as on a program's cards, so a blank ballot counts. The season's name is a link to it.
+- A line follows its season's mendings and name, and its own book's author, without a reload. A season that was started later counts too, and one that's deleted loses its lines.
+- If a saved season has a book twice, its one line is about the copy that did best: picked, then dropped, then not picked, and of those the most ticked, and then the earliest.
 - Nominating a book doesn't tick it.
 - Each tick is saved as it's made. A ballot whose ticks were all taken off is a blank ballot, and its reader is still listed.
 - Voting can't close until somebody has voted. A reader who didn't vote isn't listed in the counts.
