@@ -25,6 +25,7 @@ test "each route refuses those whom it isn't for" with scenarios {
     :shared("/_calls/seasons/*"),
     :shared("/_calls/books/list"),
     :shared("/_calls/books/nominate"),
+    :shared("/_calls/history/*"),
     :shared("/_calls/voting/*"),
     :shared("/_calls/program/*"),
     :shared("/_calls/results/*"),

@@ -4,6 +4,7 @@ import server/http
 import ./account
 import ./account_mail
 import ./books
+import ./history
 import ./hosting
 import ./mending
 import ./people
@@ -26,6 +27,7 @@ pub fn config() -> http.Config {
 pub fn add(edit router: backend.Router) {
   account.add_routes(edit router)
   books.add_routes(edit router)
+  history.add_routes(edit router)
   hosting.add_routes(edit router)
   mending.add_routes(edit router)
   people.add_routes(edit router)
