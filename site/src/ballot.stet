@@ -2,11 +2,12 @@
 import avatar { Avatar }
 import icons { Icon }
 import ../../src/books { Nomination }
+import ../../src/history { OtherSeason }
 import ../../src/voting { Turnout }
 import ./book_views { Blurb, Cover }
 import ./wording
 
-pub view Ballot(season_id: Text, nominations: List<Nomination>, ticks: List<Text>) {
+pub view Ballot(season_id: Text, nominations: List<Nomination>, ticks: List<Text>, other_seasons: List<OtherSeason>) {
   live turnout = Server.voting.turnout(season_id)
 
   <div class="voting">
@@ -25,6 +26,7 @@ pub view Ballot(season_id: Text, nominations: List<Nomination>, ticks: List<Text
             season_id={season_id}
             nomination={nomination}
             is_saved_ticked={ticks.has(nomination.book.id)}
+            other_seasons={other_seasons}
           />
         }
       </div>
@@ -44,7 +46,7 @@ pub view Ballot(season_id: Text, nominations: List<Nomination>, ticks: List<Text
   </div>
 }
 
-view Choice(season_id: Text, nomination: Nomination, is_saved_ticked: Bool) {
+view Choice(season_id: Text, nomination: Nomination, is_saved_ticked: Bool, other_seasons: List<OtherSeason>) {
   live book = nomination.book
 
   // The box shows what's being saved until the server replies, and goes back if it refuses.
@@ -52,7 +54,7 @@ view Choice(season_id: Text, nomination: Nomination, is_saved_ticked: Bool) {
 
   <label class="choice">
     <Cover book={@book}/>
-    <Blurb nomination={nomination}/>
+    <Blurb nomination={nomination} other_seasons={other_seasons}/>
     <input
       type="checkbox"
       aria-label="{@book.title} by {@book.about.author}"

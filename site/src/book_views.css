@@ -36,3 +36,5 @@
 .byline { font-size: 0.9rem; color: var(--muted-foreground) }
 .pitch { margin-top: 0.25rem; font: italic 1.05rem / 1.35 var(--font-heading) }
 .credit { margin-top: 0.25rem }
+.history { margin-top: 0.25rem; padding-inline-start: 0.5rem; border-inline-start: 2px solid var(--border) }
+.history a { color: inherit; text-decoration: underline }

@@ -1,5 +1,7 @@
 // How a book is drawn, on every screen.
 import ../../src/books { Book, Nomination }
+import ../../src/history { Fate, OtherSeason }
+import ./wording
 
 const cloth_count = 8
 
@@ -21,7 +23,7 @@ pub fn byline(book: Book) -> Text {
 }
 
 // This is made of spans, so that it can go in a label.
-pub view Blurb(nomination: Nomination) {
+pub view Blurb(nomination: Nomination, other_seasons: List<OtherSeason>) {
   live book = nomination.book
 
   <span class="blurb">
@@ -29,5 +31,33 @@ pub view Blurb(nomination: Nomination) {
     <span class="byline">{byline(@book)}</span>
     if not @book.about.pitch.is_blank() { <span class="pitch">{@book.about.pitch}</span> }
     <small class="credit muted">"No. {nomination.number}, from {nomination.nominator}"</small>
+    for other in other_seasons {
+      if other.fates.get(@book.id) is some(fate) {
+        <small class="history muted">
+          {words_before(fate)}<a href="/seasons/{other.id}">{other.name}</a>{words_after(fate)}
+        </small>
+      }
+    }
   </span>
+}
+
+// These go on either side of the season's name, in a line of a book's history.
+fn words_before(fate: Fate) -> Text {
+  :counted(showing) = fate else return "On the ballot for "
+  match showing.verdict {
+    :picked(_) => "Picked for "
+    :dropped(_) => "Dropped from "
+    :passed_over => "Not picked for "
+  }
+}
+
+fn words_after(fate: Fate) -> Text {
+  :counted(showing) = fate else return ". Voting is still open."
+  detail = match showing.verdict {
+    :picked(some(meeting)) => ", meeting {meeting}"
+    :dropped(reason) => " ({reason})"
+    :picked(none) | :passed_over => ""
+  }
+
+  "{detail}. {wording.ticked_by(showing.fans, showing.voters)}."
 }

@@ -5,11 +5,12 @@ import icons { Icon }
 import widgets/dialog
 import widgets/toasts
 import ../../src/books { Book, Nomination }
+import ../../src/history { OtherSeason }
 import ./book_views { Blurb, Cover }
 import ./layout { Field }
 import ./wording
 
-pub view Nominations(season_id: Text, nominations: List<Nomination>) {
+pub view Nominations(season_id: Text, nominations: List<Nomination>, other_seasons: List<OtherSeason>) {
   live titles = wording.titles(nominations.map(it => it.book))
 
   <div class="nominating">
@@ -22,7 +23,7 @@ pub view Nominations(season_id: Text, nominations: List<Nomination>) {
       if nominations.is_empty() { <p class="empty">"No books yet. Yours can be the first."</p> }
       <ol tabindex="-1">
         for place, nomination in nominations key nomination.book.id {
-          <NominationRow season_id={season_id} nomination={nomination} title={@titles[place]}/>
+          <NominationRow season_id={season_id} nomination={nomination} title={@titles[place]} other_seasons={other_seasons}/>
         }
       </ol>
     </div>
@@ -47,7 +48,7 @@ view NominationForm(season_id: Text) {
   </form>
 }
 
-view NominationRow(season_id: Text, nomination: Nomination, title: Text) {
+view NominationRow(season_id: Text, nomination: Nomination, title: Text, other_seasons: List<OtherSeason>) {
   live book = nomination.book
   live decision = calls.deciding_on(@book)
   var is_editing = false
@@ -61,7 +62,7 @@ view NominationRow(season_id: Text, nomination: Nomination, title: Text) {
 
   <li>
     <Cover book={@book}/>
-    <Blurb nomination={nomination}/>
+    <Blurb nomination={nomination} other_seasons={other_seasons}/>
     <div class="buttons">
       if nomination.may_edit {
         <button

@@ -54,9 +54,7 @@ view MeetingCard(meeting: Meeting, titles: Titles, program: Program, is_host: Bo
       if meeting.replaced is some(replaced) {
         <small class="replaced">"Replaces {titles.of(replaced.book)}: {replaced.reason}"</small>
       }
-      <small class="fans muted">
-        "Ticked by {meeting.fans} of {wording.readers(program.shares.size)}"
-      </small>
+      <small class="fans muted">{wording.ticked_by(meeting.fans, program.shares.size)}</small>
       <WhenAndWhere plan={meeting.plan}/>
       if is_host {
         <MendingButtons program={program} meeting={meeting} titles={titles}/>

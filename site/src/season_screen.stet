@@ -1,6 +1,7 @@
 // One season. What's shown follows its stage, so an open screen moves on when the host does.
 import ../../src/account
 import ../../src/books
+import ../../src/history
 import ../../src/program
 import ../../src/results
 import ../../src/seasons
@@ -22,6 +23,7 @@ view SeasonScreen(
   live me = await Server.account.me()
   live overview = await Server.seasons.one(id)
   live nominated = await Server.books.list(id)
+  live other_seasons = await Server.history.list(id)
   live my_ticks = await Server.voting.my_ticks(id)
   live outcome = await Server.results.outcome(id)
   live season_program = await Server.program.one(id)
@@ -52,8 +54,8 @@ view SeasonScreen(
       round={edit @round}
     />
   } else if @season.stage is :nominating {
-    <Nominations season_id={id} nominations={@nominated}/>
+    <Nominations season_id={id} nominations={@nominated} other_seasons={@other_seasons}/>
   } else {
-    <Ballot season_id={id} nominations={@nominated} ticks={@my_ticks}/>
+    <Ballot season_id={id} nominations={@nominated} ticks={@my_ticks} other_seasons={@other_seasons}/>
   }
 }

@@ -7,6 +7,7 @@ import ../../src/seasons { Overview }
 pub fn books(count: Int) -> Text { count.with_noun("book", "books") }
 pub fn meetings(count: Int) -> Text { count.with_noun("meeting", "meetings") }
 pub fn readers(count: Int) -> Text { count.with_noun("reader", "readers") }
+pub fn ticked_by(fans: Int, voters: Int) -> Text { "Ticked by {fans} of {readers(voters)}" }
 
 pub fn figures(overview: Overview) -> Text {
   nominations = overview.book_count.with_noun("nomination", "nominations")
