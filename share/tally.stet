@@ -58,6 +58,31 @@ pub fn votes_for(book: Int, ballots: [Set<Int>], chosen: [Int]) -> Int {
   ballots.sum(ballot => if ballot.has(book) { weight(pleased_by(ballot, chosen)) } else { 0 })
 }
 
+// The same for every book at once, which only has to work out each reader's say once. A book's
+// history recounts the other seasons after every save, so this has to be quick.
+fn votes_for_each(book_count: Size, ballots: [Set<Int>], chosen: [Int]) -> List<Int> {
+  claim result.size == book_count
+  claim every book in 0..book_count { result[book] == support(book, ballots, chosen) }
+
+  var votes = List.filled(book_count, 0)
+  for done, ballot in ballots {
+    invariant votes.size == book_count
+      and every book in 0..book_count { votes[book] == support(book, ballots[..done], chosen) }
+
+    say = weight(pleased_by(ballot, chosen))
+    for ticked in ballot {
+      invariant votes.size == book_count and every book in 0..book_count {
+        is_added = ballot.has(book) and not _rest.has(book)
+        votes[book] == support(book, ballots[..done], chosen) + if is_added { say } else { 0 }
+      }
+
+      if 0 <= ticked < book_count { votes[ticked] += say }
+    }
+  }
+
+  votes
+}
+
 pub fn next_winner(book_count: Size, ballots: [Set<Int>], chosen: [Int], dropped: [Int]) -> Int? {
   claim if result is some(winner) {
     wins(winner, book_count, ballots, chosen, dropped)
@@ -65,6 +90,7 @@ pub fn next_winner(book_count: Size, ballots: [Set<Int>], chosen: [Int], dropped
     every book in 0..book_count { chosen.has(book) or dropped.has(book) }
   }
 
+  votes = votes_for_each(book_count, ballots, chosen)
   var leader: Int? = none, most = 0
   for book in 0..book_count {
     invariant if leader is some(so_far) {
@@ -74,8 +100,7 @@ pub fn next_winner(book_count: Size, ballots: [Set<Int>], chosen: [Int], dropped
     }
 
     if chosen.has(book) or dropped.has(book) { continue }
-    votes = votes_for(book, ballots, chosen)
-    if leader is none or votes > most { (leader, most) = (book, votes) }
+    if leader is none or votes[book] > most { (leader, most) = (book, votes[book]) }
   }
 
   leader
