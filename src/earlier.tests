@@ -6,10 +6,11 @@ import time
 import server/members
 import server/private_rows { Private }
 import server/saved_state
-import server/scenarios { TestClient, run_command, start }
+import server/scenarios { TestClient, run_command, start, wait }
 import server/store
 import ./account { signed_in }
-import ./club { counts, lineup, nomination, new_season, opening, vote }
+import ./club { close, counts, lineup, nomination, new_season, opening, vote }
+import ./history { lines_on }
 import ./main
 import ./mending { calendar_lines }
 import ./names { everyone, name_is_taken, renaming }
@@ -38,7 +39,7 @@ EarlierState is saved_state.Stored {
 
 const earlier_database = saved_state.Database<EarlierState>.new()
 
-// A program that saves a reader under any name at all, and if asked, a season that they voted in.
+// A program that saves a reader under any name at all, and if asked, two seasons.
 fn add_reader(program: Str) -> u8 {
   name: state.UserName = "{Env.get("NAME") else never}"
   save_reader(name, has_season: program == "with-season") catch error { panic("{error}") }
@@ -54,7 +55,10 @@ fn save_reader(name: state.UserName, has_season: Bool) {
       Role.reader.rank(),
       (draft, added) => {
         draft.state.names.insert(added.id, name)
-        if has_season { add_largest_season(edit draft.state, added.id) }
+        if has_season {
+          add_largest_season(edit draft.state, added.id)
+          add_season_with_double(edit draft.state, added.id)
+        }
       },
     )
   }
@@ -85,6 +89,16 @@ fn add_largest_season(edit db: EarlierState, reader_id: Str) {
     db.plans.insert(("long", number), state.Plan {
       date: time.Date.parse("2027-04-{number.zero_pad(2)}"),
     })
+  }
+}
+
+// Its voting is open, and its first two nominations are the same book.
+fn add_season_with_double(edit db: EarlierState, reader_id: Str) {
+  db.seasons.insert("short", state.Season { name: "The short one", meetings: 1, stage: :voting })
+  titles: List<state.Title> = ["Volume 200", "VOLUME-200", "Volume 24", "Emma"]
+  for place, title in titles {
+    book = state.Book { title, author: "Anon", pages: none, pitch: "", nominator_id: reader_id }
+    db.books.insert(("short", "book-{place}"), book)
   }
 }
 
@@ -164,5 +178,30 @@ test "the largest season that was already saved reads the same, and can be mende
     tab.resize(390, 800)
     tab.visit("/seasons/long?round=200")
     expect shelf_marks(tab, "Extra round 176") and tab.texts(css("#winner")) == ["Volume 199 wins"]
+  })
+}
+
+test "seasons that were already saved are in a book's history, once each"
+    with scenarios, test_tabs {
+  set_time_limit(2m)
+  scenarios.run(main.main, autostart: false, settings: settings, other_programs: add_reader, () => {
+    variables = "DATA=data EMAIL=ann@example.com PASSWORD=a-password NAME=Ann"
+    expect run_command(variables, program: "with-season").exit_code == 0
+    start([])
+    (host, ann) = (signed_in("host"), signed_in("ann"))
+    picked = "Picked for The long one, meeting 1. Ticked by 1 of 1 reader."
+    tab = ann.open_tab("/seasons/short")
+    expect lines_on(tab, 1) == [picked] and lines_on(tab, 2) == [picked]
+    expect lines_on(tab, 3) == ["Not picked for The long one. Ticked by 0 of 1 reader."]
+    expect lines_on(tab, 4).is_empty()
+
+    // The later copy wins.
+    vote(ann, "short", ["VOLUME-200"])
+    id = new_season(host, 1)
+    ann.send(nomination(id, "Volume 200"))
+    tab.visit("/seasons/{id}")
+    close(host, "short")
+    wait(2s)
+    expect lines_on(tab, 1) == ["Picked for The short one. Ticked by 1 of 1 reader.", picked]
   })
 }

@@ -53,7 +53,7 @@ fn Club.start_autumn(self) -> Text {
 }
 
 // Each season that has had this book of season `id`, by name.
-pub fn fates_for(client: TestClient, id: Str, title: Str) -> List<(Text, Fate)> {
+fn fates_for(client: TestClient, id: Str, title: Str) -> List<(Text, Fate)> {
   book_id = book_called(client, id, title).id
   client.send(Server.history.list(id))
     .filter_map(other => other.fates.get(book_id).map(fate => (copy other.name, copy fate)))

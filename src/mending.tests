@@ -9,6 +9,7 @@ import ./club {
   book_called, counts, dropping, lineup, offer_for, season_to_mend, seen_now, swapping, taking_back,
   vote, voting_season,
 }
+import ./history { Fate, counted }
 import ./hosting
 import ./main { play }
 import ./people { invited }
@@ -297,9 +298,25 @@ fn Paper.apply(edit self, step: Step) -> Bool {
   true
 }
 
+// What another season's history should say of this book.
+fn Paper.fate(self, work: Work, shows_meeting: Bool) -> Fate {
+  verdict: history.Verdict = if @books.find(work) is some(place) {
+    :picked(if shows_meeting { place + 1 } else { none })
+  } else if @replaced.any(it => it.0 == work) {
+    :dropped("No more {work.name}")
+  } else {
+    :passed_over
+  }
+
+  counted(verdict, @ballots.count(ballot => ballot.has(work)), @ballots.size)
+}
+
 fn take_step(host: TestClient, id: Str, step: Step, paper: Paper, build: Int) {
   match step {
-    :drop(place) => host.send(dropping(host, id, paper.books[place].name))
+    :drop(place) => {
+      title = paper.books[place].name
+      host.send(dropping(host, id, title, reason: Reason.of("No more {title}") else never))
+    }
     :take_back => host.send(taking_back(host, id))
     :swap(a, b) => host.send(swapping(host, id, a + 1, b + 1))
     :hold(place) => {
@@ -329,12 +346,15 @@ test "however a program is mended, it agrees with one on paper" (
   play(() => {
     host = signed_in("host")
     id = voting_season(host, 3, Work.all.map(work => work.name))
-    for i, voter in [invited("ann").0, invited("bo").0, copy host] {
+    ann = invited("ann").0
+    for i, voter in [copy ann, invited("bo").0, copy host] {
       vote(voter, id, paper.ballots[i].map(work => work.name))
     }
 
     club.close(host, id)
     closed = host.send(Server.results.outcome(id)) else never
+    later = voting_season(host, 1, Work.all.reversed().map(work => work.name))
+    later_ids = Work.all.map(work => book_called(host, later, work.name).id)
     for build, step in steps {
       was_accepted = {
         take_step(host, id, step, paper, build)
@@ -357,6 +377,13 @@ test "however a program is mended, it agrees with one on paper" (
       outcome = host.send(Server.results.outcome(id)) else never
       expect outcome.winners == closed.winners and outcome.ballots == closed.ballots
       expect outcome.extras.map(it => (Work.all[it.dropped], Work.all[it.winner])) == paper.replaced
+
+      // The season isn't published, so only the host is told a book's meeting.
+      for client in [copy host, copy ann] {
+        fates = client.send(Server.history.list(later))[0].fates
+        expect later_ids.map(it => fates.get(it) else never)
+          == Work.all.map(work => paper.fate(work, shows_meeting: client == host))
+      }
     }
   })
 }

@@ -1,5 +1,5 @@
 #!/usr/bin/env python3
-"""Runs the largest season through the built server, and mends it, and recounts it with Python's fractions."""
+"""Runs the largest season through the built server, mends it, asks for its books' history, and recounts it with Python's fractions."""
 import json
 import os
 import random
@@ -129,6 +129,22 @@ def mend_to_the_last_book(host, season, ballots, chosen, dice):
     raise AssertionError("a book was offered when none was left")
 
 
+def check_history(host, reader, season, ballots, chosen):
+    """Nominates all the books again, backward. By now each is on the program or dropped."""
+    later = host.call("hosting/start", details={"name": "The next one", "meetings": 1})
+    for it in reversed(host.call("books/list", season_id=season)):
+        reader.call("books/nominate", season_id=later, title=it["book"]["title"], about=it["book"]["about"])
+    started = time.monotonic()
+    [earlier] = reader.call("history/list", season_id=later)
+    print(f"The history took {(time.monotonic() - started) * 1000:.0f} ms.")
+    assert len(earlier["fates"]) == BOOKS
+    for it in reader.call("books/list", season_id=later):
+        book = int(it["book"]["title"][:3])
+        verdict = {"picked": chosen.index(book) + 1} if book in chosen else {"dropped": "📚" * 200}
+        showing = {"verdict": verdict, "fans": sum(book in ballot for ballot in ballots), "voters": READERS}
+        assert earlier["fates"][it["book"]["id"]] == {"counted": showing}, earlier["fates"][it["book"]["id"]]
+
+
 def main():
     dice = random.Random(1)
     ballots = [set(dice.sample(range(BOOKS), TICKS_EACH)) for _ in range(READERS - 1)]
@@ -142,7 +158,9 @@ def main():
         host, reader, season = run_season(ballots)
         chosen = recount(ballots)
         check_program(reader, season, ballots, chosen)
-        check_program(reader, season, ballots, mend_to_the_last_book(host, season, ballots, chosen, dice))
+        chosen = mend_to_the_last_book(host, season, ballots, chosen, dice)
+        check_program(reader, season, ballots, chosen)
+        check_history(host, reader, season, ballots, chosen)
     finally:
         server.terminate()
         server.wait()
