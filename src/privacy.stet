@@ -7,6 +7,7 @@ import server/members { Member }
 import server/private_rows { Private }
 import ./account
 import ./books { About, Book }
+import ./history { Identity, OtherSeason }
 import ./hosting
 import ./mending { Offer, Reason }
 import ./plans { Plan }
@@ -133,6 +134,24 @@ pub fn shelves(db: State, secret: Secret, user: User) -> Proved fails nothing {
   }
 
   reads_alike(db, secret, club => program.shelves(user, club))
+}
+
+pub fn book_history(db: State, secret: Secret, user: User, id: Text) -> Proved fails nothing {
+  proved require secret.is_kept_from(user.id, db)
+  claim result
+
+  // A history is made from each other season's part in it.
+  other = secret.put_in(db)
+  prove every other_id: Text {
+    every ours: List<(Text, Identity)> {
+      if OtherSeason(user, db, other_id, ours) returns first
+          and OtherSeason(user, other, other_id, ours) returns second {
+        identical(first, second)
+      }
+    }
+  }
+
+  reads_alike(db, secret, club => history.list(user, club, id))
 }
 
 pub fn offer(db: State, secret: Secret, host: Staff, now: Now, id: Text, book_id: Text) -> Proved
