@@ -37,4 +37,6 @@
 .pitch { margin-top: 0.25rem; font: italic 1.05rem / 1.35 var(--font-heading) }
 .credit { margin-top: 0.25rem }
 .history { margin-top: 0.25rem; padding-inline-start: 0.5rem; border-inline-start: 2px solid var(--border) }
-.history a { color: inherit; text-decoration: underline }
+
+/* The padding makes it harder to miss, since a tap beside it on a ballot ticks the book. */
+.history a { padding-block: 0.3rem; color: inherit; text-decoration: underline }
