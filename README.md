@@ -4,6 +4,8 @@ A web app in which a book club picks a whole season at once. Readers nominate bo
 
 Once voting has closed, a host can mend the program from its cards. **Replace** drops a book, with a reason, and an extra round on the same ballots chooses what comes in. **Take back** undoes the latest replacement, and **Swap** exchanges two meetings' books. Each meeting keeps its date, its place and its calendar entry.
 
+In the list of nominations and on the ballot, a book's card has its history: a line for each other season that has put it to the vote, such as "Picked for Spring, meeting 2. Ticked by 3 of 6 readers." It's only a reminder, and the book can be picked again. A line has no count while that season's voting is open, and until it's published, only a host's has the meeting.
+
     ADMIN_EMAIL=you@example.com ADMIN_PASSWORD=a-long-password stet run --watch
 
 Open http://127.0.0.1:8081 and sign in with those, as the club's first host. Give yourself a name under Account, and invite readers under People. `stet run` prints the mail that it would send, and needs Node 22.15 or later.
@@ -35,6 +37,13 @@ A season refuses a book that it already has. Two nominations are the same book w
 - The meetings take the winners in order, apart from the saved replacements and swaps. So each has one book, which won an original or an extra round. No book has two meetings, and none that's dropped has one.
 - A meeting's id for calendars is that of its first book, however it's mended. That the download uses it is only tested.
 - Everyone who voted is listed once, and their count is the number of the program's present books that their saved ballot ticks. A count on the first screen is the user's own.
+
+**A book's history** (src/history.stet):
+- While a season takes nominations or votes, every reader is sent each other season whose voting has opened, once, under its present name, and in the reverse order of their ids. That this is newest first is only tested.
+- One of those says something of a book just when it has the same book. Which spellings match is only tested.
+- If its voting is open, it says just that. Otherwise it agrees with that season's rounds and ballots on whether the book is picked, dropped or neither, on the reason, on how many ticked it and on how many voted.
+- It gives a pick's meeting just when that reader may see the program, and then it's the program's.
+- Of a book that a saved season has twice, all of that is about one copy. The step that chooses it takes a picked one if there is one. The rest of that choice is only tested, and so are the lines' words and links.
 
 **Opening the vote** (src/hosting.stet):
 - It only opens if the season's books are those that the host sent with their decision, with the same titles, authors and order. That the page sends the ones that it showed is only tested.
@@ -69,7 +78,7 @@ A season refuses a book that it already has. Two nominations are the same book w
 - Every tick names a book of its own season, and no book or ballot outlives its season. So opening a saved ballot for the count never panics.
 
 **Ballots are private until voting closes** (src/privacy.stet):
-- Whatever someone else has ticked in an open vote, every query about seasons, books, ballots, results or what would replace a book gives the same reply or refusal, even to a host. So does every mutation of those, of a meeting's plan or of a program, and it saves the same things.
+- Whatever someone else has ticked in an open vote, every query about seasons, books, ballots, results, a book's history or what would replace a book gives the same reply or refusal, even to a host. So does every mutation of those, of a meeting's plan or of a program, and it saves the same things.
 - That doesn't hide who has voted, and says nothing of how long a reply takes. For the turnout, it covers all but the line that fetches the data.
 - It covers the exports that are listed in that file. The others are about accounts. The compiler checks that they, and any new one, can only look inside a ballot by way of three that are covered. It also checks that no code indexes the ticks, or makes up a ballot to compare with a saved one.
 - A new export could still give something away, by counting a copy of the data in which it has closed the vote, or by comparing two of a reader's saved ballots. It needs a proof of its own to rule that out.
@@ -80,9 +89,10 @@ A season refuses a book that it already has. Two nominations are the same book w
 
 ## What's only tested
 `stet test --scripts` runs these, and needs Python and Chromium.
-- That ticks sent to the real routes give the right program, with each reader's marks and each book's fans. Generated votes are compared with a plain list, and a script has the built server count 200 books for 24 meetings and make all 176 replacements, and recounts them in Python.
-- That generated replacements, take-backs and swaps agree with a program that's kept on paper, and that of several hosts' changes at once, just one is saved.
+- That ticks sent to the real routes give the right program, with each reader's marks and each book's fans. Generated votes are compared with a plain list, and a script has the built server count 200 books for 24 meetings and make all 176 replacements, and recounts them and each book's history in Python.
+- That generated replacements, take-backs and swaps agree with a program that's kept on paper, in the books' histories too, and that of several hosts' changes at once, just one is saved.
 - Which reasons are refused, that a reader can't see a swap before publishing, and that a season from an earlier version reads the same and keeps its calendar entries. No real calendar app was tried.
+- That a history follows changes without a reload, includes seasons from an earlier version and fits a phone, and that following its link ticks nothing.
 - That nominations are still accepted, and in order, after a restart with the clock set back.
 - Which titles and authors match, that a different book is accepted, and that a double that's already saved can still be edited.
 - That names stay apart through generated invitations, roles and changes of name, when calls race for one, and when ADMIN_EMAIL adds another host. That names from an earlier version still work, and that no other reply to a visitor or a newcomer depends on people's names.
@@ -97,8 +107,10 @@ Ballots are private from the club, but not from someone who can read the server'
 
 ## Finding your way
 - share/tally.stet is the count, share/extra_rounds.stet replaces a dropped book, and share/spelling.stet says which names match. Both the server and the page use them.
-- src/ is the server. Start with state.stet, which has the data and its rules, and access.stet, which says who may see what. names.stet says what people may be called, and mending.stet how a program is changed.
+- src/ is the server. Start with state.stet, which has the data and its rules, and access.stet, which says who may see what. names.stet says what people may be called, mending.stet how a program is changed, and history.stet how a book fared in other seasons.
 - site/src/ is the page. season_screen.stet draws a season at each of its stages.
+
+A history isn't saved. After every save, each open list or ballot has the server recount the seasons that share a book with it. That took about 7 ms for 20 seasons of 30 books, and 3 ms for each season of 200 books and 60 readers, or about 30 with the longest titles and every replacement made.
 
 The page uses Stet's look, data tables, dialogs, menus, tabs, toasts, tooltips, avatars and icons. It leaves out widgets/shortcuts, since the tabs already step through the rounds by the arrow keys, widgets/relative_time, which needs an instant where a meeting has only a day, and extra/sortable, which shifts every row between two places where a swap changes just those two. The covers and the rounds' charts are drawn by hand, since there's no part for them.
 
