@@ -7,7 +7,12 @@ import ../../src/voting { Turnout }
 import ./book_views { Blurb, Cover }
 import ./wording
 
-pub view Ballot(season_id: Text, nominations: List<Nomination>, ticks: List<Text>, other_seasons: List<OtherSeason>) {
+pub view Ballot(
+  season_id: Text,
+  nominations: List<Nomination>,
+  ticks: List<Text>,
+  other_seasons: List<OtherSeason>,
+) {
   live turnout = Server.voting.turnout(season_id)
 
   <div class="voting">
@@ -46,7 +51,12 @@ pub view Ballot(season_id: Text, nominations: List<Nomination>, ticks: List<Text
   </div>
 }
 
-view Choice(season_id: Text, nomination: Nomination, is_saved_ticked: Bool, other_seasons: List<OtherSeason>) {
+view Choice(
+  season_id: Text,
+  nomination: Nomination,
+  is_saved_ticked: Bool,
+  other_seasons: List<OtherSeason>,
+) {
   live book = nomination.book
 
   // The box shows what's being saved until the server replies, and goes back if it refuses.

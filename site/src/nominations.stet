@@ -10,7 +10,11 @@ import ./book_views { Blurb, Cover }
 import ./layout { Field }
 import ./wording
 
-pub view Nominations(season_id: Text, nominations: List<Nomination>, other_seasons: List<OtherSeason>) {
+pub view Nominations(
+  season_id: Text,
+  nominations: List<Nomination>,
+  other_seasons: List<OtherSeason>,
+) {
   live titles = wording.titles(nominations.map(it => it.book))
 
   <div class="nominating">
@@ -23,7 +27,12 @@ pub view Nominations(season_id: Text, nominations: List<Nomination>, other_seaso
       if nominations.is_empty() { <p class="empty">"No books yet. Yours can be the first."</p> }
       <ol tabindex="-1">
         for place, nomination in nominations key nomination.book.id {
-          <NominationRow season_id={season_id} nomination={nomination} title={@titles[place]} other_seasons={other_seasons}/>
+          <NominationRow
+            season_id={season_id}
+            nomination={nomination}
+            title={@titles[place]}
+            other_seasons={other_seasons}
+          />
         }
       </ol>
     </div>
@@ -48,7 +57,12 @@ view NominationForm(season_id: Text) {
   </form>
 }
 
-view NominationRow(season_id: Text, nomination: Nomination, title: Text, other_seasons: List<OtherSeason>) {
+view NominationRow(
+  season_id: Text,
+  nomination: Nomination,
+  title: Text,
+  other_seasons: List<OtherSeason>,
+) {
   live book = nomination.book
   live decision = calls.deciding_on(@book)
   var is_editing = false

@@ -56,6 +56,11 @@ view SeasonScreen(
   } else if @season.stage is :nominating {
     <Nominations season_id={id} nominations={@nominated} other_seasons={@other_seasons}/>
   } else {
-    <Ballot season_id={id} nominations={@nominated} ticks={@my_ticks} other_seasons={@other_seasons}/>
+    <Ballot
+      season_id={id}
+      nominations={@nominated}
+      ticks={@my_ticks}
+      other_seasons={@other_seasons}
+    />
   }
 }
