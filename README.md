@@ -21,67 +21,73 @@ A name that someone in the club is using can't be taken by anyone else, and a ho
 A season refuses a book that it already has. Two nominations are the same book when their titles match and their authors match, ignoring capitals, spaces, punctuation and accents on Latin letters. The app guesses no further, so Emma by "Austen" and Emma by "Jane Austen" are different books, and each could fill a meeting. Nor does it catch characters that only look alike: "Hawaiʻi" isn't "Hawai'i", "１Ｑ８４" isn't "1Q84", and a minus sign isn't a hyphen. **A host should withdraw such doubles before opening voting,** along with any that an earlier version let in.
 
 ## What's proved
-`stet prove` shows these for every input, taking Stet's store and sign-in on trust. The proofs are about calls that return, and stop at the exported functions, so they don't cover a panic, the network or what the page draws.
+`stet prove` shows these for every input, taking Stet's store and sign-in on trust. They all have these limits:
+- **They're about the server's replies and what it saves.** They don't cover a panic, the network, live updates, or what the page draws and sends, apart from a round's standings.
+- **How text is compared is only tested:** which spellings match, and which characters are invisible.
+- **The count treats each nomination as its own book.** So a double that gets in can fill a second meeting, or replace its twin.
+- **Most say what can't happen.** Unless a line says that something is accepted, that's only tested.
 
 **The count** (share/tally.stet):
-- Each round's winner has the most votes by the rule above, with no rounding, and a tie goes to the book that's earlier in line.
+- Each round's winner has the most votes by the rule above, with no rounding, and a tie goes to the book that's earlier in line. That the line is in the order of nomination is checked at each nomination.
 - No book is chosen twice, and no meeting goes without a book while one is left.
 - A book that nobody ticked never wins while one that somebody ticked is left.
-- An extra round's winner has the most votes among the books that are neither on the program nor dropped, counting only the other meetings' books against each reader. Ties and unticked books go as above. There's no winner just when no book is left (share/extra_rounds.stet).
-- The page's standings for a round have every book that's left, with the rule's votes and the rule's winner first (site/src/standings.stet). That the page asks for the right round's is only tested.
+- An extra round's winner has the most votes among the books that are neither on the program nor dropped, counting only the other meetings' books against each reader. Ties and unticked books go as above. It has a winner whenever a book is left (share/extra_rounds.stet).
+- The page's standings for a round have every book that's left, each with its right votes, and the winner first (site/src/standings.stet). That the page shows them under the right round is only tested.
 
 **From the saved ballots to the program** (src/results.stet and src/program.stet):
-- The count is given the season's number of meetings, all of its books in their line, and each saved ballot once, with just the books that it ticks.
-- There's an extra round for each saved drop, in order and with its reason, on those same books and ballots.
+- The count uses the season's number of meetings, all of its books, and each saved ballot once, with just the books that it ticks.
+- Each dropped book has an extra round, in order and with its reason, on those same books and ballots.
 - Every reader gets the result once voting has closed, and nobody does before. Hosts get the program then, and the other readers once it's published.
-- The meetings take the winners in order, apart from the saved replacements and swaps. So each has one book, which won an original or an extra round. No book has two meetings, and none that's dropped has one.
-- A meeting's id for calendars is that of its first book, however it's mended. That the download uses it is only tested.
-- Everyone who voted is listed once, and their count is the number of the program's present books that their saved ballot ticks. A count on the first screen is the user's own.
+- The meetings take the winners in order, apart from the hosts' replacements and swaps. So each has one book, which won an original or an extra round. No book has two meetings, and a dropped one has none.
+- No mending changes a meeting's id for calendars. That the download uses that id is only tested.
+- Everyone who voted is listed once, and their count is the number of the program's present books that they ticked. If the first screen has a count, it's the user's own.
+- The rest of a program is only tested: each reader's marks, and each card's "Ticked by", date, place and what it replaced.
 
 **A book's history** (src/history.stet):
-- While a season takes nominations or votes, every reader is sent each other season whose voting has opened, once, under its present name, and in the reverse order of their ids. That this is newest first is only tested.
-- One of those says something of a book just when it has the same book. Which spellings match is only tested.
-- If its voting is open, it says just that. Otherwise it agrees with that season's rounds and ballots on whether the book is picked, dropped or neither, on the reason, on how many ticked it and on how many voted.
-- It gives a pick's meeting just when that reader may see the program, and then it's the program's.
-- Of a book that a saved season has twice, all of that is about one copy. The step that chooses it takes a picked one if there is one. The rest of that choice is only tested, and so are the lines' words and links.
+- While a season takes nominations or votes, each book has one line for every other season that has put the same book to the vote, and no other lines. A line has that season's present name.
+- While that season's voting is open, the line says only that. Afterward, it agrees with that season on whether the book is picked, dropped or neither, why it was dropped, how many ticked it and how many voted.
+- A pick's line has the right meeting if the reader may see that program, and no meeting if they may not.
+- If an old season has a book twice, the line is true of one copy. That it's the copy that did best is only partly proved, and is tested.
+- That the newest season comes first is only tested, and so are the lines' words and links.
 
 **Opening the vote** (src/hosting.stet):
-- It only opens if the season's books are those that the host sent with their decision, with the same titles, authors and order. That the page sends the ones that it showed is only tested.
+- It only opens on the list of books that the host agreed to, with the same titles, authors and order. That this is the list that was on their screen is only tested.
 
 **Mending a program** (src/mending.stet):
-- A replacement adds one drop, for the meeting that was offered, and a take-back removes just the latest. A swap exchanges just its two meetings' books, and changes no drop.
+- A replacement drops just the book of the meeting that was offered, and a take-back undoes just the latest replacement. A swap exchanges just its two meetings' books.
 - Nothing else changes, so no ballot, original round, date or other season does.
-- None is saved unless the host sent the program's latest revision, and each makes a new one.
-- That the book which comes in is the one that the host was shown, and that a fair change is accepted, are only tested.
+- None is saved if the program has been mended since the version that the host answered on.
+- That the book which comes in is the one that the host was shown is only tested.
 
 **A tick** (src/voting.stet):
-- It's accepted just when a reader makes it, in an open vote, for one of that season's books.
+- It's accepted if a reader makes it, in an open vote, for one of that season's books, and is refused otherwise.
 - It's saved as it was made. The reader's other ticks stay, and nothing else changes.
 - A reader who asks for their ballot gets just the ticks that are saved for them.
 
 **People's names** (src/names.stet, src/account.stet and src/people.stet):
-- Changing your own name never makes two names in use match where they didn't before.
-- A reader's new name is accepted unless it's in use by someone else, and a newcomer's unless they have a nomination or a ballot. That covers the step that saves it, and not the earlier checks that it can be seen and that the form is up to date.
+- Changing your own name never makes two names in use match where they didn't before. For an invitation, that's checked as it runs.
+- A reader's new name is accepted unless it's in use by someone else, and a newcomer's unless they have a nomination or a ballot. That's once the name is found to be visible and the form up to date, which is only tested.
 - A newcomer who changes their name gets the same reply whatever everyone else is called (src/privacy.stet).
-- A newcomer is only made a reader or a host under a name that nobody else is using. Giving a role renames nobody but a newcomer who's coming in, and only changes the name on a nomination or a ballot if it clashed. The compiler checks that no other code of the app's changes a role.
-- Which spellings match is only tested, and so is that a host's invitation or choice of name is accepted when it should be.
+- A newcomer is only made a reader or a host under a name that nobody else is using.
+- Giving a role renames nobody but a newcomer who's coming in. If their name is on a nomination or a ballot, it only changes if it clashed.
 
 **Every change to the saved data** (src/state.stet):
-- No new name is only spaces, invisible characters or control codes. Which characters those are is only tested.
+- No person is given a name that's only spaces, invisible characters or control codes. A title, an author or a season's name can still be invisible.
 - Only a host starts, edits, moves on or deletes a season, arranges its meetings, or mends its program.
-- Drops are only added or taken back at the end, one at a time. No swap, drop or take-back touches a meeting whose day is over. When a day is over is only tested.
+- Replacements are made and taken back one at a time, and only the latest can be taken back.
+- A meeting whose day is over keeps its book, unless a host first changes or clears its date. When a day is over is only tested.
 - A season moves forward a step at a time. Once voting has closed, it can't be deleted or given another number of meetings.
 - Voting only opens with a book for every meeting, and no later change makes the meetings outnumber the books. The books are then fixed unless the season is deleted.
 - Only a reader nominates, and in their own name. Only they edit that book, never its title, and only they or a host withdraw it.
-- No nomination or change of author gives a season a second copy of a book. Which spellings make the same book is only tested.
-- Only its own reader fills in a ballot, and only while voting is open. After that, none is added, changed or removed.
-- Every tick names a book of its own season, and no book or ballot outlives its season. So opening a saved ballot for the count never panics.
+- No nomination or change of author gives a season a second copy of a book.
+- Only its own reader fills in a ballot, and only while voting is open. Once it has closed, none is added, changed or removed.
+- Every tick names a book of its own season, and no book or ballot outlives its season. So the count can read every saved ballot.
 
 **Ballots are private until voting closes** (src/privacy.stet):
-- Whatever someone else has ticked in an open vote, every query about seasons, books, ballots, results, a book's history or what would replace a book gives the same reply or refusal, even to a host. So does every mutation of those, of a meeting's plan or of a program, and it saves the same things.
-- That doesn't hide who has voted, and says nothing of how long a reply takes. For the turnout, it covers all but the line that fetches the data.
-- It covers the exports that are listed in that file. The others are about accounts. The compiler checks that they, and any new one, can only look inside a ballot by way of three that are covered. It also checks that no code indexes the ticks, or makes up a ballot to compare with a saved one.
-- A new export could still give something away, by counting a copy of the data in which it has closed the vote, or by comparing two of a reader's saved ballots. It needs a proof of its own to rule that out.
+- What someone has ticked in an open vote makes no difference to the replies that anyone else gets, even a host, or to what their calls save. That covers every call about seasons, books, ballots, results, histories, meetings and programs, apart from one line that fetches the data for who has voted.
+- It doesn't hide who has voted, and says nothing of how long a reply takes.
+- The other calls are about accounts, and have no such proof. The compiler checks that they, and any new call, can only look inside a ballot by way of calls that do have one.
+- A new call could still give something away, as by closing the vote in a copy of the data, or by comparing two of a reader's saved ballots. So each needs a proof of its own.
 
 ## What's checked as it runs
 - At each change: that a new nomination goes to the end of its season's line, which is what makes that the order of nomination, that only a host sets someone else's name, that nobody whose name is in use is given one that matches another in use, and that a mended program has a closed vote, all of its meetings and a book for every extra round. A change that breaks one of those saves nothing.
