@@ -1,0 +1,71 @@
+"""What the scripts share: the built server, and the people who call it."""
+import json
+import os
+import re
+import subprocess
+import time
+import urllib.request
+import uuid
+from contextlib import contextmanager
+from http.cookiejar import CookieJar
+from pathlib import Path
+
+URL = os.environ["URL"].rstrip("/")
+PASSWORD = "a-password"
+LOG = Path("server.log")
+LINK = r'/reset#([\w.-]+)"'  # The quote shows that it's all there.
+
+
+class Person:
+    def __init__(self):
+        self.cookies = CookieJar()
+        self.browser = urllib.request.build_opener(
+            urllib.request.ProxyHandler({}), urllib.request.HTTPCookieProcessor(self.cookies)
+        )
+
+    def call(self, export, **arguments):
+        request = urllib.request.Request(
+            f"{URL}/_calls/{export}",
+            json.dumps(arguments).encode(),
+            {"Content-Type": "application/json", "Idempotency-Key": uuid.uuid4().hex},
+        )
+        return json.load(self.browser.open(request, timeout=30))
+
+
+def wait_for_log(pattern, count):
+    """Returns the log's latest match, once it has this many."""
+    for _ in range(3000):
+        matches = re.findall(pattern, LOG.read_text())
+        if len(matches) >= count:
+            return matches[-1]
+        time.sleep(0.01)
+    raise TimeoutError(f"the server never logged {pattern}")
+
+
+@contextmanager
+def running_server():
+    """Gives the club's first host."""
+    settings = {"ADMIN_EMAIL": "host@example.com", "ADMIN_PASSWORD": PASSWORD, "SMTP": "log"}
+    with LOG.open("w") as log:
+        server = subprocess.Popen([os.environ["PROGRAM"]], env=os.environ | settings, stdout=log, stderr=log)
+    try:
+        wait_for_log(r"ready \d+", 1)
+        host = Person()
+        host.call("account/sign_in", email="host@example.com", password=PASSWORD)
+        yield host
+    finally:
+        server.terminate()
+        server.wait()
+
+
+def invite(host, name):
+    number = len(re.findall(LINK, LOG.read_text()))
+    reader, email = Person(), f"reader{number}@example.com"
+    host.call("people/invite", name=name, email=email)
+    reader.call("reset/set_password", code=wait_for_log(LINK, number + 1), password=PASSWORD)
+    reader.call("account/sign_in", email=email, password=PASSWORD)
+    return reader
+
+
+def move_on(host, season, step, **arguments):
+    host.call(f"hosting/{step}", seen=host.call("seasons/one", id=season)["season"], **arguments)
