@@ -1,5 +1,6 @@
 #!/usr/bin/env python3
 """Measures the rounds' bars in pictures of the page, since a box of the right size can still be blank."""
+import random
 from concurrent.futures import ThreadPoolExecutor
 from fractions import Fraction
 
@@ -95,9 +96,29 @@ def sixty_votes_shrink_to_a_24th(tab, host, readers):
     assert [(it["title"], it["figure"]) for it in rows] == [("Book 25", "2 and 1/2"), ("Book 26", "2"), ("Book 27", "0")]
 
 
+def any_round_of_any_season(tab, host, readers, dice):
+    """Blocs of any size tick from one book to nearly all, and a reader steps through every round."""
+    meetings, voters = dice.choice([3, 8, 24]), dice.choice([3, 20, len(readers)])
+    books = range(1, meetings + 5)
+    tastes = [set(dice.sample(books, dice.randint(1, meetings + 2))) for _ in range(6)]
+    ballots = dice.choices(tastes, weights=[30, 8, 4, 2, 1, 1], k=voters)
+    season = closed_season(host, readers, meetings, len(books), ballots)
+    for _ in range(2):
+        meeting = dice.choice(host.call("program/one", season_id=season)["meetings"])
+        drop(host, season, int(meeting["book"]["title"].split()[1]))
+
+    me = dice.randrange(voters)
+    tab.visit(readers[me], f"/seasons/{season}", until=".standing")
+    for number in range(1, meetings + 3):
+        tab.click(f".shelf [role=tab]:nth-child({number})", until=f".shelf [aria-selected=true]:nth-child({number})")
+        check_bars(tab, dice.choice([320, 320, 390, 600, 840, 1280]), ballots[me])
+
+
 def main():
     with open_tab() as tab, running_server() as host:
         readers = [invite(host, f"Reader {number:02}") for number in range(62)]
+        for seed in range(5):
+            any_round_of_any_season(tab, host, readers, random.Random(seed))
         a_bloc_wins_its_sixth_book(tab, host, readers)
         sixty_votes_shrink_to_a_24th(tab, host, readers)
 
