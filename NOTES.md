@@ -47,6 +47,7 @@ How books are chosen:
 - Every meeting has one book, and no book has two meetings.
 - A book that nobody ticked fills a meeting only when no ticked one is left. The earliest such nomination then wins, and the round says so.
 - Every book on the program won an original or an extra round.
+- A round's bars never disagree with its figures. In every round, on screens from 320 wide, a book with any votes has a bar that can be seen, and the bars are in proportion to the votes, to within two pixels.
 - A reader's count is the number of the program's present books that they ticked.
 - No later version may change what a closed season's count gives. The winners of original and extra rounds are recounted and not saved, so any new way of counting has to leave closed seasons on this one.
 
@@ -79,6 +80,7 @@ What a book's history says:
 - A host who's added by ADMIN_EMAIL is called "Host", or if that's in use, the first that's free of "Host 2", "Host 3" and so on.
 - Voting opens only when there are at least two books, and at least one for each meeting. From then on, the meetings can't outnumber the books.
 - Votes are shown exactly, in lowest terms, with a word between a whole number and its fraction, as in "1 and 1/6".
+- Each round has its own scale, in which the winner's bar fills the width. Blocks that are too thin to separate run together, but a reader's own can always be seen, in gold.
 - The shelf of rounds slides to show the whole of the current round's cover and label, however the reader got there. That never moves the page up or down.
 - Books that share a title are shown with their authors, as in "Poems by Eliot".
 - Until a host swaps them, the meetings take their books in the order that they were chosen.

@@ -216,11 +216,11 @@ test "a round draws each reader's say, and their share of each bar" with test_ta
     expect tab.texts(css("li:has(.badge) .reader")) == ["ann (you)", "di"]
     expect tab.attribute(css("li:nth-child(4) .slice"), "stroke-dasharray") == "0.5 1"
 
-    // Three votes fill a bar, so a half is a sixth of it, and a third is a ninth.
+    // The winner has 5/6, so a half is three fifths of its bar, and a third is two fifths.
     (di_block, my_block) = (css(".leader .bar > :first-child"), css(".leader .bar > .mine"))
     expect tab.attribute(di_block, "data-tip") == "di: 1/2"
-    expect tab.attribute(di_block, "style") is some(style) and style.contains("16.66")
-    expect tab.attribute(my_block, "style") is some(style) and style.contains("11.11")
+    expect tab.attribute(di_block, "style") is some(style) and style.contains("width: 60")
+    expect tab.attribute(my_block, "style") is some(style) and style.contains("width: 40")
   })
 }
 

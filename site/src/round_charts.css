@@ -6,10 +6,14 @@ ol { display: grid; gap: 0.9rem; padding: 0; list-style: none }
 .order { white-space: nowrap }
 .list > li { align-items: center }
 
-.bar { display: flex; grid-column: 1 / -1; height: 0.8rem; color: color-mix(in srgb, var(--muted-foreground) 45%, var(--background)); print-color-adjust: exact }
-.bar:empty { display: none }
-.bar > span { border-inline-end: 2px solid var(--background); background: currentColor }
+/* A bar's length doesn't slide between rounds, since it would disagree with its figure meanwhile. */
+.bar { display: flex; grid-column: 1 / -1; isolation: isolate; min-width: 2px; height: 0.8rem; color: color-mix(in srgb, var(--muted-foreground) 45%, var(--background)); print-color-adjust: exact }
 .leader .bar { color: var(--primary-text) }
+.bar > span { flex: auto; background-color: currentColor }
+.bar > .mine { z-index: 1; min-width: 2px }
+
+/* The line between two blocks is painted over the first, and only if that's more than 5px wide. */
+.bar > span:not(:last-child) { background: linear-gradient(var(--background) 0 0) right / clamp(0px, (100% - 5px) * 1000, 2px) 100% no-repeat currentColor }
 
 svg { flex: none; width: 1.75rem; height: 1.75rem; rotate: -90deg; color: var(--primary-text) }
 .plate { fill: var(--border) }
@@ -23,6 +27,5 @@ svg { flex: none; width: 1.75rem; height: 1.75rem; rotate: -90deg; color: var(--
 }
 
 @media (prefers-reduced-motion: no-preference) {
-  .bar > span { transition: width 400ms }
   .slice { transition: stroke-dasharray 400ms }
 }

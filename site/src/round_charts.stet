@@ -4,13 +4,8 @@ import ../../src/results { OpenBallot }
 import ./standings { Standing, exactly, one_over }
 import ./wording
 
-// A bar that has `most_votes` whole votes fills the width.
-pub view Race(
-  ranking: List<Standing>,
-  titles: List<Text>,
-  ballots: List<OpenBallot>,
-  most_votes: Int,
-) {
+// The winner's bar fills the width.
+pub view Race(ranking: List<Standing>, titles: List<Text>, ballots: List<OpenBallot>) {
   <div class="stack">
     <hgroup>
       <h3>"Each book's votes"</h3>
@@ -29,20 +24,28 @@ pub view Race(
           <small class="working muted">{standing.working()}</small>
           <span class="sr-only">", for a total of "</span>
           <strong class="votes">{exactly(standing.votes)}</strong>
-          <span class="bar" aria-hidden="true">
-            for backer in standing.backers {
-              <span
-                class.mine={ballots[backer.reader].is_mine}
-                data-tip="{ballots[backer.reader].name}: {one_over(backer.divisor)}"
-                style.width="{100.0 / F64(backer.divisor * most_votes)}%"
-              ></span>
-            }
-          </span>
+          if standing.votes > 0 {
+            <span
+              class="bar"
+              aria-hidden="true"
+              style.width="{percent(standing.votes, ranking[0].votes)}%"
+            >
+              for backer in standing.backers {
+                <span
+                  class.mine={ballots[backer.reader].is_mine}
+                  data-tip="{ballots[backer.reader].name}: {one_over(backer.divisor)}"
+                  style.width="{percent(tally.whole_vote / backer.divisor, standing.votes)}%"
+                ></span>
+              }
+            </span>
+          }
         </li>
       }
     </ol>
   </div>
 }
+
+fn percent(part: Int, whole: Int) -> F64 { 100.0 * F64(part) / F64(whole) }
 
 pub view Say(ballots: List<OpenBallot>, chosen: List<Int>, winner: Int, is_extra: Bool) {
   <div class="stack">

@@ -40,9 +40,6 @@ pub view Rounds(books: List<Book>, outcome: Outcome, edit round: Int?) {
   live ranking =
     standings.after(@chosen, books.size, @ticks, dropped: extra_rounds.dropped_in(@extras_so_far))
 
-  // No book ever has more votes than the first winner had, so every round is drawn to that scale.
-  live most_votes = @ticks.count(ballot => ballot.has(outcome.winners[0]))
-
   task follow_round {
     restart on @shown
 
@@ -103,7 +100,7 @@ pub view Rounds(books: List<Book>, outcome: Outcome, edit round: Int?) {
           </button>
         </div>
       </div>
-      <Race ranking={@ranking} titles={@titles} ballots={outcome.ballots} most_votes={@most_votes}/>
+      <Race ranking={@ranking} titles={@titles} ballots={outcome.ballots}/>
       <Say
         ballots={outcome.ballots}
         chosen={@chosen}
