@@ -1,7 +1,7 @@
-import test_tabs { css }
-import server/scenarios { TestClient, wait }
+import test_tabs { BrowserTab, css }
+import server/scenarios { TestClient, kill, start, wait }
 import ./account { signed_in }
-import ./club { close, published_season, vote, voting_season }
+import ./club { close, published_season, swapping, vote, voting_season }
 import ./main { play }
 import ./people { reader }
 
@@ -82,5 +82,65 @@ test "a reader downloads the meetings that have dates, for their calendar" with 
       "DTSTART:20270406T193000\r\nSUMMARY:Book club: Dune by Anon\r\nLOCATION:Bo's\r\n"
     )
     expect file.contains("DTSTART;VALUE=DATE:20270504\r\nSUMMARY:Book club: Emma by Anon\r\n")
+  })
+}
+
+// ## Sequence numbers
+
+// `details` are the lines that say when and where it is, and for which book.
+pub data Entry { identity: Text, sequence: Int, details: List<Text> }
+
+// Lets the latest change reach the tab, and downloads its calendar.
+pub fn downloaded(tab: BrowserTab) -> List<Entry> {
+  wait(2s)
+  tab.click("Add to my calendar")
+  var entries = List<Entry>()
+  for line in (tab.downloads().last() else never).text().split_text("\r\n") {
+    (name, some(value)) = line.cut(':') else continue
+    match name {
+      "UID" => entries.push(Entry { identity: value, sequence: 0, details: [] })
+      "SEQUENCE" => entries[entries.size - 1].sequence = value.to_int() else never
+      "DTSTART" | "DTSTART;VALUE=DATE" | "SUMMARY" | "LOCATION" =>
+        entries[entries.size - 1].details.push(line)
+      else => {}
+    }
+  }
+
+  entries
+}
+
+test "a meeting's entry gets a higher number each time that it's changed" with test_tabs {
+  set_time_limit(2m)
+  play(() => {
+    host = signed_in("host")
+    (id, first, moved) = (published_season(host), on_day("2027-04-06"), on_day("2027-04-13"))
+    timed = Plan { ..moved, starts: time.TimeOfDay.of(19, 30, 0) }
+    placed = Plan { ..timed, place: "Bo's" }
+    back = Plan { ..placed, date: first.date }
+    tab = reader("ann").open_tab("/seasons/{id}")
+    var entries = List<Entry>()
+    for (from, to) in [
+      (Plan {}, first),
+      (first, moved),
+      (moved, timed),
+      (timed, placed),
+      (placed, back),
+    ] {
+      change_plan(host, id, 1, from, to)
+      entries += downloaded(tab)
+    }
+
+    host.send(swapping(host, id, 1, 2))
+    entries += downloaded(tab)
+    change_plan(host, id, 1, back, Plan {})
+    change_plan(host, id, 1, Plan {}, back)
+    entries += downloaded(tab)
+    expect entries.size == 7 and entries.all(entry => entry.identity == entries[0].identity)
+    for i in 1..7 { expect entries[i].sequence > entries[i - 1].sequence }
+
+    kill()
+    start([])
+    tab.reload()
+    expect downloaded(tab) == entries[6..]
   })
 }
