@@ -1,9 +1,12 @@
 import test_tabs { BrowserTab, css }
 import server/scenarios { TestClient, kill, start, wait }
 import ./account { signed_in }
-import ./club { close, published_season, swapping, vote, voting_season }
+import ./club {
+  close, dropping, published_season, season_to_mend, swapping, taking_back, vote, voting_season,
+}
 import ./main { play }
 import ./people { reader }
+import ./program
 
 with scenarios
 
@@ -142,5 +145,81 @@ test "a meeting's entry gets a higher number each time that it's changed" with t
     start([])
     tab.reload()
     expect downloaded(tab) == entries[6..]
+  })
+}
+
+// There are few days, times and places, so a meeting often goes back to one that it had.
+type Number = Int where 1 <= it <= 2
+type Choice = Int where 0 <= it <= 2
+
+type Step =
+  | day(Number, Choice)
+  | time(Number, Choice)
+  | place(Number, Choice)
+  | swap
+  | drop(Number)
+  | take_back
+  | restart
+
+type Steps = List<Step> where 8 <= it.size <= 14
+
+// Some of these are refused, as when there's nothing to take back.
+fn take_step(host: TestClient, id: Str, step: Step) {
+  meetings = host.send(Server.program.one(id))?.meetings else never
+  match step {
+    :day(number, choice) | :time(number, choice) | :place(number, choice) => {
+      var plan = copy meetings[number - 1].plan
+      match step {
+        :day(..) => plan.date = time.Date.parse(["", "2027-04-06", "2027-04-13"][choice])
+        :time(..) => plan.starts = if choice > 0 {
+          time.TimeOfDay.of(18 + choice, 0, 0)
+        } else {
+          none
+        }
+        else => plan.place = if choice > 0 { "Room {choice}" } else { "" }
+      }
+
+      change_plan(host, id, number, meetings[number - 1].plan, plan)
+    }
+    :swap => host.send(swapping(host, id, 1, 2))
+    :drop(number) => host.send(dropping(host, id, meetings[number - 1].book.title)) catch e {
+      expect e.message == "No other book is left to take its place."
+    }
+    :take_back => host.send(taking_back(host, id)) catch e {
+      expect e.message == "There's no replacement to take back."
+    }
+    :restart => {
+      kill()
+      start([])
+    }
+  }
+}
+
+test "a calendar that only takes higher numbers is up to date, whichever download it last had" (
+  steps: Steps,
+) with test_tabs {
+  set_time_limit(3m)
+  play(() => {
+    host = signed_in("host")
+    (id, readers) = season_to_mend(host)
+    for number in 1..=3 { change_plan(host, id, number, Plan {}, on_day("2027-04-06")) }
+    tab = readers[0].open_tab("/seasons/{id}")
+    var earlier = downloaded(tab)
+    identities = earlier.map(entry => entry.identity)
+    for step in steps {
+      take_step(host, id, step)
+      if step is :restart { tab.reload() }
+      latest = downloaded(tab)
+      meetings = host.send(Server.program.one(id))?.meetings else never
+      dated = meetings.filter(meeting => meeting.plan.date is not none)
+      expect latest.map(entry => entry.identity) == dated.map(it => identities[it.number - 1])
+      for entry in latest {
+        for had in earlier.filter(it => it.identity == entry.identity) {
+          expect entry.sequence > had.sequence or entry == had
+        }
+      }
+
+      earlier += latest
+    }
   })
 }
