@@ -59,6 +59,7 @@ How a program is mended:
 - A dropped book stays out until its replacement is taken back. It then returns to whichever meeting its replacement has, that extra round and its reason go, and the replacement is a candidate again.
 - A swap changes no round and no count, and nothing shows it to a reader until the season is published.
 - A meeting's date, time and place stay with it, whatever its book. So does the identity of its calendar entry, even one that an earlier version gave out.
+- A calendar entry's sequence number never falls. After any change of its meeting's date, time, place or book, it's higher than in any earlier download, even an earlier version's, since some calendars won't update an entry otherwise.
 - A meeting whose day is over everywhere keeps its book.
 - If any meeting's book has changed since the host was asked, or another book would now come in, nothing is saved. They're told, and can try again.
 
@@ -87,7 +88,7 @@ What a book's history says:
 - Dropping a book takes a reason of up to 200 characters, and one that's blank or invisible is refused. If there's no candidate, the host is told "No other book is left to take its place."
 - A book that was changed and changed back while a host was being asked counts as changed. A new date, time or place doesn't.
 - "Extra round 1", "Extra round 2" and so on follow the original rounds, in the order made. Each says which book was dropped and why, and shows the votes and each reader's say as they stood then. A link numbers them on from the last original round.
-- A mended season's calendar entries have a sequence number that rises with each mending, since some calendars won't update an entry without one.
+- A meeting with no date is left out of the calendar file.
 - Any round whose winner was dropped says so, with the reason. A replacement's card says what it replaced, and why.
 - An extra round whose winner nobody ticked says so even if that was the only book left.
 - A line of history says that the book is picked, and for which meeting, or dropped, and why, or not picked. Its readers are counted as on a program's cards, so a blank ballot counts. The season's name is a link to it.

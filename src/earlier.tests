@@ -1,5 +1,5 @@
-// Scenes on data that was saved before names had to differ, or to be visible, and before programs
-// could be mended.
+// Scenes on data that was saved before names had to differ, or to be visible, and before plans had
+// revisions. Most of it is from before programs could be mended, too.
 import calls { Seen }
 import test_tabs { css }
 import time
@@ -15,9 +15,16 @@ import ./main
 import ./mending { calendar_lines }
 import ./names { everyone, name_is_taken, renaming }
 import ./people { id_of }
+import ./plans { downloaded }
 import ./results { shelf_marks }
 import ./roles { Role }
 import ./state
+
+data EarlierPlan {
+  date: time.Date? = none,
+  starts: time.TimeOfDay? = none,
+  place: state.Place = "",
+}
 
 // An earlier version's State, without today's rules.
 type EarlierState {
@@ -25,7 +32,7 @@ type EarlierState {
   seasons: store.Table<Text, state.Season> = store.Table(),
   books: store.Table<(Text, Text), state.Book> = store.Table(),
   ballots: store.Table<(Text, Text), Private<state.Ballot>> = store.Table(),
-  plans: store.Table<(Text, Int), state.Plan> = store.Table(),
+  plans: store.Table<(Text, Int), EarlierPlan> = store.Table(),
 }
 
 EarlierState is store.Tables
@@ -86,7 +93,7 @@ fn add_largest_season(edit db: EarlierState, reader_id: Str) {
   }))
 
   for number in 1..=24 {
-    db.plans.insert(("long", number), state.Plan {
+    db.plans.insert(("long", number), EarlierPlan {
       date: time.Date.parse("2027-04-{number.zero_pad(2)}"),
     })
   }
@@ -203,5 +210,103 @@ test "seasons that were already saved are in a book's history, once each"
     close(host, "short")
     wait(2s)
     expect lines_on(tab, 1) == ["Picked for The short one. Ticked by 1 of 1 reader.", picked]
+  })
+}
+
+// ## From the version that mended programs
+
+type MendedState {
+  names: store.Table<Text, state.UserName> = store.Table(),
+  seasons: store.Table<Text, state.Season> = store.Table(),
+  books: store.Table<(Text, Text), state.Book> = store.Table(),
+  ballots: store.Table<(Text, Text), Private<state.Ballot>> = store.Table(),
+  plans: store.Table<(Text, Int), EarlierPlan> = store.Table(),
+  mendings: store.Table<Text, state.Mending> = store.Table(),
+}
+
+MendedState is store.Tables
+
+MendedState is saved_state.Stored {
+  keeps_members = true
+  keeps_jobs = true
+
+  fn rules(_before: MendedState, _after: MendedState, edit _tx: saved_state.Tx) {}
+}
+
+const mended_database = saved_state.Database<MendedState>.new()
+
+// A program that saves a host called Flo, and her seasons.
+fn add_flo(_program: Str) -> u8 {
+  save_flo() catch error { panic("{error}") }
+  0
+}
+
+fn save_flo() {
+  with saved_state.Store = mended_database.open(state.store_options) {
+    members.add_admin_from_env_with(
+      "EMAIL",
+      "PASSWORD",
+      mended_database,
+      Role.host.rank(),
+      (draft, flo) => {
+        draft.state.names.insert(flo.id, "Flo")
+        add_mended_season(edit draft.state, flo.id)
+      },
+    )
+  }
+}
+
+// The first two books won its meetings. The books' ids are "book-0" and so on.
+fn add_published_season(edit db: MendedState, id: Str, reader_id: Str, titles: [state.Title]) {
+  db.seasons.insert(id, state.Season { name: "Spring", meetings: 2, stage: :published })
+  for place, title in titles {
+    book = state.Book { title, author: "Anon", pages: none, pitch: "", nominator_id: reader_id }
+    db.books.insert((id, "book-{place}"), book)
+  }
+
+  db.ballots.insert((id, reader_id), Private(reader_id, state.Ballot {
+    ticks: ["book-0", "book-1"],
+  }))
+}
+
+// Three swaps have left it as Dune, Emma, and its calendar entries had the sequence number 3.
+fn add_mended_season(edit db: MendedState, reader_id: Str) {
+  add_published_season(edit db, "mended", reader_id, ["Emma", "Dune", "Kim"])
+  db.mendings.insert("mended", state.Mending { seats: [1, 0], revision: 3 })
+  for number in 1..=2 {
+    db.plans.insert(("mended", number), EarlierPlan {
+      date: time.Date.parse("2027-0{number + 3}-06"),
+    })
+  }
+}
+
+// Runs a scene with two hosts, of whom the second is Flo.
+fn on_flos_data(scene: fn(TestClient, TestClient)) {
+  scenarios.run(main.main, autostart: false, settings: settings, other_programs: add_flo, () => {
+    variables = "DATA=data EMAIL=flo@example.com PASSWORD=a-password"
+    expect run_command(variables, program: "earlier").exit_code == 0
+    start([])
+    scene(signed_in("host"), signed_in("flo"))
+  })
+}
+
+test "an earlier version's entries get higher numbers, and a move doesn't stop a replacement"
+    with scenarios, test_tabs {
+  set_time_limit(2m)
+  on_flos_data((host, flo) => {
+    (office, tab) = (host.open_tab("/seasons/mended"), flo.open_tab("/seasons/mended"))
+
+    // That version may have moved a meeting since a reader's download, and left its number at 3.
+    expect downloaded(tab).map(it => "{it.identity}: {it.sequence}") == ["book-0: 4", "book-1: 4"]
+
+    office.click("Replace Dune")
+    tab.click("Arrange meeting 1")
+    tab.type("Date", "2027-04-13")
+    tab.click("Save")
+    expect downloaded(tab).map(it => "{it.identity}: {it.sequence}") == ["book-0: 5", "book-1: 4"]
+
+    office.type("Why is Dune being dropped?", "Out of print")
+    office.click("Replace it")
+    expect lineup(flo, "mended") == "Kim, Emma"
   })
 }

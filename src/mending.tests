@@ -132,7 +132,7 @@ test "a meeting keeps its date, its place and its calendar entry, whatever its b
 
     // Earlier versions gave each entry its book's id.
     expect entries == ["Emma", "Dune", "Kim"].map(title => "UID:{book_called(host, id, title).id}")
-    expect calendar_lines(tab, "SEQUENCE").is_empty()
+    expect calendar_lines(tab, "SEQUENCE") == List.filled(3, "SEQUENCE:1")
 
     host.send(dropping(host, id, "Emma"))
     host.send(swapping(host, id, 1, 3))
@@ -150,7 +150,7 @@ test "a meeting keeps its date, its place and its calendar entry, whatever its b
     wait(2s)
     expect tab.texts(css(".meetings h3")) == ["Kim", "Dune", "Emma"]
     expect calendar_lines(tab, "UID") == entries
-    expect calendar_lines(tab, "SEQUENCE") == List.filled(3, "SEQUENCE:3")
+    expect calendar_lines(tab, "SEQUENCE") == List.filled(3, "SEQUENCE:4")
   })
 }
 

@@ -15,6 +15,10 @@ pub fn for_meeting(saved_plans: SavedPlans, season_id: Str, number: Int) -> Plan
   Plan { date: saved.date, starts: saved.starts, place: saved.place }
 }
 
+pub fn revision_of(saved_plans: SavedPlans, season_id: Str, number: Int) -> Int {
+  saved_plans.get((season_id, number))?.revision else 0
+}
+
 export mutation arrange(
   host: Staff,
   edit db: State,
@@ -42,6 +46,7 @@ export mutation arrange(
     date: plan.date,
     starts: plan.starts,
     place: plan.place,
+    revision: revision_of(db.plans, season_id, number) + 1,
   })
 
   plan

@@ -12,10 +12,11 @@ import ./state { State }
 pub data Replaced { book: Book, reason: Text, is_latest: Bool }
 
 // `fans` is how many readers ticked the book. `calendar_id` is the id of the meeting's first book,
-// which is what downloads have always known it by.
+// which is what downloads have always known it by. `sequence` is its calendar entry's number.
 pub data Meeting {
   key number: Int,
   calendar_id: Text,
+  sequence: Int,
   book: Book,
   replaced: Replaced?,
   fans: Int,
@@ -83,6 +84,15 @@ export query one(user: User, db: State, season_id: Text) -> Program? {
     }
   }
 
+  // An entry's number counts every change to the program and to its plan, by State.rules.
+  claim if succeeds and result is some(program) {
+    every meeting in program.meetings {
+      meeting.sequence
+        == (db.mendings.row(season_id)?.revision else 0)
+          + (db.plans.row((season_id, meeting.number))?.revision else 0)
+    }
+  }
+
   // Everyone who voted is listed once, with the number of the program's books that they ticked.
   claim if succeeds and result is some(program) {
     is_permutation(program.shares.map(share => share.ballot.reader_id), db.voter_ids(season_id))
@@ -102,7 +112,14 @@ export query one(user: User, db: State, season_id: Text) -> Program? {
   outcome = try results.outcome(user, db, season_id)
   mending = db.mending_of(season_id, season.meetings)
   lineup = in_order(outcome, mending.seats)
-  meetings = meetings_of(lineup, outcome, books.list(user, db, season_id), db.plans, season_id)
+  meetings = meetings_of(
+    lineup,
+    mending.revision,
+    outcome,
+    books.list(user, db, season_id),
+    db.plans,
+    season_id,
+  )
   prove every ballot in outcome.ballots {
     tally.pleased_by(ballot.ticks, lineup)
       == picks_ticked(meetings, db, season_id, ballot.reader_id)
@@ -129,6 +146,7 @@ fn in_order(outcome: Outcome, seats: [Int]) -> List<Int> {
 // This isn't given the State, so the proofs in privacy.stet needn't look inside it.
 fn meetings_of(
   lineup: [Int],
+  revision: Int,
   outcome: Outcome,
   nominations: [Nomination],
   saved_plans: SavedPlans,
@@ -139,6 +157,7 @@ fn meetings_of(
     result[i].number == i + 1
       and nominations.get(lineup[i])?.book == result[i].book
       and nominations.get(outcome.winners[i])?.book.id == result[i].calendar_id
+      and result[i].sequence == revision + (saved_plans.row((season_id, i + 1))?.revision else 0)
   }
 
   var meetings = List<Meeting>()
@@ -146,6 +165,7 @@ fn meetings_of(
     meetings.push(Meeting {
       number: i + 1,
       calendar_id: nominations[outcome.winners[i]].book.id,
+      sequence: revision + plans.revision_of(saved_plans, season_id, i + 1),
       book: nominations[pick].book,
       replaced: replaced_by(pick, outcome, nominations),
       fans: outcome.ballots.count(ballot => ballot.ticks.has(pick)),

@@ -38,8 +38,14 @@ pub fn Book.identity(self) -> (Text, Text) { (spelling.key(@title), spelling.key
 // `ticks` has books' ids.
 pub data Ballot { ticks: List<Text> = [] }
 
-// When and where a meeting is held.
-pub data Plan { date: time.Date? = none, starts: time.TimeOfDay? = none, place: Place = "" }
+// When and where a meeting is held. `revision` counts the times that it has been saved. An earlier
+// version's plan gets 1, since it may have been changed after that version's last download.
+pub data Plan {
+  date: time.Date? = none,
+  starts: time.TimeOfDay? = none,
+  place: Place = "",
+  revision: Int = 1,
+}
 
 // A host dropped the book that had this seat. share/extra_rounds.stet says what a seat is.
 pub data Drop { seat: Int, reason: Reason }
@@ -311,6 +317,12 @@ pub State is saved_state.Stored {
     )
     proved require kept_past
 
+    kept_calendars = tx.keeps_rule(
+      "a change to a plan or a program raises its revision",
+      raises_revisions(before, after),
+    )
+    proved require kept_calendars
+
     if not tx.skips_proof {
       proved require if before.is_valid() { after.is_valid() }
     }
@@ -470,6 +482,17 @@ fn keeps_past_meetings(before: State, after: State, now: Moment) -> Bool {
 
     true
   })
+}
+
+// A calendar entry's sequence number is the sum of these two, so it rises with them and never
+// falls.
+fn raises_revisions(before: State, after: State) -> Bool {
+  after.plans.all_changes(before.plans, (_, was, now) => {
+    was == now or (now is some(plan) and plan.revision > (was?.revision else 0))
+  })
+    and after.mendings.all_changes(before.mendings, (_, was, now) => {
+      was == now or (now is some(mending) and mending.revision > (was?.revision else 0))
+    })
 }
 
 fn stays_in(stage: Stage, season_id: Str, before: State, after: State) -> Bool {

@@ -181,7 +181,12 @@ test "only its reader fills in a ballot" {
 // ## Mending
 
 fn mend(edit db: State, seats: List<Int>, dropped: [Int], reason: Reason = "Out of print") {
-  db.mendings.put("spring", Mending { seats, drops: dropped.map(seat => Drop { seat, reason }) })
+  revision = (db.mendings.get("spring")?.revision else 0) + 1
+  db.mendings.put("spring", Mending {
+    seats,
+    drops: dropped.map(seat => Drop { seat, reason }),
+    revision,
+  })
 }
 
 // This season has three meetings and six books, and its books were dropped from these seats.
@@ -220,6 +225,18 @@ test "a meeting that's over keeps its book" {
     == only_if(number == 2, rule)
   expect broken_rule(saved, "host", db => mend(edit db, [0, 2, 1], [0]))
     == only_if(number != 1, rule)
+}
+
+test "a change to a plan or a program raises its revision" {
+  (revision, rule) = (each(0, 1, 2), "a change to a plan or a program raises its revision")
+  var saved = mended_club([0])
+  saved.plans.put(("spring", 1), Plan { revision: 1 })
+  (moved, swapped) = (Plan { place: "Bo's", revision }, Mending { seats: [1, 0, 2], revision })
+  expect broken_rule(saved, "host", db => db.plans.put(("spring", 1), moved))
+    == only_if(revision <= 1, rule)
+  expect broken_rule(saved, "host", db => db.mendings.put("spring", swapped))
+    == only_if(revision <= 1, rule)
+  expect broken_rule(saved, "host", db => db.plans.remove(("spring", 1))) == rule
 }
 
 // ## Invariants

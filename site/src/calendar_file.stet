@@ -2,15 +2,15 @@
 import zone
 import ../../src/program { Meeting }
 
-// This leaves out the meetings that have no date. `revision` is the program's.
-pub fn text(meetings: [Meeting], revision: Int, now: Moment) -> Text {
+// This leaves out the meetings that have no date.
+pub fn text(meetings: [Meeting], now: Moment) -> Text {
   var lines: List<Text> = ["BEGIN:VCALENDAR", "VERSION:2.0", "PRODID:-//A Season for Everyone//EN"]
-  for meeting in meetings { lines.append(event_lines(meeting, revision, now)) }
+  for meeting in meetings { lines.append(event_lines(meeting, now)) }
   lines.push("END:VCALENDAR")
   lines.map(line => "{folded(line)}\r\n").join("")
 }
 
-fn event_lines(meeting: Meeting, revision: Int, now: Moment) -> List<Text> {
+fn event_lines(meeting: Meeting, now: Moment) -> List<Text> {
   Meeting { book, plan, .. } = meeting
   date = plan.date else return []
 
@@ -20,10 +20,10 @@ fn event_lines(meeting: Meeting, revision: Int, now: Moment) -> List<Text> {
     none => zone.format("DTSTART;VALUE=DATE:%Y%m%d", date.start_of_day())
   }
 
-  // Some calendars only update an entry that comes with a higher number, and the default is 0.
-  sequence: List<Text> = if revision > 0 { ["SEQUENCE:{revision}"] } else { [] }
-  identity: List<Text> = ["BEGIN:VEVENT", "UID:{escaped(meeting.calendar_id)}"]
-  identity + sequence + [
+  [
+    "BEGIN:VEVENT",
+    "UID:{escaped(meeting.calendar_id)}",
+    "SEQUENCE:{meeting.sequence}",  // Some calendars only update an entry if this is higher.
     zone.format("DTSTAMP:%Y%m%dT%H%M%SZ", now),
     start,
     "SUMMARY:Book club: {escaped(book.title)} by {escaped(book.about.author)}",

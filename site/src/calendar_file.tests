@@ -15,9 +15,8 @@ test "a long line is folded between characters, and nothing is lost" {
 
 test "whatever the meetings hold, every line is one that RFC 5545 allows" (
   meetings: List<Meeting>,
-  revision: Int,
 ) {
-  for line in text(meetings, revision, Moment.epoch()).split_text("\r\n") {
+  for line in text(meetings, Moment.epoch()).split_text("\r\n") {
     expect line.size <= 75 and line.bytes.all(byte => byte is '\t' | ' '..='~' or byte >= 0x80)
   }
 }

@@ -15,7 +15,7 @@ pub view ProgramView(books: List<Book>, program: Program, is_host: Bool) {
   live titles = Titles(books)
 
   fn download_calendar() {
-    text = calendar_file.text(program.meetings, program.revision, Clock.now())
+    text = calendar_file.text(program.meetings, Clock.now())
     Files.download(File([text], "book-club.ics"))
   }
 
