@@ -133,6 +133,31 @@ test "a tie goes to the earlier nomination, even across a restart with the clock
   })
 }
 
+test "a title or an author that can't be seen is refused as a blank one is" with test_tabs {
+  unseen = each(" ", "\u{2800}", "\u{3164}", "\u{fffc}")
+  play(() => {
+    host = signed_in("host")
+    id = new_season(host, 2)
+    host.send(nomination(id, "Kim"))
+    tab = host.open_tab("/seasons/{id}")
+    for (title, author, refusal) in [
+      (unseen, "Anon", "Enter a title of up to 150 characters."),
+      ("Emma", unseen, "Enter an author of up to 100 characters."),
+    ] {
+      tab.type("Title", title)
+      tab.type("Author", author)
+      tab.click("Nominate it")
+      expect tab.texts(css(".field-error")) == [refusal]
+    }
+
+    tab.click("Edit Kim")
+    tab.type(css("dialog form > div:first-of-type input"), unseen)
+    tab.click("Save")
+    expect tab.texts(css("dialog .field-error")) == ["Enter an author of up to 100 characters."]
+    expect shelf(host, id) == ["1. Kim, Anon"]
+  })
+}
+
 // ## The same book, typed another way
 
 const ann_was_first = "ann has already nominated that book."
@@ -203,6 +228,18 @@ test "a shorter name, another script or bare punctuation can tell two books apar
     for title in ["雪国", "古都"] { host.send(nomination(id, title, author: "川端康成")) }
     for title in ["?", "!"] { host.send(nomination(id, title)) }
     expect shelf(host, id).size == 6
+  })
+}
+
+test "an invisible character doesn't make another book of a title that's only punctuation" {
+  play(() => {
+    (id, ann, bo) = (new_season(signed_in("host"), 2), reader("ann"), reader("bo"))
+    for title in ["?", "!", "?!"] { ann.send(nomination(id, title)) }
+    for title in ["?\u{200b}", "?\u{200e}", "?\u{2800}", "?\u{200b}!"] {
+      expect bo.send(nomination(id, title)) fails e and e.message == ann_was_first
+    }
+
+    bo.send(nomination(id, "? !"))
   })
 }
 

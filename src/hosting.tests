@@ -167,3 +167,24 @@ test "voting closes once, for a host who has seen the season's length, which is 
     expect set_meetings(host, id, 1) fails e and e.message.contains("number of meetings is fixed")
   })
 }
+
+test "a season's name that can't be seen is refused as a blank one is" with scenarios, test_tabs {
+  unseen = each(" ", "\u{2800}", "\u{3164}", "\u{fffc}")
+  play(() => {
+    host = signed_in("host")
+    (home, tab) = (host.open_tab("/"), host.open_tab("/seasons/{new_season(host, 2)}"))
+    home.click("New season")
+    home.type("Name", unseen)
+    home.click("Open nominations")
+
+    tab.click("More for the host")
+    tab.click("Edit the season…")
+    tab.type("Name", unseen)
+    tab.click("Save")
+    for form in [home, tab] {
+      expect form.texts(css(".field-error")) == ["Enter a name of up to 60 characters."]
+    }
+
+    expect host.send(Server.seasons.list()).map(it => Text(it.season.details.name)) == ["Spring"]
+  })
+}

@@ -67,6 +67,15 @@ pub fn everyone(host: TestClient) -> List<Text> {
   host.send(Server.people.list()).map(it => "{it.name}, {it.role.name}")
 }
 
+test "an invisible character doesn't free a name that's only punctuation" with scenarios {
+  play(() => {
+    host = signed_in("host")
+    host.send(Server.people.invite("?", "ann@example.com"))
+    expect host.send(Server.people.invite("?\u{200b}", "bo@example.com")) fails e
+      and e.message == name_is_taken
+  })
+}
+
 // Runs a scene in a new club, with its host, Ann and Bo.
 fn in_club(scene: fn(TestClient, TestClient, TestClient)) {
   play(() => scene(signed_in("host"), reader("Ann"), reader("Bo")))
