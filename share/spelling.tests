@@ -59,6 +59,16 @@ test "a name needs a character that can be printed, and any letter, digit or pun
   }
 }
 
+test "among punctuation, every space makes a gap, and nothing else that's invisible counts" {
+  set_time_limit(2m)
+  for code in 0..=0x10ffff {
+    c = Char.of(u32(code)) else continue
+    if unicode.category(c) is :unassigned | :private_use or is_visible("{c}") { continue }
+    expect matches("{c}?{c}{c}!{c}", if "{c}".is_blank() { "? !" } else { "?!" })
+    expect matches("{c} ? {c} ! {c}", "? !")
+  }
+}
+
 // ## Names for generated tests
 // A name is drawn as its letters and how each was typed, so a test knows which names match without
 // asking `key`.

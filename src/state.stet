@@ -252,6 +252,12 @@ pub State is saved_state.Stored {
     kept_visible = tx.keeps_rule("a new name can be seen", shows_names)
     proved require kept_visible
 
+    kept_readable = tx.keeps_rule(
+      "a new title, author or season's name can be seen",
+      adds_nothing_unseen(before, after),
+    )
+    proved require kept_readable
+
     // This can't be proved, since no claim says what the library does to accounts. Nor is it told
     // what role someone had, so `people.give_role` has a claim about a name that comes into use.
     tx.guard_rule(
@@ -375,6 +381,21 @@ pub State is saved_state.Stored {
     proved require if before.is_valid() and checks.have_passed() { after.has_valid_ballots() }
     proved require if before.is_valid() and checks.have_passed() { after.has_valid_books() }
   }
+}
+
+// Those that an earlier version saved have to stay, so this is only about those that change.
+fn adds_nothing_unseen(before: State, after: State) -> Bool {
+  after.books.all_new_values(before.books, book => book.title, title => spelling.is_visible(title))
+    and after.books.all_new_values(
+      before.books,
+      book => book.author,
+      author => spelling.is_visible(author),
+    )
+    and after.seasons.all_new_values(
+      before.seasons,
+      season => season.name,
+      name => spelling.is_visible(name),
+    )
 }
 
 // Saved names may already match, so this is only about those that change.

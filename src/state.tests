@@ -71,6 +71,19 @@ test "a new name can be seen" {
     == only_if(name != "Ann", "a new name can be seen")
 }
 
+test "a new title, author or season's name can be seen" {
+  (saved, rule) = (club_at(:nominating), "a new title, author or season's name can be seen")
+  for (id, row) in [
+    ("3", book("\u{2800}", "ann")),
+    ("1", Book { ..book("Emma", "ann"), author: "\u{2800}" }),
+  ] {
+    expect broken_rule(saved, "ann", db => db.books.put(("spring", id), row)) == rule
+  }
+
+  unnamed = Season { name: "\u{2800}", meetings: 2 }
+  expect broken_rule(saved, "host", db => db.seasons.put(each("spring", "fall"), unnamed)) == rule
+}
+
 // There are no accounts here, so a name is in use just if it's on a nomination or a ballot.
 test "a name isn't changed to match one in use" {
   (who, name) = (each("bo", "newcomer"), each("ANN.", "Ann B", "Zed"))
