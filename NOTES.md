@@ -34,6 +34,7 @@ How a season goes:
 - Voting opens on just the books that the host's screen had when it asked them. If one is added, edited or withdrawn before they answer, they're told, and can try again.
 - The books don't change once voting has opened, so everyone votes on the same list.
 - No nomination or change of author gives a season a second copy of a book. README.md says what makes two nominations the same book.
+- A title, an author or a season's name with nothing visible is refused as a blank one is. One that's already saved stays, and doesn't stop anyone from editing the rest of its book or season.
 - A new nomination goes to the end of its season's line, whatever the server's clock says.
 - A nomination never becomes another title. It keeps its place in line if its author is changed, since mending a typo shouldn't cost a tie.
 - Ballots are only filled in while voting is open. Once it has closed, none is added, changed or removed.
@@ -74,7 +75,7 @@ What a book's history says:
   - Punctuation is what Unicode calls so, which includes & and #, along with the \`, ´ and ʼ that get typed for an apostrophe. Other symbols count, so "C++" isn't "C".
   - Invisible characters and control codes are ignored, as spaces are.
   - The letters đ, ħ, ı, ł, ŀ, ø and ŧ match their plain ones, but æ isn't ae. Marks in other scripts count, so "かき" isn't "かぎ".
-  - One that's only punctuation has to match mark for mark. Only the spaces at its ends, and the length of a gap, are ignored.
+  - One that's only punctuation has to match mark for mark. Only invisible characters, the spaces at its ends, and the length of a gap are ignored. An invisible character makes no gap, so "?", U+200B and "!" match "?!", and not "? !".
   - Nothing is guessed about characters that only look alike.
 - Doubles that are already saved stay, and count as separate books if voting opens with both. Their pitch and pages can be edited. Any change to the author, even a respelling, is refused if the book would still be a double.
 - Names that are already saved stay, even clashing or invisible ones. A reader may save a clashing one again, or be invited again under it, exactly as it is. Any change to it, even a respelling, is refused if it would still clash. If they're made a newcomer, they need another to be let in.

@@ -16,7 +16,17 @@ pub fn key(name: Str) -> Text {
   }
 
   // A name that's only punctuation has nothing else to be known by.
-  if kept.is_empty() { folded.words().list().join(" ") } else { kept }
+  if kept.is_empty() { marks_and_gaps(folded) } else { kept }
+}
+
+// Leaves out the invisible characters and the spaces at the ends, and makes each gap one space.
+fn marks_and_gaps(name: Str) -> Text {
+  var kept = ""
+  for c in name.chars {
+    if c.is_space() { kept.push(' ') } else if not is_spacing(c) { kept.push_char(c) }
+  }
+
+  kept.words().list().join(" ")
 }
 
 // Whether it has anything but spaces, invisible characters and control codes.

@@ -64,7 +64,7 @@ test "among punctuation, every space makes a gap, and nothing else that's invisi
   for code in 0..=0x10ffff {
     c = Char.of(u32(code)) else continue
     if unicode.category(c) is :unassigned | :private_use or is_visible("{c}") { continue }
-    expect matches("{c}?{c}{c}!{c}", if "{c}".is_blank() { "? !" } else { "?!" })
+    expect matches("{c}?{c}{c}!{c}", if c.is_space() { "? !" } else { "?!" })
     expect matches("{c} ? {c} ! {c}", "? !")
   }
 }

@@ -9,7 +9,7 @@ import server/saved_state
 import server/scenarios { TestClient, run_command, start, wait }
 import server/store
 import ./account { signed_in }
-import ./club { close, counts, lineup, nomination, new_season, opening, vote }
+import ./club { close, counts, lineup, nomination, new_season, opening, seen_now, vote }
 import ./history { lines_on }
 import ./main
 import ./mending { calendar_lines }
@@ -19,6 +19,7 @@ import ./plans { downloaded }
 import ./results { shelf_marks }
 import ./roles { Role }
 import ./state
+import ./hosting
 
 data EarlierPlan {
   date: time.Date? = none,
@@ -251,6 +252,8 @@ fn save_flo() {
       (draft, flo) => {
         draft.state.names.insert(flo.id, "Flo")
         add_mended_season(edit draft.state, flo.id)
+        add_published_season(edit draft.state, "asked-twice", flo.id, ["?", "?\u{200b}", "Kim"])
+        add_unseen_season(edit draft.state, flo.id)
       },
     )
   }
@@ -278,6 +281,18 @@ fn add_mended_season(edit db: MendedState, reader_id: Str) {
       date: time.Date.parse("2027-0{number + 3}-06"),
     })
   }
+}
+
+// Its name is a Braille space, and so are its one book's title and author.
+fn add_unseen_season(edit db: MendedState, reader_id: Str) {
+  db.seasons.insert("unseen", state.Season { name: "\u{2800}", meetings: 3 })
+  db.books.insert(("unseen", "0"), state.Book {
+    title: "\u{2800}",
+    author: "\u{2800}",
+    pages: none,
+    pitch: "",
+    nominator_id: reader_id,
+  })
 }
 
 // Runs a scene with two hosts, of whom the second is Flo.
@@ -308,5 +323,45 @@ test "an earlier version's entries get higher numbers, and a move doesn't stop a
     office.type("Why is Dune being dropped?", "Out of print")
     office.click("Replace it")
     expect lineup(flo, "mended") == "Kim, Emma"
+  })
+}
+
+test "two copies of a title that's only punctuation keep the meetings that they won"
+    with scenarios {
+  on_flos_data((_, flo) => {
+    expect lineup(flo, "asked-twice") == "?, ?\u{200b}" and counts(flo, "asked-twice") == [2]
+  })
+}
+
+test "a saved season and book that can't be seen can be edited, voted on and published"
+    with scenarios, test_tabs {
+  set_time_limit(2m)
+  on_flos_data((host, flo) => {
+    tab = flo.open_tab("/seasons/unseen")
+    tab.click(css("li .buttons > :first-child"))
+    tab.type(css("dialog textarea"), "It's quiet.")
+    tab.click("Save")
+    expect tab.texts(css(".pitch")) == ["It's quiet."]
+
+    for (field, typed) in [("Meetings", "1"), ("Name", "\u{3164}")] {
+      tab.click("More for the host")
+      tab.click("Edit the season…")
+      tab.type(field, typed)
+      tab.click("Save")
+    }
+
+    expect tab.is_visible("1 meeting · 1 nomination")
+      and tab.is_visible("Enter a name of up to 60 characters.")
+    tab.type("Name", "Spring")
+    tab.click("Save")
+    expect tab.texts(css("h1")) == ["Spring"]
+    tab.close()
+
+    host.send(nomination("unseen", "Emma"))
+    host.send(opening(host, "unseen"))
+    vote(flo, "unseen", ["\u{2800}"])
+    close(host, "unseen")
+    host.send(Server.hosting.publish(seen_now(host, "unseen")))
+    expect lineup(flo, "unseen") == "\u{2800}"
   })
 }
