@@ -240,6 +240,49 @@ test "everyone's ballot can be read once voting has closed" with test_tabs {
   })
 }
 
+// ## Searching the ballots
+
+// Closes a season of these titles and authors, in which each reader ticks the books at those
+// places, and opens its ballots.
+fn ballots_tab(listed: [(Text, Text)], voters: [(Text, List<Int>)]) -> BrowserTab {
+  host = signed_in("host")
+  id = new_season(host, 1)
+  for (title, author) in listed { host.send(nomination(id, title, author: author)) }
+  host.send(opening(host, id))
+  ids = host.send(Server.books.list(id)).map(it => it.book.id)
+  for (name, places) in voters {
+    client = reader(name)
+    for place in places { client.send(Server.voting.set_tick(ids[place], id, true)) }
+  }
+
+  close(host, id)
+  host.open_tab("/seasons/{id}?part=ballots")
+}
+
+fn readers_found(tab: BrowserTab, search: Str) -> Text {
+  tab.type("Search", search)
+  wait(1s)
+  tab.texts(css("tbody tr > :first-child:not(:only-child)")).join(", ")
+}
+
+test "a search for a title lists just those who ticked it" with test_tabs {
+  play(() => {
+    titles = ["Emma", "It", "Little Women", "Dune", "Dune Messiah"]
+    listed: List<(Text, Text)> = titles.map(title => (Text(title), Text("Anon")))
+    tab = ballots_tab(listed + [("Poems", "Eliot"), ("Poems", "Frost")], [
+      ("Ann", [0, 1, 5]),
+      ("Emma", [2, 4, 6]),
+    ])
+    for (search, found) in [
+      ("Emma", "Ann"), ("emma.", "Ann"), ("It", "Ann"), ("Poems by Eliot", "Ann"), ("Dune", ""),
+      ("Poems", "Ann, Emma"), ("Dune Messiah", "Emma"), ("Litt", "Emma"), ("Ann", "Ann"),
+      ("women emma", "Emma"), ("", "Ann, Emma"),
+    ] {
+      expect readers_found(tab, search) == found
+    }
+  })
+}
+
 // ## Books that share a title
 
 test "the rounds and the ballots say which of two books with one title they mean" with test_tabs {
