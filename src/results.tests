@@ -4,7 +4,7 @@ import test_tabs { BrowserTab, css }
 import server/scenarios { TestClient, anonymous, kill, set_disk_fault, start, wait }
 import server/two_worlds
 import ../share/season { MeetingCount }
-import ../share/spelling { Keystroke, typed }
+import ../share/spelling { Keystroke, Name, typed }
 import ./account { joined, signed_in }
 import ./club {
   close, counted_season, make_awkward_calls, new_season, nomination, opening, seen_now, tick, vote,
@@ -279,6 +279,43 @@ test "a search for a title lists just those who ticked it" with test_tabs {
       ("women emma", "Emma"), ("", "Ann, Emma"),
     ] {
       expect readers_found(tab, search) == found
+    }
+  })
+}
+
+// `respelled` says how its title's letters are typed in the search. The titles are short, so one is
+// often part of another, or of a reader's name.
+data Searched { title: Name, author: Keystroke, respelled: u8, ticked_by: [Bool; 3] }
+
+type Shelf = List<Searched> where 3 <= it.size <= 7
+
+fn Searched.letters(self) -> List<spelling.Letter> { @title.map(it => it.letter) }
+
+test "however a title is typed, the search lists just those who ticked it" (drawn: Shelf)
+    with test_tabs {
+  set_time_limit(2m)
+  different = Map.of(drawn, it => ((it.letters(), it.author.letter), it)).values()
+  names: List<Text> = ["E", "El", "L2"]
+  play(() => {
+    listed = different.map(it => (typed(it.title), typed([it.author])))
+
+    // They all tick Kim, so that each has a ballot.
+    places = List.filled_by(different.size, place => place)
+    voters = List.filled_by(
+      3,
+      i => (names[i], places.filter(it => different[it].ticked_by[i]) + [places.size]),
+    )
+    tab = ballots_tab(listed + [("Kim", "Anon")], voters)
+    for book in different {
+      keys = book.title.map(it => Keystroke { ..it, form: book.respelled, gap: book.respelled })
+      title = typed(Name.of(keys) else never)
+      namesakes = different.filter(it => it.letters() == book.letters())
+      fans = [0, 1, 2].filter(i => namesakes.any(it => it.ticked_by[i]))
+      expect readers_found(tab, title) == fans.map(i => names[i]).join(", ")
+      if namesakes.size > 1 {
+        expect readers_found(tab, "{title} by {typed([book.author])}")
+          == fans.filter(i => book.ticked_by[i]).map(i => names[i]).join(", ")
+      }
     }
   })
 }
