@@ -85,6 +85,7 @@ What a book's history says:
 - Each round has its own scale, in which the winner's bar fills the width. Blocks that are too thin to separate run together, but a reader's own can always be seen, in gold.
 - The shelf of rounds slides to show the whole of the current round's cover and label, however the reader got there. That never moves the page up or down.
 - Books that share a title are shown with their authors, as in "Poems by Eliot".
+- A search of the ballots that matches a whole title in the season, as titles match for doubles, lists just those who ticked a book with that title. Failing that, where books share a title, "Poems by Eliot" lists just that book's readers. Any other search lists the rows that have all of its words, even in a reader's name or as part of a word.
 - Until a host swaps them, the meetings take their books in the order that they were chosen.
 - Dropping a book takes a reason of up to 200 characters, and one that's blank or invisible is refused. If there's no candidate, the host is told "No other book is left to take its place."
 - A book that was changed and changed back while a host was being asked counts as changed. A new date, time or place doesn't.

@@ -1,11 +1,15 @@
 // Everyone's ballot, once voting has closed.
 import fields
-import extra/data_table
+import text_search
+import extra/data_table { Query }
+import ../../share/spelling
 import ../../src/books { Book }
 import ../../src/results { OpenBallot }
 import ./wording
 
-data Row { id: Text, reader: Text, count: Int, titles: Text }
+// The table's own search runs on whatever rows it's given. `found_by` has that search in it, to get
+// a row through that was found by its title, however that was spelled.
+data Row { id: Text, reader: Text, count: Int, titles: Text, found_by: Text = "" }
 
 Row is fields.Fields
 
@@ -23,22 +27,64 @@ fn Row.new(ballot: OpenBallot, all_titles: [Text]) -> Row {
   }
 }
 
+// The places of the books that have this whole title. If there are none, it may be a title that
+// books share and one of their authors, as in "Poems by Eliot".
+fn books_called(search: Str, books: [Book], title_keys: [Text]) -> List<Int> {
+  if not spelling.is_visible(search) { return [] }
+  titled = places_of(search, title_keys)
+  if not titled.is_empty() { return titled }
+
+  // A title or an author can have "by" in it too.
+  text_search.find_all(search, "by").flat_map(by => {
+    (sharing, author) = (places_of(search[..by.start], title_keys), spelling.key(search[by.end..]))
+    sharing.filter(place => sharing.size > 1 and spelling.key(books[place].about.author) == author)
+  })
+}
+
+fn places_of(title: Str, title_keys: [Text]) -> List<Int> {
+  wanted = spelling.key(title)
+  List.filled_by(title_keys.size, place => place).filter(place => title_keys[place] == wanted)
+}
+
 pub view BallotTable(books: List<Book>, ballots: List<OpenBallot>) {
+  var query = Query {}
   live titles = wording.titles(books)
-  live rows = ballots.map(ballot => Row(ballot, @titles))
+  live title_keys = books.map(book => spelling.key(book.title))
+  live wanted = books_called(@query.search, books, @title_keys)
+  live rows = if @wanted.is_empty() {
+    ballots.map(ballot => Row(ballot, @titles))
+  } else {
+    ballots
+      .filter(ballot => @wanted.any(place => ballot.ticks.has(place)))
+      .map(ballot => Row { ..Row(ballot, @titles), found_by: @query.search })
+  }
+
   live columns = [
     data_table.column("reader", "Reader"),
-    data_table.column("titles", "Would be glad to read", sortable: false, cell_class: "wrap"),
+    data_table.column(
+      "titles",
+      "Would be glad to read",
+      sortable: false,
+      cell_class: "wrap",
+      also_shows: ["found_by"],
+    ),
     data_table.column("count", "Ticks", cell_class: "wide-only"),
   ]
-  live table = data_table.table(@rows, row => row.id, @columns, default_sort: "reader")
+  live table = data_table.table(
+    @rows,
+    row => row.id,
+    @columns,
+    @query,
+    default_sort: "reader",
+    on.query: @query = value,
+  )
 
   <div class="stack">
     <div class="row">
       <data_table.Search table={@table}/>
       <p class="muted">"Search for a title to see who ticked it."</p>
     </div>
-    <data_table.Table table={@table} label="Everyone's ballot"/>
+    <data_table.Table table={@table} label="Everyone's ballot" empty="Nobody ticked it."/>
     if @table.page_count > 1 { <data_table.Footer table={@table}/> }
   </div>
 }
