@@ -11,6 +11,8 @@ from pathlib import Path
 
 from club import URL
 
+FIRST_VISIBLE = "[...document.querySelectorAll(selector)].find(it => it.checkVisibility())"
+
 
 class Tab:
     """Speaks the DevTools protocol, in which each message ends with a zero byte."""
@@ -43,12 +45,15 @@ class Tab:
         assert "exceptionDetails" not in reply, reply
         return reply["result"].get("value")
 
-    def wait_for(self, selector):
+    def wait_until(self, function, *arguments):
         for _ in range(1500):
-            if self.run("selector => !!document.querySelector(selector)?.checkVisibility()", selector):
+            if self.run(function, *arguments):
                 return
             time.sleep(0.02)
-        raise TimeoutError(f"the page never showed {selector}")
+        raise TimeoutError(f"this never came true: {function} of {arguments}")
+
+    def wait_for(self, selector):
+        self.wait_until(f"selector => !!{FIRST_VISIBLE}", selector)
 
     def resize(self, width, height):
         self.send("Emulation.setDeviceMetricsOverride", width=width, height=height, deviceScaleFactor=1, mobile=False)
@@ -58,10 +63,28 @@ class Tab:
         for cookie in person.cookies:
             self.send("Network.setCookie", url=URL, name=cookie.name, value=cookie.value, secure=cookie.secure)
         self.send("Page.navigate", url=URL + path)
+
+        # The server draws the screen first, and a click is lost until it's painted and its scripts have started.
+        self.wait_until("() => performance.getEntriesByType('resource').some(it => it.name.includes('/_calls/live'))")
+        self.run("() => new Promise(done => requestAnimationFrame(() => requestAnimationFrame(done)))")
         self.wait_for(until)
 
+    def type(self, selector, text):
+        self.run(f"selector => {FIRST_VISIBLE}.focus()", selector)
+        self.send("Input.insertText", text=text)
+
     def click(self, selector, until):
-        self.run("selector => document.querySelector(selector).click()", selector)
+        middle = self.run(
+            f"""selector => {{
+              const target = {FIRST_VISIBLE}
+              target.scrollIntoView({{ block: "nearest", inline: "nearest", behavior: "instant" }})
+              const box = target.getBoundingClientRect()
+              return {{ x: box.x + box.width / 2, y: box.y + box.height / 2 }}
+            }}""",
+            selector,
+        )
+        for kind in ["mousePressed", "mouseReleased"]:
+            self.send("Input.dispatchMouseEvent", type=kind, button="left", clickCount=1, **middle)
         self.wait_for(until)
 
 

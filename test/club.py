@@ -14,6 +14,7 @@ URL = os.environ["URL"].rstrip("/")
 PASSWORD = "a-password"
 LOG = Path("server.log")
 LINK = r'/reset#([\w.-]+)"'  # The quote shows that it's all there.
+CODE = r'join the book club"\n.*mail: +(\S+)\n'
 
 
 class Person:
@@ -65,6 +66,15 @@ def invite(host, name):
     reader.call("reset/set_password", code=wait_for_log(LINK, number + 1), password=PASSWORD)
     reader.call("account/sign_in", email=email, password=PASSWORD)
     return reader
+
+
+def join(name):
+    """Adds a newcomer, and returns their address."""
+    number = len(re.findall(CODE, LOG.read_text()))
+    account = {"name": name, "email": f"newcomer{number}@example.com", "password": PASSWORD}
+    Person().call("account/join", **account)
+    Person().call("account/join", code=wait_for_log(CODE, number + 1), **account)
+    return account["email"]
 
 
 def move_on(host, season, step, **arguments):
