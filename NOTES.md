@@ -64,6 +64,10 @@ How a program is mended:
 - A meeting whose day is over everywhere keeps its book.
 - If any meeting's book has changed since the host was asked, or another book would now come in, nothing is saved. They're told, and can try again.
 
+How typed text is drawn:
+- Nothing that someone types changes the order of the words around it, on any screen. Hebrew and Arabic still read from right to left.
+- A character that overrides direction, U+202D or U+202E, has no effect on how text is drawn. README.md has the one exception to these two rules, in Stet's own messages.
+
 What a book's history says:
 - While a season takes nominations or votes, each book's card has one line for each other season whose voting has opened on the same book, newest season first. "The same book" means what it does when a double is refused.
 - A line never disagrees with the season that it names, or tells anyone more than that season does. So it has no count while voting is open there, and only a host's has the meeting before it's published.
@@ -84,6 +88,7 @@ What a book's history says:
 - Votes are shown exactly, in lowest terms, with a word between a whole number and its fraction, as in "1 and 1/6".
 - Each round has its own scale, in which the winner's bar fills the width. Blocks that are too thin to separate run together, but a reader's own can always be seen, in gold.
 - The shelf of rounds slides to show the whole of the current round's cover and label, however the reader got there. That never moves the page up or down.
+- U+202D and U+202E are left out of what's typed or pasted into a field, apart from a password. One that's already saved isn't shown in its field, and stays until that field is edited.
 - Books that share a title are shown with their authors, as in "Poems by Eliot".
 - A search of the ballots that matches a whole title in the season, as titles match for doubles, lists just those who ticked a book with that title. Failing that, where books share a title, "Poems by Eliot" lists just that book's readers. Any other search lists the rows that have all of its words, even in a reader's name or as part of a word.
 - Until a host swaps them, the meetings take their books in the order that they were chosen.

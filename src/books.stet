@@ -1,6 +1,7 @@
 // The books that readers nominate for a season.
 import calls { Edit, Seen }
 import server/backend { Tx, User }
+import ../share/direction
 import ../share/spelling
 import ./access
 import ./account
@@ -130,5 +131,6 @@ fn check_unique(db: State, season_id: Str, id: Str, book: state.Book) {
   if db.books.get((season_id, id))?.author == book.author { return }
 
   other = db.double_of((season_id, id), book) else return
-  fail calls.invalid("{account.name_of(db, other.nominator_id)} has already nominated that book.")
+  nominator = direction.isolated(account.name_of(db, other.nominator_id))
+  fail calls.invalid("{nominator} has already nominated that book.")
 }

@@ -283,16 +283,20 @@ fn add_mended_season(edit db: MendedState, reader_id: Str) {
   }
 }
 
-// Its name is a Braille space, and so are its one book's title and author.
+// Its name is a Braille space, and so are its first book's title and author. The other's author is
+// only an override of direction, which a field doesn't show.
 fn add_unseen_season(edit db: MendedState, reader_id: Str) {
   db.seasons.insert("unseen", state.Season { name: "\u{2800}", meetings: 3 })
-  db.books.insert(("unseen", "0"), state.Book {
+  book = state.Book {
     title: "\u{2800}",
     author: "\u{2800}",
     pages: none,
     pitch: "",
     nominator_id: reader_id,
-  })
+  }
+
+  db.books.insert(("unseen", "0"), book)
+  db.books.insert(("unseen", "00"), state.Book { ..book, title: "Emma", author: "\u{202e}" })
 }
 
 // Runs a scene with two hosts, of whom the second is Flo.
@@ -338,10 +342,13 @@ test "a saved season and book that can't be seen can be edited, voted on and pub
   set_time_limit(2m)
   on_flos_data((host, flo) => {
     tab = flo.open_tab("/seasons/unseen")
-    tab.click(css("li .buttons > :first-child"))
-    tab.type(css("dialog textarea"), "It's quiet.")
-    tab.click("Save")
-    expect tab.texts(css(".pitch")) == ["It's quiet."]
+    for number in 1..=2 {
+      tab.click(css("li:nth-child({number}) .buttons > :first-child"))
+      tab.type(css("dialog textarea"), "It's quiet.")
+      tab.click("Save")
+    }
+
+    expect tab.texts(css(".pitch")) == ["It's quiet.", "It's quiet."]
 
     for (field, typed) in [("Meetings", "1"), ("Name", "\u{3164}")] {
       tab.click("More for the host")
@@ -350,14 +357,13 @@ test "a saved season and book that can't be seen can be edited, voted on and pub
       tab.click("Save")
     }
 
-    expect tab.is_visible("1 meeting · 1 nomination")
+    expect tab.is_visible("1 meeting · 2 nominations")
       and tab.is_visible("Enter a name of up to 60 characters.")
     tab.type("Name", "Spring")
     tab.click("Save")
     expect tab.texts(css("h1")) == ["Spring"]
     tab.close()
 
-    host.send(nomination("unseen", "Emma"))
     host.send(opening(host, "unseen"))
     vote(flo, "unseen", ["\u{2800}"])
     close(host, "unseen")

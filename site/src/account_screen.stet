@@ -2,7 +2,7 @@
 import editing { Draft }
 import widgets/toasts
 import ../../src/account { UserName }
-import ./layout { Field, Shell }
+import ./layout { DraftField, Field, Shell }
 
 view AccountScreen() at "/account" in Shell {
   live me = await Server.account.me()
@@ -26,7 +26,14 @@ view NameForm(name: UserName) {
       toasts.show("Your name has been saved.", kind: :success)
     }
   >
-    <Field label="What the club calls you" value={edit @draft} required autocomplete="name"/>
+    <DraftField
+      label="What the club calls you"
+      text={@draft.text()}
+      on.input={editing.enter(edit @draft, value)}
+      form-part={edit @draft}
+      required
+      autocomplete="name"
+    />
     <button>"Save name"</button>
   </form>
 }

@@ -1,10 +1,11 @@
 // A season while its voting is open.
-import avatar { Avatar }
 import icons { Icon }
+import ../../share/direction { isolated }
 import ../../src/books { Nomination }
 import ../../src/history { OtherSeason }
 import ../../src/voting { Turnout }
 import ./book_views { Blurb, Cover }
+import ./layout { Initials }
 import ./wording
 
 pub view Ballot(
@@ -67,7 +68,7 @@ view Choice(
     <Blurb nomination={nomination} other_seasons={other_seasons}/>
     <input
       type="checkbox"
-      aria-label="{@book.title} by {@book.about.author}"
+      aria-label={wording.title_and_author(@book)}
       checked={@is_ticked}
       on.change={Server.voting.set_tick(@book.id, season_id, checked)}
     />
@@ -82,12 +83,12 @@ view WhoHasVoted(turnout: Turnout) {
     if not turnout.voted.is_empty() {
       <ul aria-label="Those who have voted">
         for i, name in turnout.voted key i {
-          <li><Avatar name={name}/><span class="voter">{name}</span></li>
+          <li><Initials name={name}/><span class="voter">{isolated(name)}</span></li>
         }
       </ul>
     }
     if not turnout.awaited.is_empty() {
-      <p class="muted">"Still to vote: {turnout.awaited.join(", ")}"</p>
+      <p class="muted">"Still to vote: {turnout.awaited.map(name => isolated(name)).join(", ")}"</p>
     }
   </div>
 }

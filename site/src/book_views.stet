@@ -1,4 +1,5 @@
 // How a book is drawn, on every screen.
+import ../../share/direction { isolated }
 import ../../src/books { Book, Nomination }
 import ../../src/history { Fate, OtherSeason }
 import ./wording
@@ -12,14 +13,14 @@ fn cloth(title: Str) -> Int { title.bytes.sum(byte => Int(byte)) % cloth_count }
 // beside it.
 pub view Cover(book: Book) {
   <span class="cover cloth-{cloth(book.title)}" aria-hidden="true">
-    <span class="cover-title">{book.title}</span>
-    <span class="cover-author">{book.about.author}</span>
+    <span class="cover-title">{isolated(book.title)}</span>
+    <span class="cover-author">{isolated(book.about.author)}</span>
   </span>
 }
 
 pub fn byline(book: Book) -> Text {
-  pages = book.about.pages else return book.about.author
-  "{book.about.author} · {pages.with_noun("page", "pages")}"
+  pages = book.about.pages else return isolated(book.about.author)
+  "{isolated(book.about.author)} · {pages.with_noun("page", "pages")}"
 }
 
 // This is made of spans, so that it can go in a label.
@@ -27,14 +28,18 @@ pub view Blurb(nomination: Nomination, other_seasons: List<OtherSeason>) {
   live book = nomination.book
 
   <span class="blurb">
-    <span class="title">{@book.title}</span>
+    <span class="title">{isolated(@book.title)}</span>
     <span class="byline">{byline(@book)}</span>
-    if not @book.about.pitch.is_blank() { <span class="pitch">{@book.about.pitch}</span> }
-    <small class="credit muted">"No. {nomination.number}, from {nomination.nominator}"</small>
+    if not @book.about.pitch.is_blank() { <span class="pitch">{isolated(@book.about.pitch)}</span> }
+    <small class="credit muted">
+      "No. {nomination.number}, from {isolated(nomination.nominator)}"
+    </small>
     for other in other_seasons {
       if other.fates.get(@book.id) is some(fate) {
         <small class="history muted">
-          {words_before(fate)}<a href="/seasons/{other.id}">{other.name}</a>{words_after(fate)}
+          {words_before(fate)}
+          <a href="/seasons/{other.id}">{isolated(other.name)}</a>
+          {words_after(fate)}
         </small>
       }
     }
@@ -55,7 +60,7 @@ fn words_after(fate: Fate) -> Text {
   :counted(showing) = fate else return ". Voting is still open."
   detail = match showing.verdict {
     :picked(some(meeting)) => ", meeting {meeting}"
-    :dropped(reason) => " ({reason})"
+    :dropped(reason) => " ({isolated(reason)})"
     :picked(none) | :passed_over => ""
   }
 

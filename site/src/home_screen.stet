@@ -1,5 +1,6 @@
 // The first screen lists the club's seasons.
 import icons { Icon }
+import ../../share/direction { isolated }
 import ../../src/account
 import ../../src/program
 import ../../src/seasons { Overview }
@@ -49,7 +50,7 @@ view SeasonCard(overview: Overview) {
   <article class="card stack">
     <div class="row">
       <hgroup>
-        <h2>{@season.details.name}</h2>
+        <h2>{isolated(@season.details.name)}</h2>
         <p>{wording.figures(overview)}</p>
       </hgroup>
       <a class="button primary end" href="/seasons/{@season.id}">

@@ -4,6 +4,7 @@ import icons { Icon }
 import router
 import widgets/dialog
 import widgets/menus
+import ../../share/direction { isolated }
 import ../../src/books { Book }
 import ../../src/hosting
 import ../../src/seasons { Overview, Season }
@@ -17,7 +18,7 @@ pub view SeasonMenu(season: Season) {
   fn delete() {
     detail = "Its nominations and ballots will be deleted too."
     if await dialog.confirm(
-      "Delete {season.details.name}?",
+      "Delete {isolated(season.details.name)}?",
       detail,
       accept: "Delete",
       is_destructive: true,

@@ -1,10 +1,12 @@
 // What the screens share.
 import avatar { Avatar }
+import browser
 import icons { Icon }
 import router
 import widgets/dialog
 import widgets/toasts
 import widgets/tooltips
+import ../../share/direction { isolated, without_overrides }
 import ../../src/account
 import ../../src/people
 import ./sign_in { SignInAgain }
@@ -15,7 +17,7 @@ pub view Layout(children: view()) {
   if Server.session_ended { <SignInAgain/> }
 
   // An invisible screen keeps its typing and its scroll position.
-  <div class.signed-out={Server.session_ended}>children()</div>
+  <div class.signed-out={Server.session_ended} on.mount={drop_typed_overrides()}>children()</div>
   <dialog.ConfirmDialog/>
   <toasts.ToastList/>
   <tooltips.Tooltips/>
@@ -51,8 +53,8 @@ pub view Shell(children: view()) in Layout {
         </a>
       </nav>
       <div class="row">
-        <Avatar name={@me.name} class="wide-only"/>
-        <span class="wide-only">{@me.name}</span>
+        <Initials name={@me.name} class="wide-only"/>
+        <span class="wide-only">{isolated(@me.name)}</span>
         // This waits for unfinished saves itself, and holds even if the tab is closed meanwhile.
         <button
           class="ghost icon"
@@ -74,6 +76,28 @@ view WaitingBadge() {
   if @waiting is some(count) and count > 0 { <span class="badge warning">"{count} waiting"</span> }
 }
 
+pub view Initials(name: Str, ...span) {<Avatar name={without_overrides(name)} .../>}
+
 // An input and its label. If what's typed is refused, Stet puts the reason after the label, inside
 // the div.
 pub view Field(label: Str, ...input) {<div><label>{label} <input .../></label></div>}
+
+// A Field for a draft's text, which is drawn without overrides. The draft keeps them until it's
+// typed in, since a change could be refused. So one that has only those mustn't be stopped as
+// empty.
+pub view DraftField(label: Str, text: Str, required: Bool = false, ...input) {
+  live shown = without_overrides(text)
+
+  <Field label={label} value={@shown} required={required and @shown == text} .../>
+}
+
+// Keeps overrides out of what's typed or pasted into any field but a password's.
+fn drop_typed_overrides() {
+  document.on_beforeinput(entry => {
+    typed = entry.data else return
+    kept = without_overrides(typed)
+    if kept == typed or entry.target?.as<HTMLInputElement>()?.type == "password" { return }
+    entry.prevent_default()
+    _ = document.exec_command(:insert_text, kept)
+  })
+}

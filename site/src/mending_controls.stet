@@ -2,6 +2,7 @@
 // asked, so that the server can refuse an answer if the program has changed meanwhile.
 import calls { CallError, Seen }
 import widgets/dialog
+import ../../share/direction { isolated }
 import ../../src/mending { Offer, Reason }
 import ../../src/program { Meeting, Program, Replaced, Version }
 import ./book_views { Cover, byline }
@@ -89,7 +90,7 @@ view ReplaceDialog(first_offer: Offer, titles: Titles, on.close) {
           <Cover book={@offer.incoming}/>
           <hgroup aria-live="polite">
             <p>"An extra round on the same ballots would give meeting {@offer.meeting} to"</p>
-            <h3>{@offer.incoming.title}</h3>
+            <h3>{isolated(@offer.incoming.title)}</h3>
             <p>{byline(@offer.incoming)}</p>
           </hgroup>
         </div>

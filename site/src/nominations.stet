@@ -4,10 +4,11 @@ import editing { Draft }
 import icons { Icon }
 import widgets/dialog
 import widgets/toasts
+import ../../share/direction { isolated, without_overrides }
 import ../../src/books { Book, Nomination }
 import ../../src/history { OtherSeason }
 import ./book_views { Blurb, Cover }
-import ./layout { Field }
+import ./layout { DraftField, Field }
 import ./wording
 
 pub view Nominations(
@@ -118,13 +119,26 @@ view BookEditor(season_id: Text, book: Book, on.close) {
       }
     >
       <hgroup>
-        <h2>{book.title}</h2>
+        <h2>{isolated(book.title)}</h2>
         <p>"To change the title, withdraw the book and nominate it again."</p>
       </hgroup>
-      <Field label="Author" value={edit @draft.author} required/>
+      <DraftField
+        label="Author"
+        text={@draft.author.text()}
+        on.input={editing.enter(edit @draft.author, value)}
+        form-part={edit @draft.author}
+        required
+      />
       <Field label="Pages (optional)" value={edit @draft.pages} inputmode="numeric"/>
       <div>
-        <label>"Why this one? (optional)" <textarea value={edit @draft.pitch}></textarea></label>
+        <label>
+          "Why this one? (optional)"
+          <textarea
+            value={without_overrides(@draft.pitch.text())}
+            on.input={editing.enter(edit @draft.pitch, value)}
+            form-part={edit @draft.pitch}
+          ></textarea>
+        </label>
       </div>
       <footer>
         <button type="button" on.click={on.close()}>"Cancel"</button>

@@ -1,14 +1,14 @@
 // The hosts' list of accounts. For anyone else the query is refused, and they get the error page.
-import avatar { Avatar }
 import icons { Icon }
 import extra/data_table
 import widgets/dialog
 import widgets/menus
 import widgets/toasts
+import ../../share/direction { isolated }
 import ../../src/account { UserName }
 import ../../src/people { Person }
 import ../../src/roles { Role }
-import ./layout { Field, Shell }
+import ./layout { Field, Initials, Shell }
 
 data RoleChange { person: Person, role: Role }
 
@@ -67,8 +67,8 @@ view WaitingList(waiting: List<Person>, on.give_role: RoleChange) {
     <ul class="list" tabindex="-1">
       for person in waiting {
         <li>
-          <Avatar name={person.name}/>
-          <div>{person.name} <small>{person.email}</small></div>
+          <Initials name={person.name}/>
+          <div>{isolated(person.name)} <small>{isolated(person.email)}</small></div>
           <span class="row">
             <button
               class="ghost"
@@ -100,7 +100,7 @@ view NameDialog(change: RoleChange, on.close) {
     <form on.submit={await let_in_as(form)}>
       <h2>"That name is in use"</h2>
       <p>
-        "Someone in the club is already called {change.person.name}. What should the club call {change.person.email}?"
+        "Someone in the club is already called {isolated(change.person.name)}. What should the club call {isolated(change.person.email)}?"
       </p>
       <Field label="Another name" name="name" required autocomplete="off" autofocus/>
       <footer>
@@ -127,7 +127,7 @@ view PeopleTable(everyone: List<Person>, on.give_role: RoleChange) {
         "actions" => if person.may_change {
           <PersonMenu person={person} on.give_role={await on.give_role(value)}/>
         }
-        else => "{@table.cell_text(person, field)}"
+        else => "{isolated(@table.cell_text(person, field))}"
       }
     }
   </data_table.Table>
@@ -142,7 +142,7 @@ fn standing(person: Person) -> Text {
 view PersonMenu(person: Person, on.give_role: RoleChange) {
   fn make_host() {
     detail = "A host can demote or disable any other host, including you."
-    if await dialog.confirm("Make {person.name} a host?", detail, accept: "Make a host") {
+    if await dialog.confirm("Make {isolated(person.name)} a host?", detail, accept: "Make a host") {
       await on.give_role(RoleChange { person, role: :host })
     }
   }

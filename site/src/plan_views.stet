@@ -3,9 +3,10 @@ import editing { Draft }
 import icons { Icon }
 import locale
 import widgets/dialog
+import ../../share/direction { isolated }
 import ../../src/plans { Plan }
 import ../../src/program { Meeting }
-import ./layout { Field }
+import ./layout { DraftField, Field }
 
 fn when(plan: Plan) -> Text {
   day = if plan.date is some(date) {
@@ -21,7 +22,7 @@ pub view WhenAndWhere(plan: Plan) {
   <div class="plan">
     <p class="when" class.muted={plan.date is none}><Icon name={icons.calendar}/>{when(plan)}</p>
     if not plan.place.is_blank() {
-      <p class="where"><Icon name={icons.map_pin}/>{plan.place}</p>
+      <p class="where"><Icon name={icons.map_pin}/>{isolated(plan.place)}</p>
     }
   </div>
 }
@@ -38,10 +39,15 @@ pub view PlanEditor(season_id: Text, meeting: Meeting, on.close) {
         on.close()
       }
     >
-      <h2>"Meeting {meeting.number}: {meeting.book.title}"</h2>
+      <h2>"Meeting {meeting.number}: {isolated(meeting.book.title)}"</h2>
       <Field label="Date" type="date" value={edit @draft.date}/>
       <Field label="Time" type="time" value={edit @draft.starts}/>
-      <Field label="Place" value={edit @draft.place}/>
+      <DraftField
+        label="Place"
+        text={@draft.place.text()}
+        on.input={editing.enter(edit @draft.place, value)}
+        form-part={edit @draft.place}
+      />
       <footer>
         <button type="button" on.click={on.close()}>"Cancel"</button>
         <button class="primary">"Save"</button>

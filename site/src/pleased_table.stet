@@ -1,8 +1,8 @@
 // How many of a season's picks pleased each reader.
-import avatar { Avatar }
 import fields
 import extra/data_table
 import ../../src/program { Program }
+import ./layout { Initials }
 import ./wording
 
 // `position` is the reader's in the program's `shares`.
@@ -52,7 +52,7 @@ pub view PleasedTable(program: Program) {
         share = program.shares[row.position]
         match field {
           "reader" => <span class="who">
-            <Avatar name={share.ballot.name}/><span class="reader">{row.reader}</span>
+            <Initials name={share.ballot.name}/><span class="reader">{row.reader}</span>
           </span>
           "pleased" => <span class="pleased">
             <strong>"{row.pleased}"</strong>" of {share.got.size}"

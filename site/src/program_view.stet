@@ -1,6 +1,7 @@
 // A season's program, which is what the host publishes.
 import browser
 import icons { Icon }
+import ../../share/direction { isolated }
 import ../../src/books { Book }
 import ../../src/program { Meeting, Program }
 import ./book_views { Cover, byline }
@@ -49,10 +50,12 @@ view MeetingCard(meeting: Meeting, titles: Titles, program: Program, is_host: Bo
     <Cover book={meeting.book}/>
     <div class="about">
       <p class="eyebrow">"Meeting {meeting.number}"</p>
-      <h3>{meeting.book.title}</h3>
+      <h3>{isolated(meeting.book.title)}</h3>
       <p>{byline(meeting.book)}</p>
       if meeting.replaced is some(replaced) {
-        <small class="replaced">"Replaces {titles.of(replaced.book)}: {replaced.reason}"</small>
+        <small class="replaced">
+          "Replaces {titles.of(replaced.book)}: {isolated(replaced.reason)}"
+        </small>
       }
       <small class="fans muted">{wording.ticked_by(meeting.fans, program.shares.size)}</small>
       <WhenAndWhere plan={meeting.plan}/>

@@ -1,4 +1,5 @@
 // The two drawings of a round: each book's votes, and each reader's say.
+import ../../share/direction { isolated }
 import ../../share/tally
 import ../../src/results { OpenBallot }
 import ./standings { Standing, exactly, one_over }
@@ -33,7 +34,7 @@ pub view Race(ranking: List<Standing>, titles: List<Text>, ballots: List<OpenBal
               for backer in standing.backers {
                 <span
                   class.mine={ballots[backer.reader].is_mine}
-                  data-tip="{ballots[backer.reader].name}: {one_over(backer.divisor)}"
+                  data-tip="{isolated(ballots[backer.reader].name)}: {one_over(backer.divisor)}"
                   style.width="{percent(tally.whole_vote / backer.divisor, standing.votes)}%"
                 ></span>
               }

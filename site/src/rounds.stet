@@ -2,6 +2,7 @@
 import browser
 import icons { Icon }
 import widgets/tabs
+import ../../share/direction { isolated }
 import ../../share/extra_rounds { ExtraRound }
 import ../../src/books { Book }
 import ../../src/results { Outcome }
@@ -74,7 +75,7 @@ pub view Rounds(books: List<Book>, outcome: Outcome, edit round: Int?) {
           </p>
           if @extra is some(extra) {
             <p id="cause" class="muted">
-              "{@titles[extra.dropped]} was dropped: {outcome.reasons[@extras_so_far.size - 1]}"
+              "{@titles[extra.dropped]} was dropped: {isolated(outcome.reasons[@extras_so_far.size - 1])}"
             </p>
           }
           <h2 id="winner"><cite>{@titles[@winner]}</cite>" wins"</h2>
@@ -87,7 +88,7 @@ pub view Rounds(books: List<Book>, outcome: Outcome, edit round: Int?) {
           </p>
           if reason_for(@winner, outcome) is some(reason) {
             <p id="dropped" class="alert warning">
-              "{@titles[@winner]} was later dropped: {reason}"
+              "{@titles[@winner]} was later dropped: {isolated(reason)}"
             </p>
           }
         </div>

@@ -1,4 +1,5 @@
 // One season. What's shown follows its stage, so an open screen moves on when the host does.
+import ../../share/direction { isolated }
 import ../../src/account
 import ../../src/books
 import ../../src/history
@@ -30,10 +31,10 @@ view SeasonScreen(
   live season = @overview.season
   live season_books = @nominated.map(it => it.book)
 
-  <title>{@season.details.name}</title>
+  <title>{isolated(@season.details.name)}</title>
   <header>
     <hgroup>
-      <h1>{@season.details.name}</h1>
+      <h1>{isolated(@season.details.name)}</h1>
       <p>{wording.figures(@overview)}</p>
     </hgroup>
     if @me.is_host {

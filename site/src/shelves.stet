@@ -1,6 +1,7 @@
 // What the first screen shows of the published seasons.
 import locale
 import time
+import ../../share/direction { isolated }
 import ../../src/program { Meeting, Shelf }
 import ../../src/seasons { Overview }
 import ./book_views { Cover, byline }
@@ -48,7 +49,7 @@ pub view NextMeeting(shelves: List<Shelf>) {
       <div class="stack">
         <p class="eyebrow">"We meet {how_soon(date.day_number() - today.day_number())}"</p>
         <hgroup>
-          <h2><a href="/seasons/{season_id}">{meeting.book.title}</a></h2>
+          <h2><a href="/seasons/{season_id}">{isolated(meeting.book.title)}</a></h2>
           <p>{byline(meeting.book)}</p>
         </hgroup>
         <WhenAndWhere plan={meeting.plan}/>
@@ -61,7 +62,7 @@ pub view SeasonShelf(overview: Overview, shelf: Shelf) {
   <article class="card stack">
     <div class="row">
       <hgroup>
-        <h2>{overview.season.details.name}</h2>
+        <h2>{isolated(overview.season.details.name)}</h2>
         <p>
           if shelf.pleased_me is some(count) {
             "You ticked {count} of its {wording.books(shelf.meetings.size)}."
@@ -76,7 +77,7 @@ pub view SeasonShelf(overview: Overview, shelf: Shelf) {
       for meeting in shelf.meetings {
         <li>
           <Cover book={meeting.book}/>
-          <span class="sr-only">"{meeting.book.title} by {meeting.book.about.author}"</span>
+          <span class="sr-only">{wording.title_and_author(meeting.book)}</span>
         </li>
       }
     </ol>

@@ -1,4 +1,5 @@
-// Phrases that several screens use.
+// Phrases that several screens use. What someone typed is already isolated in them.
+import ../../share/direction { isolated }
 import ../../share/spelling
 import ../../src/books { Book }
 import ../../src/results { OpenBallot }
@@ -17,7 +18,12 @@ pub fn figures(overview: Overview) -> Text {
 }
 
 pub fn voter(ballot: OpenBallot) -> Text {
-  if ballot.is_mine { "{ballot.name} (you)" } else { ballot.name }
+  name = isolated(ballot.name)
+  if ballot.is_mine { "{name} (you)" } else { name }
+}
+
+pub fn title_and_author(book: Book) -> Text {
+  "{isolated(book.title)} by {isolated(book.about.author)}"
 }
 
 // What to call each of these books where its author isn't shown: its title, and also its author if
@@ -25,11 +31,11 @@ pub fn voter(ballot: OpenBallot) -> Text {
 pub fn titles(listed: [Book]) -> List<Text> {
   keys = listed.map(book => spelling.key(book.title))
   List.filled_by(listed.size, place => {
-    Book { title, about, .. } = listed[place]
+    book = listed[place]
     if keys.count(key => key == keys[place]) > 1 {
-      "{title} by {about.author}"
+      title_and_author(book)
     } else {
-      Text(title)
+      isolated(book.title)
     }
   })
 }
