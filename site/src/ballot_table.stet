@@ -84,7 +84,7 @@ pub view BallotTable(books: List<Book>, ballots: List<OpenBallot>) {
       <data_table.Search table={@table}/>
       <p class="muted">"Search for a title to see who ticked it."</p>
     </div>
-    <data_table.Table table={@table} label="Everyone's ballot" empty="Nobody ticked it."/>
+    <data_table.Table table={@table} label="Everyone's ballot"/>
     if @table.page_count > 1 { <data_table.Footer table={@table}/> }
   </div>
 }
