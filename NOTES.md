@@ -1,7 +1,7 @@
 # Notes
 
 ## Open questions
-1. What should a book's history say of a season that isn't published yet? The ticket's lines would give away an open vote's totals, or the meetings' order, so the rules below win. For now, an open vote reads "On the ballot for Winter. Voting is still open." Between the close and publishing, a reader's line for a pick leaves out its meeting: "Picked for Winter. Ticked by 3 of 6 readers."
+None.
 
 ## Rules that always hold
 A server is one club. A *visitor* isn't signed in, a *newcomer* has an account and waits to be let in, a *reader* is in the club, and a *host* is a reader who also runs it.
@@ -99,6 +99,7 @@ What a book's history says:
 - Any round whose winner was dropped says so, with the reason. A replacement's card says what it replaced, and why.
 - An extra round whose winner nobody ticked says so even if that was the only book left.
 - A line of history says that the book is picked, and for which meeting, or dropped, and why, or not picked. Its readers are counted as on a program's cards, so a blank ballot counts. The season's name is a link to it.
+- An open vote's line has no figures: "On the ballot for Winter. Voting is still open." Between the close and publishing, a reader's line for a pick has no meeting: "Picked for Winter. Ticked by 3 of 6 readers."
 - A line follows its season's mendings and name, and its own book's author, without a reload. A season that was started later counts too, and one that's deleted loses its lines.
 - If a saved season has a book twice, its one line is about the copy that did best: picked, then dropped, then not picked, and of those the most ticked, and then the earliest.
 - Nominating a book doesn't tick it.
