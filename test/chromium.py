@@ -60,6 +60,9 @@ class Tab:
 
     def visit(self, person, path, until):
         """Opens a screen as this person, and waits for the element that `until` selects."""
+        # An open page that found another person signed in could reload itself, in place of this visit.
+        self.send("Page.navigate", url="about:blank")
+        self.wait_until("() => location.href == 'about:blank'")
         for cookie in person.cookies:
             self.send("Network.setCookie", url=URL, name=cookie.name, value=cookie.value, secure=cookie.secure)
         self.send("Page.navigate", url=URL + path)
