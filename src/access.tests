@@ -4,15 +4,15 @@ import server/access_test { Customer }
 import server/request_search
 import server/scenarios { TestClient, anonymous }
 import server/two_worlds
-import ./account { joined, signed_in }
-import ./club {
+import ./books { About }
+import ./main { play }
+import ./people
+import ./plans { Plan }
+import ./testing/accounts { id_of, invited, joined, reader, signed_in }
+import ./testing/club {
   book_called, dropping, make_awkward_calls, new_season, nomination, published_season, swapping,
   taking_back, vote, voting_season,
 }
-import ./main { play }
-import ./people { id_of, invited, reader }
-import ./plans { Plan }
-import ./books { About }
 
 // The club's readers share its seasons, so this is a test of roles. It finds each export by itself,
 // and fails if a visitor, a newcomer, someone who has left or a reader can use one that isn't

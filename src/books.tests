@@ -1,12 +1,11 @@
 import tasks
 import test_tabs { css }
 import server/scenarios { TestClient, kill, move_clock, power_loss, send_sigterm, start, wait }
-import ../share/spelling { Keystroke, Letter, typed }
-import ./account { joined, signed_in }
-import ./club { book_called, close, new_season, nomination, opening, vote }
+import ../share/keystrokes { Keystroke, Letter, typed }
 import ./main { play }
-import ./people { reader }
 import ./program
+import ./testing/accounts { joined, reader, signed_in }
+import ./testing/club { book_called, close, new_season, nomination, opening, vote }
 
 with scenarios
 

@@ -8,18 +8,15 @@ import server/private_rows { Private }
 import server/saved_state
 import server/scenarios { TestClient, run_command, start, wait }
 import server/store
-import ./account { signed_in }
-import ./club { close, counts, lineup, nomination, new_season, opening, seen_now, vote }
-import ./history { lines_on }
+import ./hosting
 import ./main
-import ./mending { calendar_lines }
-import ./names { everyone, name_is_taken, renaming }
-import ./people { id_of }
-import ./plans { downloaded }
-import ./results { shelf_marks }
+import ./mending
+import ./people
 import ./roles { Role }
 import ./state
-import ./hosting
+import ./testing/accounts { everyone, id_of, name_is_taken, renaming, signed_in }
+import ./testing/club { close, counts, lineup, new_season, nomination, opening, seen_now, vote }
+import ./testing/screens { calendar_lines, downloaded, lines_on, shelf_marks }
 
 data EarlierPlan {
   date: time.Date? = none,

@@ -3,17 +3,17 @@ import test_tabs { BrowserTab, css }
 import server/scenarios { TestClient, anonymous, wait }
 import ../share/extra_rounds
 import ../share/season { MeetingCount }
-import ./account { joined, signed_in }
-import ./club {
-  book_called, close, counts, dropping, nomination, opening, seen_now, swapping, taking_back, tick,
-  vote,
-}
 import ./hosting
 import ./main { play }
-import ./people { reader }
 import ./seasons { Details }
 import ./state { SeasonName }
 import ./voting
+import ./testing/accounts { joined, reader, signed_in }
+import ./testing/club {
+  book_called, close, counted, counts, dropping, nomination, opening, seen_now, swapping,
+  taking_back, tick, vote,
+}
+import ./testing/screens { lines_on }
 
 with scenarios
 
@@ -57,10 +57,6 @@ fn fates_for(client: TestClient, id: Str, title: Str) -> List<(Text, Fate)> {
   book_id = book_called(client, id, title).id
   client.send(Server.history.list(id))
     .filter_map(other => other.fates.get(book_id).map(fate => (copy other.name, copy fate)))
-}
-
-pub fn counted(verdict: Verdict, fans: Int, voters: Int) -> Fate {
-  :counted(Showing { verdict, fans, voters })
 }
 
 // ## What the server sends
@@ -131,11 +127,6 @@ test "of a book that a saved season has twice, the copy that did best is the one
 }
 
 // ## What readers see
-
-// The lines on the card that has this number, in the list of nominations or on the ballot.
-pub fn lines_on(tab: BrowserTab, number: Int) -> List<Text> {
-  tab.texts(css(":is(.nominating li, .choice):nth-child({number}) .history"))
-}
 
 const dune_in_spring = "Picked for Spring, meeting 2. Ticked by 3 of 6 readers."
 const kim_in_spring = "Not picked for Spring. Ticked by 2 of 6 readers."

@@ -1,11 +1,12 @@
 import test_tabs { css }
 import server/scenarios { TestClient, anonymous, becomes_true, wait }
 import ../share/season { MeetingCount }
-import ./account { joined, signed_in }
 import ./books { About }
-import ./club { book_called, close, new_season, nomination, opening, seen_now, vote, voting_season }
 import ./main { play }
-import ./people { invited, reader }
+import ./testing/accounts { invited, joined, reader, signed_in }
+import ./testing/club {
+  book_called, close, new_season, nomination, opening, seen_now, vote, voting_season,
+}
 
 test "a host starts a season, edits it and deletes it, and a reader's screen follows"
     with scenarios, test_tabs {

@@ -4,16 +4,16 @@ import tasks
 import test_tabs { BrowserTab, css }
 import time
 import server/scenarios { TestClient, anonymous, kill, start, start_build, wait }
-import ./account { joined, signed_in }
-import ./club {
-  book_called, counts, dropping, lineup, offer_for, season_to_mend, seen_now, swapping, taking_back,
-  vote, voting_season,
-}
-import ./history { Fate, counted }
+import ./history { Fate }
 import ./hosting
 import ./main { play }
-import ./people { invited }
 import ./plans { Plan }
+import ./testing/accounts { invited, joined, signed_in }
+import ./testing/club {
+  book_called, close, counted, counts, dropping, lineup, offer_for, published_season,
+  season_to_mend, seen_now, swapping, taking_back, vote, voting_season,
+}
+import ./testing/screens { calendar_lines }
 
 with scenarios
 
@@ -108,13 +108,6 @@ fn arrange(host: TestClient, id: Str, number: Int, day: Str, place: state.Place 
   shown = host.send(Server.program.one(id)) else never
   change = Edit.of(shown.meetings[number - 1].plan, Plan { date: time.Date.parse(day), place })
   _ = host.send(Server.plans.arrange(id, number, change))
-}
-
-// Downloads the calendar, and returns its lines that have this name.
-pub fn calendar_lines(tab: BrowserTab, name: Str) -> List<Text> {
-  tab.click("Add to my calendar")
-  file = (tab.downloads().last() else never).text()
-  file.split_text("\r\n").list().filter(line => line.starts_with(name)).map(line => Text(line))
 }
 
 test "a meeting keeps its date, its place and its calendar entry, whatever its book"
@@ -351,7 +344,7 @@ test "however a program is mended, it agrees with one on paper" (
       vote(voter, id, paper.ballots[i].map(work => work.name))
     }
 
-    club.close(host, id)
+    close(host, id)
     closed = host.send(Server.results.outcome(id)) else never
     later = voting_season(host, 1, Work.all.reversed().map(work => work.name))
     later_ids = Work.all.map(work => book_called(host, later, work.name).id)
@@ -568,7 +561,7 @@ test "a host is told if no book is left, or if the meeting is over" with test_ta
   set_time_limit(2m)
   play(() => {
     host = signed_in("host")
-    id = club.published_season(host)
+    id = published_season(host)
     host.send(dropping(host, id, "Dune"))
     arrange(host, id, 2, "2027-02-28")
     wait(3h)

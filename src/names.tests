@@ -6,17 +6,21 @@ import server/scenarios {
   start, wait,
 }
 import server/two_worlds
-import ../share/spelling { Keystroke, Letter, typed }
-import ./account { joined_as, mailed_code, post_join, signed_in }
-import ./club {
-  close, make_awkward_calls, new_season, nomination, tick, seen_now, vote, voting_season,
-}
+import ../share/keystrokes { Keystroke, Letter, typed }
+import ./account
 import ./hosting
 import ./main { play }
-import ./people { id_of, invited, reader }
+import ./people
 import ./program
 import ./roles { Role }
 import ./seasons
+import ./testing/accounts {
+  everyone, id_of, invited, joined_as, mailed_code, name_is_taken, post_join, reader, renaming,
+  signed_in,
+}
+import ./testing/club {
+  close, make_awkward_calls, new_season, nomination, seen_now, tick, vote, voting_season,
+}
 
 // ## Names that can't be seen
 
@@ -55,17 +59,7 @@ test "a name that can't be seen is refused as a blank one is" with scenarios, te
 
 // ## Names in use
 
-pub const name_is_taken = "Someone in the club already has that name. Add a surname or an initial."
-
 fn name_of(client: TestClient) -> Text { client.send(Server.account.me()).name }
-
-pub fn renaming(client: TestClient, name: UserName) -> ExportCall<UserName> {
-  Server.account.rename(Edit.of(client.send(Server.account.me()).name, name))
-}
-
-pub fn everyone(host: TestClient) -> List<Text> {
-  host.send(Server.people.list()).map(it => "{it.name}, {it.role.name}")
-}
 
 test "an invisible character doesn't free a name that's only punctuation" with scenarios {
   play(() => {

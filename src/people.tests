@@ -1,26 +1,9 @@
 import test_tabs { css, open_tab }
 import server/scenarios { TestClient, anonymous, becomes_true, checkpoint, wait }
-import ./account { join_by_form, joined, mailed_code, signed_in }
 import ./main { play, play_without_host }
 import ./people
 import ./reset
-
-// Returns someone whom the first host has invited, and their account's id.
-pub fn invited(name: Str, role: Role = :reader) -> (TestClient, Text) {
-  (host, since) = (signed_in("host"), checkpoint())
-  host.send(Server.people.invite(name, "{name.lower_ascii()}@example.com"))
-  anonymous().send(Server.reset.set_password(mailed_code(name, since), "a-password"))
-  id = id_of(host, name)
-  if role is not :reader { host.send(Server.people.set_role(id, role)) }
-  (signed_in(name), id)
-}
-
-pub fn reader(name: Str) -> TestClient { invited(name).0 }
-
-pub fn id_of(host: TestClient, name: Str) -> Text {
-  everyone = host.send(Server.people.list())
-  copy (everyone.first_where(it => it.name == name) else panic("not listed")).id
-}
+import ./testing/accounts { id_of, invited, join_by_form, joined, mailed_code, reader, signed_in }
 
 test "a newcomer waits, and sees the club as soon as a host lets them in"
     with scenarios, test_tabs {

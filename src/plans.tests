@@ -1,12 +1,12 @@
 import test_tabs { BrowserTab, css }
 import server/scenarios { TestClient, kill, start, wait }
-import ./account { signed_in }
-import ./club {
+import ./main { play }
+import ./program
+import ./testing/accounts { reader, signed_in }
+import ./testing/club {
   close, dropping, published_season, season_to_mend, swapping, taking_back, vote, voting_season,
 }
-import ./main { play }
-import ./people { reader }
-import ./program
+import ./testing/screens { Entry, downloaded }
 
 with scenarios
 
@@ -89,28 +89,6 @@ test "a reader downloads the meetings that have dates, for their calendar" with 
 }
 
 // ## Sequence numbers
-
-// `details` are the lines that say when and where it is, and for which book.
-pub data Entry { identity: Text, sequence: Int, details: List<Text> }
-
-// Lets the latest change reach the tab, and downloads its calendar.
-pub fn downloaded(tab: BrowserTab) -> List<Entry> {
-  wait(2s)
-  tab.click("Add to my calendar")
-  var entries = List<Entry>()
-  for line in (tab.downloads().last() else never).text().split_text("\r\n") {
-    (name, some(value)) = line.cut(':') else continue
-    match name {
-      "UID" => entries.push(Entry { identity: value, sequence: 0, details: [] })
-      "SEQUENCE" => entries[entries.size - 1].sequence = value.to_int() else never
-      "DTSTART" | "DTSTART;VALUE=DATE" | "SUMMARY" | "LOCATION" =>
-        entries[entries.size - 1].details.push(line)
-      else => {}
-    }
-  }
-
-  entries
-}
 
 test "a meeting's entry gets a higher number each time that it's changed" with test_tabs {
   set_time_limit(2m)

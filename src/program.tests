@@ -3,11 +3,12 @@ import calls { Edit }
 import test_tabs { css }
 import time
 import server/scenarios { kill, start_build, wait }
-import ./account { signed_in }
-import ./club { close, counted_season, published_season, seen_now, tick, vote, voting_season }
 import ./hosting
 import ./main { play }
-import ./people { reader }
+import ./testing/accounts { reader, signed_in }
+import ./testing/club {
+  close, counted_season, published_season, seen_now, tick, vote, voting_season,
+}
 
 with scenarios
 

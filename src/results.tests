@@ -3,18 +3,20 @@ import tasks
 import test_tabs { BrowserTab, css }
 import server/scenarios { TestClient, anonymous, kill, set_disk_fault, start, wait }
 import server/two_worlds
+import ../share/keystrokes { Keystroke, Name, typed }
 import ../share/season { MeetingCount }
-import ../share/spelling { Keystroke, Name, typed }
-import ./account { joined, signed_in }
-import ./club {
-  close, counted_season, make_awkward_calls, new_season, nomination, opening, seen_now, tick, vote,
-  voting_season,
-}
+import ../share/spelling
 import ./books
 import ./hosting
 import ./main { play }
-import ./people { reader }
+import ./people
 import ./voting
+import ./testing/accounts { invited, joined, reader, signed_in }
+import ./testing/club {
+  close, counted_season, make_awkward_calls, new_season, nomination, opening, seen_now, tick, vote,
+  voting_season,
+}
+import ./testing/screens { shelf_marks }
 
 with scenarios
 
@@ -33,7 +35,7 @@ test "a closed vote gives its winners and its ballots, and still does after a re
 
 test "a season's count isn't touched by another's deletion, or by a voter's leaving" {
   play(() => {
-    (host, (ann, ann_id)) = (signed_in("host"), people.invited("ann"))
+    (host, (ann, ann_id)) = (signed_in("host"), invited("ann"))
     (kept, dropped) =
       (voting_season(host, 1, ["Emma", "Dune"]), voting_season(host, 1, ["Emma", "Dune"]))
     vote(ann, kept, ["Dune"])
@@ -289,7 +291,7 @@ data Searched { title: Name, author: Keystroke, respelled: u8, ticked_by: [Bool;
 
 type Shelf = List<Searched> where 3 <= it.size <= 7
 
-fn Searched.letters(self) -> List<spelling.Letter> { @title.map(it => it.letter) }
+fn Searched.letters(self) -> List<keystrokes.Letter> { keystrokes.letters(@title) }
 
 test "however a title is typed, the search lists just those who ticked it" (drawn: Shelf)
     with test_tabs {
@@ -411,17 +413,6 @@ fn longest_season(host: TestClient) -> Text {
   vote(host, id, ["Volume 24"])
   close(host, id)
   id
-}
-
-// Whether this is the round that's marked, and its cover and label are wholly in sight on the
-// shelf.
-pub fn shelf_marks(tab: BrowserTab, label: Str) -> Bool {
-  marked = ".shelf [aria-selected=true]"
-  shelf = tab.bounding_box(css(".shelf"))
-  tab.name_of(css(marked)) == label
-    and tab.bounding_boxes(css("{marked}, {marked} .cover"))
-        .count(box => shelf.x <= box.x and box.x + box.width <= shelf.x + shelf.width)
-      == 2
 }
 
 fn shelf_shows(tab: BrowserTab, round: Int) -> Bool { shelf_marks(tab, "Round {round}") }

@@ -1,9 +1,9 @@
 import test_tabs { css }
 import server/scenarios { wait }
-import ./account { joined, signed_in }
-import ./club { book_called, close, new_season, nomination, tick, vote, voting_season }
 import ./main { play }
-import ./people { invited, reader }
+import ./people
+import ./testing/accounts { invited, joined, reader, signed_in }
+import ./testing/club { book_called, close, new_season, nomination, tick, vote, voting_season }
 
 with scenarios
 

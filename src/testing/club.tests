@@ -1,16 +1,17 @@
 // Helpers that set a season up for the scenes.
 import calls { Edit, ExportCall, Seen }
 import server/scenarios { TestClient }
-import ../share/season { MeetingCount }
-import ./books { About, Book }
-import ./hosting
-import ./mending
-import ./people { reader }
-import ./plans { Plan }
-import ./program { Version }
-import ./voting
-import ./state { Author, Reason }
-import ./seasons { Details, Season }
+import ../../share/season { MeetingCount }
+import ../books { About, Book }
+import ../history { Fate, Showing, Verdict }
+import ../hosting
+import ../mending
+import ../plans { Plan }
+import ../program { Version }
+import ../seasons { Details, Season }
+import ../state { Author, Reason }
+import ../voting
+import ./accounts { reader }
 
 // Returns the season's id.
 pub fn new_season(host: TestClient, meetings: MeetingCount) -> Text {
@@ -146,6 +147,10 @@ pub fn lineup(client: TestClient, id: Str) -> Text {
 pub fn counts(client: TestClient, id: Str) -> List<Int> {
   shown = client.send(Server.program.one(id)) else panic("there's no program to see")
   shown.shares.map(share => share.pleased)
+}
+
+pub fn counted(verdict: Verdict, fans: Int, voters: Int) -> Fate {
+  :counted(Showing { verdict, fans, voters })
 }
 
 // `two_worlds` can't make up these calls, whose arguments have to agree with a saved row. Each of

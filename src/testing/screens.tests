@@ -1,0 +1,51 @@
+// Helpers that read back what a page shows.
+import test_tabs { BrowserTab, css }
+import server/scenarios { wait }
+
+// The lines of history on the card that has this number, in the list of nominations or on the
+// ballot.
+pub fn lines_on(tab: BrowserTab, number: Int) -> List<Text> {
+  tab.texts(css(":is(.nominating li, .choice):nth-child({number}) .history"))
+}
+
+// Whether this is the round that's marked, and its cover and label are wholly in sight on the
+// shelf.
+pub fn shelf_marks(tab: BrowserTab, label: Str) -> Bool {
+  marked = ".shelf [aria-selected=true]"
+  shelf = tab.bounding_box(css(".shelf"))
+  tab.name_of(css(marked)) == label
+    and tab.bounding_boxes(css("{marked}, {marked} .cover"))
+        .count(box => shelf.x <= box.x and box.x + box.width <= shelf.x + shelf.width)
+      == 2
+}
+
+// ## The calendar
+
+// `details` are the lines that say when and where it is, and for which book.
+pub data Entry { identity: Text, sequence: Int, details: List<Text> }
+
+// Lets the latest change reach the tab, and downloads its calendar.
+pub fn downloaded(tab: BrowserTab) -> List<Entry> {
+  wait(2s)
+  tab.click("Add to my calendar")
+  var entries = List<Entry>()
+  for line in (tab.downloads().last() else never).text().split_text("\r\n") {
+    (name, some(value)) = line.cut(':') else continue
+    match name {
+      "UID" => entries.push(Entry { identity: value, sequence: 0, details: [] })
+      "SEQUENCE" => entries[entries.size - 1].sequence = value.to_int() else never
+      "DTSTART" | "DTSTART;VALUE=DATE" | "SUMMARY" | "LOCATION" =>
+        entries[entries.size - 1].details.push(line)
+      else => {}
+    }
+  }
+
+  entries
+}
+
+// Downloads the calendar, and returns its lines that have this name.
+pub fn calendar_lines(tab: BrowserTab, name: Str) -> List<Text> {
+  tab.click("Add to my calendar")
+  file = (tab.downloads().last() else never).text()
+  file.split_text("\r\n").list().filter(line => line.starts_with(name)).map(line => Text(line))
+}
