@@ -10,8 +10,8 @@ import ./people
 import ./plans { Plan }
 import ./testing/accounts { id_of, invited, joined, reader, signed_in }
 import ./testing/club {
-  book_called, dropping, make_awkward_calls, new_season, nomination, published_season, swapping,
-  taking_back, vote, voting_season,
+  arrange, book_called, dropping, make_awkward_calls, new_season, nomination, published_season,
+  swapping, taking_back, vote, voting_season,
 }
 
 // The club's readers share its seasons, so this is a test of roles. It finds each export by itself,
@@ -100,7 +100,7 @@ fn set_up_seasons(host: TestClient, user: TestClient, name: Str) {
   }
 
   published = published_season(host)
-  _ = host.send(Server.plans.arrange(published, 1, Edit.of(Plan {}, plan)))
+  arrange(host, published, 1, plan)
   host.send(dropping(host, published, "Dune"))
   host.send(swapping(host, published, 1, 2))
   host.send(taking_back(host, published))

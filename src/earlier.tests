@@ -8,15 +8,14 @@ import server/private_rows { Private }
 import server/saved_state
 import server/scenarios { TestClient, run_command, start, wait }
 import server/store
-import ./hosting
 import ./main
 import ./mending
 import ./people
 import ./roles { Role }
 import ./state
 import ./testing/accounts { everyone, id_of, name_is_taken, renaming, signed_in }
-import ./testing/club { close, counts, lineup, new_season, nomination, opening, seen_now, vote }
-import ./testing/screens { calendar_lines, downloaded, lines_on, shelf_marks }
+import ./testing/club { close, counts, lineup, new_season, nomination, opening, publish, vote }
+import ./testing/screens { downloaded, lines_on, shelf_marks }
 
 data EarlierPlan {
   date: time.Date? = none,
@@ -164,11 +163,11 @@ test "the largest season that was already saved reads the same, and can be mende
     start([])
     (host, ann) = (signed_in("host"), signed_in("ann"))
     winners = List.filled_by(24, i => if i == 0 { 200 } else { i })
-    entries = winners.map(number => "UID:{volume_id(number)}")
+    identities = winners.map(number => volume_id(number))
     expect lineup(ann, "long") == winners.map(number => "Volume {number}").join(", ")
     expect counts(ann, "long") == [1]
     before = ann.open_tab("/seasons/long")
-    expect calendar_lines(before, "UID") == entries
+    expect downloaded(before).map(it => it.identity) == identities
     before.close()
 
     for number in 1..=176 {
@@ -179,7 +178,7 @@ test "the largest season that was already saved reads the same, and can be mende
     expect host.send(Server.mending.offer("long", volume_id(177))) fails e
       and e.message == "No other book is left to take its place."
     tab = ann.open_tab("/seasons/long")
-    expect calendar_lines(tab, "UID") == entries
+    expect downloaded(tab).map(it => it.identity) == identities
     tab.resize(390, 800)
     tab.visit("/seasons/long?round=200")
     expect shelf_marks(tab, "Extra round 176") and tab.texts(css("#winner")) == ["Volume 199 wins"]
@@ -364,7 +363,7 @@ test "a saved season and book that can't be seen can be edited, voted on and pub
     host.send(opening(host, "unseen"))
     vote(flo, "unseen", ["\u{2800}"])
     close(host, "unseen")
-    host.send(Server.hosting.publish(seen_now(host, "unseen")))
+    publish(host, "unseen")
     expect lineup(flo, "unseen") == "\u{2800}"
   })
 }

@@ -10,7 +10,7 @@ import ./state { SeasonName }
 import ./voting
 import ./testing/accounts { joined, reader, signed_in }
 import ./testing/club {
-  book_called, close, counted, counts, dropping, nomination, opening, seen_now, swapping,
+  book_called, close, counted, counts, dropping, nomination, opening, publish, seen_now, swapping,
   taking_back, tick, vote,
 }
 import ./testing/screens { lines_on }
@@ -26,8 +26,6 @@ fn season_with(host: TestClient, name: SeasonName, meetings: MeetingCount, title
 
   id
 }
-
-fn publish(host: TestClient, id: Str) { host.send(Server.hosting.publish(seen_now(host, id))) }
 
 data Club { host: TestClient, ann: TestClient, bo: TestClient, spring: Text }
 

@@ -1,19 +1,17 @@
 // The figures come from the ballots beside `season_to_mend`.
-import calls { Edit }
 import tasks
 import test_tabs { BrowserTab, css }
 import time
 import server/scenarios { TestClient, anonymous, kill, start, start_build, wait }
 import ./history { Fate }
-import ./hosting
 import ./main { play }
 import ./plans { Plan }
 import ./testing/accounts { invited, joined, signed_in }
 import ./testing/club {
-  book_called, close, counted, counts, dropping, lineup, offer_for, published_season,
-  season_to_mend, seen_now, swapping, taking_back, vote, voting_season,
+  arrange, book_called, close, counted, counts, dropping, lineup, offer_for, on_day, publish,
+  published_season, season_to_mend, swapping, taking_back, vote, voting_season,
 }
-import ./testing/screens { calendar_lines }
+import ./testing/screens { downloaded }
 
 with scenarios
 
@@ -104,12 +102,6 @@ test "a swap takes two of the season's meetings" {
   })
 }
 
-fn arrange(host: TestClient, id: Str, number: Int, day: Str, place: state.Place = "") {
-  shown = host.send(Server.program.one(id)) else never
-  change = Edit.of(shown.meetings[number - 1].plan, Plan { date: time.Date.parse(day), place })
-  _ = host.send(Server.plans.arrange(id, number, change))
-}
-
 test "a meeting keeps its date, its place and its calendar entry, whatever its book"
     with test_tabs {
   set_time_limit(2m)
@@ -117,15 +109,16 @@ test "a meeting keeps its date, its place and its calendar entry, whatever its b
     host = signed_in("host")
     (id, readers) = season_to_mend(host)
     for number in 1..=3 {
-      arrange(host, id, number, "2027-0{number + 3}-06", place: "Room {number}")
+      arrange(host, id, number, Plan { ..on_day("2027-0{number + 3}-06"), place: "Room {number}" })
     }
 
     (tab, home) = (readers[0].open_tab("/seasons/{id}"), readers[0].open_tab("/"))
-    (entries, days) = (calendar_lines(tab, "UID"), tab.texts(css(".when")))
+    (first, days) = (downloaded(tab), tab.texts(css(".when")))
+    identities = first.map(it => it.identity)
 
     // Earlier versions gave each entry its book's id.
-    expect entries == ["Emma", "Dune", "Kim"].map(title => "UID:{book_called(host, id, title).id}")
-    expect calendar_lines(tab, "SEQUENCE") == List.filled(3, "SEQUENCE:1")
+    expect identities == ["Emma", "Dune", "Kim"].map(title => book_called(host, id, title).id)
+    expect first.map(it => it.sequence) == [1, 1, 1]
 
     host.send(dropping(host, id, "Emma"))
     host.send(swapping(host, id, 1, 3))
@@ -135,15 +128,19 @@ test "a meeting keeps its date, its place and its calendar entry, whatever its b
       and tab.texts(css(".where")) == ["Room 1", "Room 2", "Room 3"]
     expect tab.texts(css("tbody tr:last-child .got")) == ["1", "2"]
     expect home.texts(css(".next h2")) == ["Kim"]
-    expect calendar_lines(tab, "UID") == entries
-    expect calendar_lines(tab, "DTSTART") == [4, 5, 6].map(it => "DTSTART;VALUE=DATE:20270{it}06")
-    expect calendar_lines(tab, "SUMMARY")[0] == "SUMMARY:Book club: Kim by Anon"
+    mended = downloaded(tab)
+    expect mended.map(it => it.identity) == identities
+    expect mended.map(it => it.details.join(" | ")) == [
+      "DTSTART;VALUE=DATE:20270406 | SUMMARY:Book club: Kim by Anon | LOCATION:Room 1",
+      "DTSTART;VALUE=DATE:20270506 | SUMMARY:Book club: Dune by Anon | LOCATION:Room 2",
+      "DTSTART;VALUE=DATE:20270606 | SUMMARY:Book club: Rebecca by Anon | LOCATION:Room 3",
+    ]
 
     host.send(taking_back(host, id))
     wait(2s)
     expect tab.texts(css(".meetings h3")) == ["Kim", "Dune", "Emma"]
-    expect calendar_lines(tab, "UID") == entries
-    expect calendar_lines(tab, "SEQUENCE") == List.filled(3, "SEQUENCE:4")
+    expect downloaded(tab).map(it => "{it.identity}: {it.sequence}")
+      == identities.map(it => "{it}: 4")
   })
 }
 
@@ -152,7 +149,7 @@ test "a meeting whose day is over everywhere keeps its book" {
   play(() => {
     host = signed_in("host")
     (id, _) = season_to_mend(host)
-    arrange(host, id, 1, "2027-02-28")
+    arrange(host, id, 1, on_day("2027-02-28"))
     wait(170m)
     host.send(dropping(host, id, "Emma"))
     touching = [
@@ -168,7 +165,7 @@ test "a meeting whose day is over everywhere keeps its book" {
     host.send(swapping(host, id, 2, 3))
     expect lineup(host, id) == "Rebecca, Kim, Dune"
 
-    arrange(host, id, 1, "2027-04-06")
+    arrange(host, id, 1, on_day("2027-04-06"))
     host.send(taking_back(host, id))
     expect lineup(host, id) == "Emma, Kim, Dune"
   })
@@ -197,7 +194,7 @@ test "only a host mends a program, and readers see no swap until it's published"
       expect caller.post_call(asking).status() == status
     }
 
-    host.send(Server.hosting.publish(seen_now(host, id)))
+    publish(host, id)
     expect lineup(readers[0], id) == "Rebecca, Kim, Dune"
   })
 }
@@ -313,7 +310,7 @@ fn take_step(host: TestClient, id: Str, step: Step, paper: Paper, build: Int) {
     :take_back => host.send(taking_back(host, id))
     :swap(a, b) => host.send(swapping(host, id, a + 1, b + 1))
     :hold(place) => {
-      arrange(host, id, place + 1, "{time.date(Clock.now() - 12h)}")
+      arrange(host, id, place + 1, Plan { date: time.date(Clock.now() - 12h) })
       wait(24h)
     }
     :deploy => {
@@ -563,7 +560,7 @@ test "a host is told if no book is left, or if the meeting is over" with test_ta
     host = signed_in("host")
     id = published_season(host)
     host.send(dropping(host, id, "Dune"))
-    arrange(host, id, 2, "2027-02-28")
+    arrange(host, id, 2, on_day("2027-02-28"))
     wait(3h)
     office = office_of(host, id)
     office.click("Replace Kim")

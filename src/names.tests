@@ -19,7 +19,7 @@ import ./testing/accounts {
   signed_in,
 }
 import ./testing/club {
-  close, make_awkward_calls, new_season, nomination, seen_now, tick, vote, voting_season,
+  close, make_awkward_calls, new_season, nomination, publish, seen_now, tick, vote, voting_season,
 }
 
 // ## Names that can't be seen
@@ -112,7 +112,7 @@ test "a published ballot keeps its name from others, whatever becomes of its rea
     vote(ann, id, ["Emma"])
     vote(bo, id, ["Dune"])
     close(host, id)
-    host.send(Server.hosting.publish(seen_now(host, id)))
+    publish(host, id)
     host.send(Server.people.set_disabled(id_of(host, "Ann"), true))
     expect bo.send(renaming(bo, "Ann")) fails e and e.message == name_is_taken
 

@@ -4,17 +4,12 @@ import ./main { play }
 import ./program
 import ./testing/accounts { reader, signed_in }
 import ./testing/club {
-  close, dropping, published_season, season_to_mend, swapping, taking_back, vote, voting_season,
+  arrange, close, dropping, on_day, published_season, season_to_mend, swapping, taking_back, vote,
+  voting_season,
 }
-import ./testing/screens { Entry, downloaded }
+import ./testing/screens { Entry, downloaded, downloaded_file }
 
 with scenarios
-
-fn on_day(text: Str) -> Plan { Plan { date: time.Date.parse(text) } }
-
-fn change_plan(client: TestClient, id: Str, number: Int, from: Plan, to: Plan) {
-  _ = client.send(Server.plans.arrange(id, number, Edit.of(from, to)))
-}
 
 test "a host arranges a meeting, though not in the past, and readers see it" with test_tabs {
   play(() => {
@@ -41,11 +36,11 @@ test "a day that isn't over everywhere can be chosen, and can stay once it has p
   play(() => {
     host = signed_in("host")
     (id, plan) = (published_season(host), on_day("2027-02-28"))
-    expect change_plan(host, id, 1, Plan {}, on_day("2027-02-27")) fails e and e.field == "date"
-    change_plan(host, id, 1, Plan {}, plan)
+    expect arrange(host, id, 1, on_day("2027-02-27")) fails e and e.field == "date"
+    arrange(host, id, 1, plan)
     wait(4h)
-    expect change_plan(host, id, 2, Plan {}, plan) fails e and e.field == "date"
-    change_plan(host, id, 1, plan, Plan { ..plan, place: "Bo's kitchen" })
+    expect arrange(host, id, 2, plan) fails e and e.field == "date"
+    arrange(host, id, 1, Plan { ..plan, place: "Bo's kitchen" })
   })
 }
 
@@ -53,13 +48,12 @@ test "only a host arranges a meeting, and only one that has its book" {
   play(() => {
     host = signed_in("host")
     (id, plan) = (voting_season(host, 1, ["Emma", "Dune"]), on_day("2027-04-06"))
-    expect change_plan(host, id, 1, Plan {}, plan) fails e
-      and e.message.contains("once voting has closed")
+    expect arrange(host, id, 1, plan) fails e and e.message.contains("once voting has closed")
     vote(host, id, ["Emma"])
     close(host, id)
-    expect change_plan(reader("ann"), id, 1, Plan {}, plan) fails e and e.kind is :forbidden
+    expect arrange(reader("ann"), id, 1, plan) fails e and e.kind is :forbidden
     for number in [0, 2] {
-      expect change_plan(host, id, number, Plan {}, plan) fails e and e.kind is :not_found
+      expect arrange(host, id, number, plan) fails e and e.kind is :not_found
     }
   })
 }
@@ -70,17 +64,10 @@ test "a reader downloads the meetings that have dates, for their calendar" with 
     id = published_season(host)
     tab = reader("ann").open_tab("/seasons/{id}")
     expect not tab.is_visible("Add to my calendar")
-    change_plan(
-      host,
-      id,
-      1,
-      Plan {},
-      Plan { ..on_day("2027-04-06"), starts: time.TimeOfDay.of(19, 30, 0), place: "Bo's" },
-    )
-    change_plan(host, id, 2, Plan {}, on_day("2027-05-04"))
-    wait(2s)
-    tab.click("Add to my calendar")
-    file = tab.downloads()[0].text()
+    evening = Plan { ..on_day("2027-04-06"), starts: time.TimeOfDay.of(19, 30, 0), place: "Bo's" }
+    arrange(host, id, 1, evening)
+    arrange(host, id, 2, on_day("2027-05-04"))
+    file = downloaded_file(tab)
     expect file.contains(
       "DTSTART:20270406T193000\r\nSUMMARY:Book club: Dune by Anon\r\nLOCATION:Bo's\r\n"
     )
@@ -100,21 +87,15 @@ test "a meeting's entry gets a higher number each time that it's changed" with t
     back = Plan { ..placed, date: first.date }
     tab = reader("ann").open_tab("/seasons/{id}")
     var entries = List<Entry>()
-    for (from, to) in [
-      (Plan {}, first),
-      (first, moved),
-      (moved, timed),
-      (timed, placed),
-      (placed, back),
-    ] {
-      change_plan(host, id, 1, from, to)
+    for plan in [first, moved, timed, placed, back] {
+      arrange(host, id, 1, plan)
       entries += downloaded(tab)
     }
 
     host.send(swapping(host, id, 1, 2))
     entries += downloaded(tab)
-    change_plan(host, id, 1, back, Plan {})
-    change_plan(host, id, 1, Plan {}, back)
+    arrange(host, id, 1, Plan {})
+    arrange(host, id, 1, back)
     entries += downloaded(tab)
     expect entries.size == 7 and entries.all(entry => entry.identity == entries[0].identity)
     for i in 1..7 { expect entries[i].sequence > entries[i - 1].sequence }
@@ -157,7 +138,7 @@ fn take_step(host: TestClient, id: Str, step: Step) {
         else => plan.place = if choice > 0 { "Room {choice}" } else { "" }
       }
 
-      change_plan(host, id, number, meetings[number - 1].plan, plan)
+      arrange(host, id, number, plan)
     }
     :swap => host.send(swapping(host, id, 1, 2))
     :drop(number) => host.send(dropping(host, id, meetings[number - 1].book.title)) catch e {
@@ -180,7 +161,7 @@ test "a calendar that only takes higher numbers is up to date, whichever downloa
   play(() => {
     host = signed_in("host")
     (id, readers) = season_to_mend(host)
-    for number in 1..=3 { change_plan(host, id, number, Plan {}, on_day("2027-04-06")) }
+    for number in 1..=3 { arrange(host, id, number, on_day("2027-04-06")) }
     tab = readers[0].open_tab("/seasons/{id}")
     var earlier = downloaded(tab)
     identities = earlier.map(entry => entry.identity)

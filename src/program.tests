@@ -1,13 +1,11 @@
 // The figures come from the count that's worked by hand beside `counted_season`.
-import calls { Edit }
 import test_tabs { css }
-import time
 import server/scenarios { kill, start_build, wait }
-import ./hosting
 import ./main { play }
 import ./testing/accounts { reader, signed_in }
 import ./testing/club {
-  close, counted_season, published_season, seen_now, tick, vote, voting_season,
+  arrange, close, counted_season, on_day, publish, published_season, publishing, tick, vote,
+  voting_season,
 }
 
 with scenarios
@@ -43,7 +41,7 @@ test "a reader who is stepping through the rounds stays there when it's publishe
     (id, ann) = counted_season(host)
     tab = ann.open_tab("/seasons/{id}")
     tab.click("Next round")
-    host.send(Server.hosting.publish(seen_now(host, id)))
+    publish(host, id)
     wait(2s)
     expect tab.is_visible("Round 2 of 4") and tab.is_visible("The program")
   })
@@ -55,16 +53,15 @@ test "only a host publishes a season, after its vote, and readers get no program
     id = voting_season(host, 1, ["Emma", "Dune"])
     vote(ann, id, ["Dune"])
     expect host.send(Server.program.one(id)) is none
-    expect host.send(Server.hosting.publish(seen_now(host, id))) fails e
-      and e.message == "Voting is open now."
+    expect publish(host, id) fails e and e.message == "Voting is open now."
 
     close(host, id)
-    publishing = Server.hosting.publish(seen_now(host, id))
-    expect ann.send(publishing) fails e and e.kind is :forbidden
+    call = publishing(host, id)
+    expect ann.send(call) fails e and e.kind is :forbidden
     expect ann.send(Server.program.one(id)) is none
-    host.send(publishing)
+    host.send(call)
     expect ann.send(Server.program.one(id)) is not none
-    expect host.send(publishing) fails e and e.message == "This season has already been published."
+    expect host.send(call) fails e and e.message == "This season has already been published."
   })
 }
 
@@ -76,7 +73,7 @@ test "the first screen shows a season's books once it's published" with test_tab
     expect tab.is_visible("4 meetings · 6 nominations · 6 ballots")
       and tab.is_visible("See the rounds")
     expect tab.count(css(".cover")) == 0
-    host.send(Server.hosting.publish(seen_now(host, id)))
+    publish(host, id)
     wait(2s)
     expect tab.texts(css(".cover-title")) == ["Emma", "Beloved", "Dune", "Ulysses"]
     expect tab.is_visible("You ticked 3 of its 4 books.")
@@ -89,11 +86,8 @@ test "the first screen shows the soonest meeting that hasn't passed" with test_t
   play(() => {
     host = signed_in("host")
     id = published_season(host)
-    for (number, day) in [(1, "2027-03-05"), (2, "2027-03-01")] {
-      change = Edit.of(Plan {}, Plan { date: time.Date.parse(day) })
-      _ = host.send(Server.plans.arrange(id, number, change))
-    }
-
+    arrange(host, id, 1, on_day("2027-03-05"))
+    arrange(host, id, 2, on_day("2027-03-01"))
     tab = host.open_tab("/")
     expect tab.is_visible("We meet today") and tab.texts(css(".next h2")) == ["Emma"]
     tab.hide()

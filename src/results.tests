@@ -13,8 +13,8 @@ import ./people
 import ./voting
 import ./testing/accounts { invited, joined, reader, signed_in }
 import ./testing/club {
-  close, counted_season, make_awkward_calls, new_season, nomination, opening, seen_now, tick, vote,
-  voting_season,
+  close, counted_season, make_awkward_calls, new_season, nomination, opening, publish, seen_now,
+  tick, vote, voting_season,
 }
 import ./testing/screens { shelf_marks }
 
@@ -345,7 +345,7 @@ test "the rounds and the ballots say which of two books with one title they mean
     expect tab.texts(css(".book")) == ["Poems by Eliot", "Poems by Auden", "Kim"]
     tab.click("The ballots")
     expect tab.texts(css("tbody tr > :nth-child(2)")) == ["Poems by Eliot", "Poems by Auden"]
-    host.send(Server.hosting.publish(seen_now(host, id)))
+    publish(host, id)
     tab.click("Seasons")
     expect tab.texts(css("article li .sr-only")) == ["Poems by Eliot"]
   })
@@ -383,7 +383,7 @@ test "wherever the page lists a season's books, no two read alike" (drawn: Drawn
     }
 
     close(host, id)
-    host.send(Server.hosting.publish(seen_now(host, id)))
+    publish(host, id)
     wait(2s)
     tips = List.filled_by(
       count,

@@ -1,5 +1,6 @@
 // Helpers that set a season up for the scenes.
 import calls { Edit, ExportCall, Seen }
+import time
 import server/scenarios { TestClient }
 import ../../share/season { MeetingCount }
 import ../books { About, Book }
@@ -57,6 +58,12 @@ pub fn close(host: TestClient, id: Str) {
   host.send(Server.hosting.close_voting(seen_now(host, id)))
 }
 
+pub fn publishing(host: TestClient, id: Str) -> ExportCall<()> {
+  Server.hosting.publish(seen_now(host, id))
+}
+
+pub fn publish(host: TestClient, id: Str) { host.send(publishing(host, id)) }
+
 // Returns a closed season of four meetings, and Ann's client. This is its count, worked by hand:
 //
 //            ticked by       round 1   round 2   round 3   round 4
@@ -87,7 +94,7 @@ pub fn published_season(host: TestClient) -> Text {
   id = voting_season(host, 2, ["Emma", "Dune", "Kim"])
   vote(host, id, ["Dune"])
   close(host, id)
-  host.send(Server.hosting.publish(seen_now(host, id)))
+  publish(host, id)
   id
 }
 
@@ -109,7 +116,7 @@ pub fn season_to_mend(host: TestClient, is_published: Bool = true) -> (Text, Lis
   vote(readers[3], id, ["Emma", "Rebecca", "Ivanhoe"])
   vote(readers[4], id, ["Dune", "Kim"])
   close(host, id)
-  if is_published { host.send(Server.hosting.publish(seen_now(host, id))) }
+  if is_published { publish(host, id) }
   (id, readers)
 }
 
@@ -139,6 +146,22 @@ pub fn swapping(host: TestClient, id: Str, first: Int, second: Int) -> ExportCal
   Server.mending.swap(version_now(host, id), first, second)
 }
 
+pub fn on_day(text: Str) -> Plan { Plan { date: time.Date.parse(text) } }
+
+// This is blank if the client can't see such a meeting.
+fn plan_now(client: TestClient, id: Str, number: Int) -> Plan {
+  client.send(Server.program.one(id))?.meetings.get(number - 1)?.plan else Plan {}
+}
+
+fn arranging(client: TestClient, id: Str, number: Int, plan: Plan) -> ExportCall<Plan> {
+  Server.plans.arrange(id, number, Edit.of(plan_now(client, id, number), plan))
+}
+
+pub fn arrange(client: TestClient, id: Str, number: Int, plan: Plan) {
+  _ = client.send(arranging(client, id, number, plan))
+  expect plan_now(client, id, number) == plan
+}
+
 pub fn lineup(client: TestClient, id: Str) -> Text {
   shown = client.send(Server.program.one(id)) else panic("there's no program to see")
   shown.meetings.map(meeting => meeting.book.title).join(", ")
@@ -160,15 +183,15 @@ pub fn make_awkward_calls(host: TestClient, others: [TestClient]) {
   host.send(nomination(early, "Kim"))
   vote(host, late, ["Dune"])
   close(host, late)
-  (seen, drop) = (seen_now(host, late), dropping(host, late, "Dune"))
+  (details, drop) = (seen_now(host, late).value.details, dropping(host, late, "Dune"))
+  (arrangement, publication) =
+    (arranging(host, late, 1, Plan { place: "Bo's" }), publishing(host, late))
   for caller in others + [host] {
     replies = [
       caller.post_call(Server.books.withdraw(early, Seen.of(book_called(host, early, "Kim")))),
-      caller.post_call(
-        Server.hosting.update(late, Edit.of(seen.value.details, seen.value.details))
-      ),
-      caller.post_call(Server.plans.arrange(late, 1, Edit.of(Plan {}, Plan { place: "Bo's" }))),
-      caller.post_call(Server.hosting.publish(seen)),
+      caller.post_call(Server.hosting.update(late, Edit.of(details, details))),
+      caller.post_call(arrangement),
+      caller.post_call(publication),
       caller.post_call(Server.mending.offer(late, book_called(host, late, "Dune").id)),
       caller.post_call(drop),
       caller.post_call(swapping(host, late, 1, 2)),

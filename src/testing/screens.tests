@@ -25,11 +25,15 @@ pub fn shelf_marks(tab: BrowserTab, label: Str) -> Bool {
 pub data Entry { identity: Text, sequence: Int, details: List<Text> }
 
 // Lets the latest change reach the tab, and downloads its calendar.
-pub fn downloaded(tab: BrowserTab) -> List<Entry> {
+pub fn downloaded_file(tab: BrowserTab) -> Text {
   wait(2s)
   tab.click("Add to my calendar")
+  (tab.downloads().last() else never).text()
+}
+
+pub fn downloaded(tab: BrowserTab) -> List<Entry> {
   var entries = List<Entry>()
-  for line in (tab.downloads().last() else never).text().split_text("\r\n") {
+  for line in downloaded_file(tab).split_text("\r\n") {
     (name, some(value)) = line.cut(':') else continue
     match name {
       "UID" => entries.push(Entry { identity: value, sequence: 0, details: [] })
@@ -41,11 +45,4 @@ pub fn downloaded(tab: BrowserTab) -> List<Entry> {
   }
 
   entries
-}
-
-// Downloads the calendar, and returns its lines that have this name.
-pub fn calendar_lines(tab: BrowserTab, name: Str) -> List<Text> {
-  tab.click("Add to my calendar")
-  file = (tab.downloads().last() else never).text()
-  file.split_text("\r\n").list().filter(line => line.starts_with(name)).map(line => Text(line))
 }
