@@ -40,8 +40,13 @@ pub fn opening(host: TestClient, id: Str) -> ExportCall<()> {
 
 // Returns the id of a season whose voting is open. The host has nominated these titles, in order.
 pub fn voting_season(host: TestClient, meetings: MeetingCount, titles: [Str]) -> Text {
+  voting_season_of(host, meetings, titles.map(title => (Text(title), Text("Anon"))))
+}
+
+// The same, given each book's title and author.
+pub fn voting_season_of(host: TestClient, meetings: MeetingCount, listed: [(Text, Text)]) -> Text {
   id = new_season(host, meetings)
-  for title in titles { host.send(nomination(id, title)) }
+  for (title, author) in listed { host.send(nomination(id, title, author: author)) }
   host.send(opening(host, id))
   id
 }
@@ -52,6 +57,14 @@ pub fn tick(client: TestClient, id: Str, title: Str, is_ticked: Bool = true) -> 
 
 pub fn vote(client: TestClient, id: Str, titles: [Str]) {
   for title in titles { client.send(tick(client, id, title)) }
+}
+
+// For books that may share a title. A place is one in the order of nomination, from 0.
+pub fn vote_by_place(client: TestClient, id: Str, places: [Int]) {
+  listed = client.send(Server.books.list(id))
+  for place in places {
+    client.send(Server.voting.set_tick(listed[place].book.id, id, true))
+  }
 }
 
 pub fn close(host: TestClient, id: Str) {
