@@ -1,11 +1,10 @@
 #!/usr/bin/env python3
 """Measures the rounds' bars in pictures of the page, since a box of the right size can still be blank."""
 import random
-from concurrent.futures import ThreadPoolExecutor
 from fractions import Fraction
 
 from chromium import open_tab
-from club import invite, move_on, running_server
+from club import books_of, drop, invite, move_on, open_voting, running_server, start_season, vote
 
 # Reads each book's figures, and the row of pixels that runs through the middle of its bar.
 MEASURE = """async picture => {
@@ -34,25 +33,12 @@ MEASURE = """async picture => {
 
 def closed_season(host, readers, meetings, book_count, ballots):
     """Returns its id. A ballot is a set of books' numbers, from 1."""
-    season = host.call("hosting/start", details={"name": "Spring", "meetings": meetings})
-    for number in range(1, book_count + 1):
-        host.call("books/nominate", season_id=season, title=f"Book {number}", about={"author": "Anon", "pitch": ""})
-    listed = [it["book"] for it in host.call("books/list", season_id=season)]
-    move_on(host, season, "open_voting", seen_books=listed)
-
-    def vote(reader, ballot):
-        for number in ballot:
-            reader.call("voting/set_tick", book_id=listed[number - 1]["id"], season_id=season, is_ticked=True)
-
-    with ThreadPoolExecutor(8) as everyone:
-        list(everyone.map(vote, readers, ballots))
+    books = [(f"Book {number}", {"author": "Anon", "pitch": ""}) for number in range(1, book_count + 1)]
+    season = start_season(host, "Spring", meetings, books)
+    ids = open_voting(host, season)
+    vote(season, readers, [[ids[number - 1] for number in ballot] for ballot in ballots])
     move_on(host, season, "close_voting")
     return season
-
-
-def drop(host, season, number):
-    book = host.call("books/list", season_id=season)[number - 1]["book"]
-    host.call("mending/replace", seen=host.call("mending/offer", season_id=season, book_id=book["id"]), reason="Lost")
 
 
 def votes_in(figure):
@@ -90,7 +76,7 @@ def sixty_votes_shrink_to_a_24th(tab, host, readers):
     assert [it["figure"] for it in rows] == ["2 and 1/2", "2 and 1/2", "2", "0"]
     assert len(rows[0]["pixels"]) == len(rows[1]["pixels"])
 
-    drop(host, season, 1)
+    drop(host, season, books_of(host, season)[0]["id"], "Lost")
     tab.visit(readers[0], f"/seasons/{season}?round=25", until="#cause")
     rows = check_bars(tab, 320, ballots[0])
     assert [(it["title"], it["figure"]) for it in rows] == [("Book 25", "2 and 1/2"), ("Book 26", "2"), ("Book 27", "0")]
@@ -105,7 +91,7 @@ def any_round_of_any_season(tab, host, readers, dice):
     season = closed_season(host, readers, meetings, len(books), ballots)
     for _ in range(2):
         meeting = dice.choice(host.call("program/one", season_id=season)["meetings"])
-        drop(host, season, int(meeting["book"]["title"].split()[1]))
+        drop(host, season, meeting["book"]["id"], "Lost")
 
     me = dice.randrange(voters)
     tab.visit(readers[me], f"/seasons/{season}", until=".standing")

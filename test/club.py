@@ -1,4 +1,4 @@
-"""What the scripts share: the built server, and the people who call it."""
+"""What the scripts share: the built server, the people who call it, and the steps of a season."""
 import json
 import os
 import re
@@ -6,6 +6,7 @@ import subprocess
 import time
 import urllib.request
 import uuid
+from concurrent.futures import ThreadPoolExecutor
 from contextlib import contextmanager
 from http.cookiejar import CookieJar
 from pathlib import Path
@@ -77,5 +78,46 @@ def join(name):
     return account["email"]
 
 
+def start_season(host, name, meetings, books=()):
+    """Returns its id. The host nominates the books, each of which is a title and what's said about it."""
+    season = host.call("hosting/start", details={"name": name, "meetings": meetings})
+    for title, about in books:
+        nominate(host, season, title, about)
+    return season
+
+
+def nominate(reader, season, title, about):
+    reader.call("books/nominate", season_id=season, title=title, about=about)
+
+
+def books_of(reader, season):
+    return [it["book"] for it in reader.call("books/list", season_id=season)]
+
+
 def move_on(host, season, step, **arguments):
     host.call(f"hosting/{step}", seen=host.call("seasons/one", id=season)["season"], **arguments)
+
+
+def open_voting(host, season):
+    """Returns the books' ids, in the order of nomination."""
+    books = books_of(host, season)
+    move_on(host, season, "open_voting", seen_books=books)
+    return [book["id"] for book in books]
+
+
+def vote(season, voters, ballots):
+    """Has them all vote at once. A ballot has books' ids."""
+
+    def fill_in(voter, ballot):
+        for book_id in ballot:
+            voter.call("voting/set_tick", book_id=book_id, season_id=season, is_ticked=True)
+
+    with ThreadPoolExecutor(12) as everyone:
+        list(everyone.map(fill_in, voters, ballots))
+
+
+def drop(host, season, book_id, reason):
+    """Returns the offer that the host accepted."""
+    offer = host.call("mending/offer", season_id=season, book_id=book_id)
+    host.call("mending/replace", seen=offer, reason=reason)
+    return offer

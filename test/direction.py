@@ -4,7 +4,7 @@ import random
 from datetime import date, timedelta
 
 from chromium import open_tab
-from club import invite, join, move_on, running_server
+from club import drop, invite, join, move_on, open_voting, running_server, start_season, vote
 
 # Gives the text of each block, and whether it's drawn in order. It is if each line has its pieces from
 # the left, where a piece is a Hebrew or Arabic phrase, drawn from the right, or any other one character.
@@ -52,34 +52,20 @@ def check(tab, *expected):
         assert any(wanted in text for text, _ in blocks), f"{wanted} isn't in {blocks}"
 
 
-def start(host, name, meetings, books):
-    season = host.call("hosting/start", details={"name": name, "meetings": meetings})
-    for title, author, pitch in books:
-        host.call("books/nominate", season_id=season, title=title, about={"author": author, "pages": 320, "pitch": pitch})
-    return season
-
-
-def open_voting(host, season):
-    """Returns the books' ids."""
-    listed = [it["book"] for it in host.call("books/list", season_id=season)]
-    move_on(host, season, "open_voting", seen_books=listed)
-    return [book["id"] for book in listed]
-
-
-def drop(host, season, book_id, reason):
-    host.call("mending/replace", seen=host.call("mending/offer", season_id=season, book_id=book_id), reason=reason)
+def book(title, author, pitch=""):
+    return title, {"author": author, "pages": 320, "pitch": pitch}
 
 
 def a_hebrew_author_and_a_backward_name(tab, host):
     ann, bo, _, _ = [invite(host, name) for name in ["Ann", "Bo", "Cy", "Di"]]
     bo.call("account/rename", name={"was": "Bo", "now": "\u202ennA"})
-    books, byline = [("Judas", "עמוס עוז", ""), ("Emma", "Anon", "")], "עמוס עוז · 320 pages"
-    season = start(host, "Spring", 1, books)
+    books, byline = [book("Judas", "עמוס עוז"), book("Emma", "Anon")], "עמוס עוז · 320 pages"
+    season = start_season(host, "Spring", 1, books)
     tab.visit(ann, f"/seasons/{season}", until=".byline")
     check(tab, byline)
 
     judas, _ = open_voting(host, season)
-    ann.call("voting/set_tick", book_id=judas, season_id=season, is_ticked=True)
+    vote(season, [ann], [[judas]])
     tab.visit(ann, f"/seasons/{season}", until=".voter")
     check(tab, byline, "Still to vote: Host, nnA, Cy, Di")
 
@@ -89,7 +75,7 @@ def a_hebrew_author_and_a_backward_name(tab, host):
     check(tab, byline)
 
     drop(host, season, judas, "אזל")
-    tab.visit(ann, f"/seasons/{start(host, 'Fall', 1, books)}", until=".history")
+    tab.visit(ann, f"/seasons/{start_season(host, 'Fall', 1, books)}", until=".history")
     check(tab, "Dropped from Spring (אזל). Ticked by 1 of 1 reader.")
 
 
@@ -133,13 +119,13 @@ def every_screen(tab, host, typed):
     for _ in range(2):
         invite(host, typed())
     shared_title = typed()
-    books = [(title, typed(), typed()) for title in [shared_title, typed(), shared_title, typed(), typed()]]
-    season = start(host, typed(), 2, books)
+    books = [book(title, typed(), typed()) for title in [shared_title, typed(), shared_title, typed(), typed()]]
+    season = start_season(host, typed(), 2, books)
     path = f"/seasons/{season}"
 
     tab.visit(host, path, until=".byline")
     tab.type("[name=title]", books[1][0])
-    tab.type("[name=author]", books[1][1])
+    tab.type("[name=author]", books[1][1]["author"])
     tab.click("form.paper button", until=".form-error")
     check(tab, "has already nominated that book.")
     ask(tab, "[data-tip=Edit]")
@@ -149,9 +135,7 @@ def every_screen(tab, host, typed):
 
     # The rounds have a tie, an upset and a runner-up.
     ids = open_voting(host, season)
-    for voter, ticks in [(host, [0, 1, 2]), (reader, [0, 1, 2]), (invite(host, typed()), [3])]:
-        for place in ticks:
-            voter.call("voting/set_tick", book_id=ids[place], season_id=season, is_ticked=True)
+    vote(season, [host, reader, invite(host, typed())], [ids[:3], ids[:3], [ids[3]]])
     tab.visit(host, path, until=".voter")
     check(tab, "Still to vote")
 
@@ -166,7 +150,7 @@ def every_screen(tab, host, typed):
     for label in ["Replace", "Swap", "Take back", "Arrange"]:
         ask(tab, f"[aria-label^='{label}']")
 
-    tab.visit(host, f"/seasons/{start(host, typed(), 1, books)}", until=".history")
+    tab.visit(host, f"/seasons/{start_season(host, typed(), 1, books)}", until=".history")
     check(tab, "Picked for", "Dropped from", "Not picked for")
     for path, until in [("/", ".next"), ("/account", "form")]:
         tab.visit(host, path, until)

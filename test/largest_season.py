@@ -3,10 +3,9 @@
 import random
 import time
 import urllib.error
-from concurrent.futures import ThreadPoolExecutor
 from fractions import Fraction
 
-from club import LOG, invite, move_on, running_server
+from club import LOG, books_of, drop, invite, move_on, nominate, open_voting, running_server, start_season, vote
 
 MEETINGS, BOOKS, READERS, TICKS_EACH = 24, 200, 12, 60
 
@@ -14,23 +13,15 @@ MEETINGS, BOOKS, READERS, TICKS_EACH = 24, 200, 12, 60
 def run_season(host, ballots):
     """Returns a reader, and the id of a published season."""
     readers = [invite(host, f"Reader {number:02}") for number in range(READERS)]
-    season = host.call("hosting/start", details={"name": "The long one", "meetings": MEETINGS})
+    season = start_season(host, "The long one", MEETINGS)
 
     for book in range(BOOKS):
         # These names are as long as they may be, with two accents a letter to compare.
         title, about = f"{book:03}" + "ệ" * 147, {"author": "ệ" * 100, "pitch": "x" * 500}
-        readers[book % READERS].call("books/nominate", season_id=season, title=title, about=about)
-    listed = [it["book"] for it in host.call("books/list", season_id=season)]
-    ids = {int(book["title"][:3]): book["id"] for book in listed}
-    move_on(host, season, "open_voting", seen_books=listed)
-
-    def vote(reader, ballot):
-        for book in ballot:
-            reader.call("voting/set_tick", book_id=ids[book], season_id=season, is_ticked=True)
-
-    with ThreadPoolExecutor(READERS) as everyone:
-        list(everyone.map(vote, readers, ballots))
-    assert not any(id in LOG.read_text() for id in ids.values()), "the log shows what was ticked"
+        nominate(readers[book % READERS], season, title, about)
+    ids = open_voting(host, season)
+    vote(season, readers, [[ids[book] for book in ballot] for ballot in ballots])
+    assert not any(id in LOG.read_text() for id in ids), "the log shows what was ticked"
     move_on(host, season, "close_voting")
     move_on(host, season, "publish")
     return readers[0], season
@@ -61,12 +52,11 @@ def check_program(reader, season, ballots, chosen):
 
 def mend_to_the_last_book(host, season, ballots, chosen, dice):
     """Makes every replacement that there can be, with swaps between, and returns the books."""
-    ids = [it["book"]["id"] for it in host.call("books/list", season_id=season)]
+    ids = [book["id"] for book in books_of(host, season)]
     chosen, dropped = list(chosen), []
     while len(dropped) < BOOKS - MEETINGS:
         place, other = dice.sample(range(MEETINGS), 2)
-        offer = host.call("mending/offer", season_id=season, book_id=ids[chosen[place]])
-        host.call("mending/replace", seen=offer, reason="📚" * 200)
+        offer = drop(host, season, ids[chosen[place]], "📚" * 200)
         dropped.append(chosen.pop(place))
         chosen.insert(place, winner(ballots, chosen, dropped))
         assert offer["incoming"]["id"] == ids[chosen[place]]
@@ -85,9 +75,9 @@ def mend_to_the_last_book(host, season, ballots, chosen, dice):
 
 def check_history(host, reader, season, ballots, chosen):
     """Nominates all the books again, backward. By now each is on the program or dropped."""
-    later = host.call("hosting/start", details={"name": "The next one", "meetings": 1})
-    for it in reversed(host.call("books/list", season_id=season)):
-        reader.call("books/nominate", season_id=later, title=it["book"]["title"], about=it["book"]["about"])
+    later = start_season(host, "The next one", 1)
+    for book in reversed(books_of(host, season)):
+        nominate(reader, later, book["title"], book["about"])
     started = time.monotonic()
     [earlier] = reader.call("history/list", season_id=later)
     print(f"The history took {(time.monotonic() - started) * 1000:.0f} ms.")
