@@ -1,128 +1,20 @@
-// Scenes on data that was saved before names had to differ, or to be visible, and before plans had
-// revisions. Most of it is from before programs could be mended, too.
+// Scenes on data that an earlier version saved. testing/old_clubs.tests says what's in each club.
 import calls { Seen }
 import test_tabs { css }
-import time
-import server/members
-import server/private_rows { Private }
-import server/saved_state
-import server/scenarios { TestClient, run_command, start, wait }
-import server/store
-import ./main
+import server/scenarios { wait }
 import ./mending
 import ./people
-import ./roles { Role }
-import ./state
 import ./testing/accounts { everyone, id_of, name_is_taken, renaming, signed_in }
 import ./testing/club { close, counts, lineup, new_season, nomination, opening, publish, vote }
+import ./testing/old_clubs { play_on, volume_id }
 import ./testing/screens { downloaded, lines_on, shelf_marks }
 
-data EarlierPlan {
-  date: time.Date? = none,
-  starts: time.TimeOfDay? = none,
-  place: state.Place = "",
-}
-
-// An earlier version's State, without today's rules.
-type EarlierState {
-  names: store.Table<Text, state.UserName> = store.Table(),
-  seasons: store.Table<Text, state.Season> = store.Table(),
-  books: store.Table<(Text, Text), state.Book> = store.Table(),
-  ballots: store.Table<(Text, Text), Private<state.Ballot>> = store.Table(),
-  plans: store.Table<(Text, Int), EarlierPlan> = store.Table(),
-}
-
-EarlierState is store.Tables
-
-EarlierState is saved_state.Stored {
-  keeps_members = true
-  keeps_jobs = true
-
-  fn rules(_before: EarlierState, _after: EarlierState, edit _tx: saved_state.Tx) {}
-}
-
-const earlier_database = saved_state.Database<EarlierState>.new()
-
-// A program that saves a reader under any name at all, and if asked, two seasons.
-fn add_reader(program: Str) -> u8 {
-  name: state.UserName = "{Env.get("NAME") else never}"
-  save_reader(name, has_season: program == "with-season") catch error { panic("{error}") }
-  0
-}
-
-fn save_reader(name: state.UserName, has_season: Bool) {
-  with saved_state.Store = earlier_database.open(state.store_options) {
-    members.add_admin_from_env_with(
-      "EMAIL",
-      "PASSWORD",
-      earlier_database,
-      Role.reader.rank(),
-      (draft, added) => {
-        draft.state.names.insert(added.id, name)
-        if has_season {
-          add_largest_season(edit draft.state, added.id)
-          add_season_with_double(edit draft.state, added.id)
-        }
-      },
-    )
-  }
-}
-
-fn volume_id(number: Int) -> Text { "volume-{number.zero_pad(3)}" }
-
-// Its one reader ticked the last of its 200 books, and the others follow in their order.
-fn add_largest_season(edit db: EarlierState, reader_id: Str) {
-  db.seasons.insert("long", state.Season { name: "The long one", meetings: 24, stage: :published })
-  for number in 1..=200 {
-    book = state.Book {
-      title: "Volume {number}",
-      author: "Anon",
-      pages: none,
-      pitch: "",
-      nominator_id: reader_id,
-    }
-
-    db.books.insert(("long", volume_id(number)), book)
-  }
-
-  db.ballots.insert(("long", reader_id), Private(reader_id, state.Ballot {
-    ticks: [volume_id(200)],
-  }))
-
-  for number in 1..=24 {
-    db.plans.insert(("long", number), EarlierPlan {
-      date: time.Date.parse("2027-04-{number.zero_pad(2)}"),
-    })
-  }
-}
-
-// Its voting is open, and its first two nominations are the same book.
-fn add_season_with_double(edit db: EarlierState, reader_id: Str) {
-  db.seasons.insert("short", state.Season { name: "The short one", meetings: 1, stage: :voting })
-  titles: List<state.Title> = ["Volume 200", "VOLUME-200", "Volume 24", "Emma"]
-  for place, title in titles {
-    book = state.Book { title, author: "Anon", pages: none, pitch: "", nominator_id: reader_id }
-    db.books.insert(("short", "book-{place}"), book)
-  }
-}
-
-const settings: [Str] = ["ADMIN_EMAIL=host@example.com", "ADMIN_PASSWORD=a-password"]
-
-// Runs a scene with the host, two readers called Ann, and one whose name is a Braille space.
-fn on_earlier_data(scene: fn(TestClient, TestClient, TestClient, TestClient)) {
-  scenarios.run(main.main, autostart: false, settings: settings, other_programs: add_reader, () => {
-    for (mailbox, name) in [("ann", "Ann"), ("twin", "Ann"), ("ghost", "\u{2800}")] {
-      variables = "DATA=data EMAIL={mailbox}@example.com PASSWORD=a-password NAME={name}"
-      expect run_command(variables, program: "earlier").exit_code == 0
-    }
-
-    start([])
-    scene(signed_in("host"), signed_in("ann"), signed_in("twin"), signed_in("ghost"))
-  })
-}
+// ## From before programs could be mended
 
 test "names that were already saved stay, and their readers carry on" with scenarios, test_tabs {
-  on_earlier_data((host, ann, twin, ghost) => {
+  play_on(:with_namesakes, () => {
+    (host, ann, twin, ghost) =
+      (signed_in("host"), signed_in("ann"), signed_in("twin"), signed_in("ghost"))
     (id, readers) = (new_season(host, 1), [ann, twin, ghost])
     for number, reader in readers { reader.send(nomination(id, "Volume {number}")) }
     host.send(opening(host, id))
@@ -144,7 +36,8 @@ test "names that were already saved stay, and their readers carry on" with scena
 }
 
 test "a saved name that clashes has to change if its reader is let in again" with scenarios {
-  on_earlier_data((host, ann, _, _) => {
+  play_on(:with_namesakes, () => {
+    (host, ann) = (signed_in("host"), signed_in("ann"))
     ann.send(nomination(new_season(host, 1), "Emma"))
     ann_id = id_of(host, "Ann")
     host.send(Server.people.set_role(ann_id, :newcomer))
@@ -157,10 +50,7 @@ test "a saved name that clashes has to change if its reader is let in again" wit
 test "the largest season that was already saved reads the same, and can be mended to its last book"
     with scenarios, test_tabs {
   set_time_limit(5m)
-  scenarios.run(main.main, autostart: false, settings: settings, other_programs: add_reader, () => {
-    variables = "DATA=data EMAIL=ann@example.com PASSWORD=a-password NAME=Ann"
-    expect run_command(variables, program: "with-season").exit_code == 0
-    start([])
+  play_on(:with_largest_season, () => {
     (host, ann) = (signed_in("host"), signed_in("ann"))
     winners = List.filled_by(24, i => if i == 0 { 200 } else { i })
     identities = winners.map(number => volume_id(number))
@@ -188,10 +78,7 @@ test "the largest season that was already saved reads the same, and can be mende
 test "seasons that were already saved are in a book's history, once each"
     with scenarios, test_tabs {
   set_time_limit(2m)
-  scenarios.run(main.main, autostart: false, settings: settings, other_programs: add_reader, () => {
-    variables = "DATA=data EMAIL=ann@example.com PASSWORD=a-password NAME=Ann"
-    expect run_command(variables, program: "with-season").exit_code == 0
-    start([])
+  play_on(:with_largest_season, () => {
     (host, ann) = (signed_in("host"), signed_in("ann"))
     picked = "Picked for The long one, meeting 1. Ticked by 1 of 1 reader."
     tab = ann.open_tab("/seasons/short")
@@ -210,105 +97,13 @@ test "seasons that were already saved are in a book's history, once each"
   })
 }
 
-// ## From the version that mended programs
-
-type MendedState {
-  names: store.Table<Text, state.UserName> = store.Table(),
-  seasons: store.Table<Text, state.Season> = store.Table(),
-  books: store.Table<(Text, Text), state.Book> = store.Table(),
-  ballots: store.Table<(Text, Text), Private<state.Ballot>> = store.Table(),
-  plans: store.Table<(Text, Int), EarlierPlan> = store.Table(),
-  mendings: store.Table<Text, state.Mending> = store.Table(),
-}
-
-MendedState is store.Tables
-
-MendedState is saved_state.Stored {
-  keeps_members = true
-  keeps_jobs = true
-
-  fn rules(_before: MendedState, _after: MendedState, edit _tx: saved_state.Tx) {}
-}
-
-const mended_database = saved_state.Database<MendedState>.new()
-
-// A program that saves a host called Flo, and her seasons.
-fn add_flo(_program: Str) -> u8 {
-  save_flo() catch error { panic("{error}") }
-  0
-}
-
-fn save_flo() {
-  with saved_state.Store = mended_database.open(state.store_options) {
-    members.add_admin_from_env_with(
-      "EMAIL",
-      "PASSWORD",
-      mended_database,
-      Role.host.rank(),
-      (draft, flo) => {
-        draft.state.names.insert(flo.id, "Flo")
-        add_mended_season(edit draft.state, flo.id)
-        add_published_season(edit draft.state, "asked-twice", flo.id, ["?", "?\u{200b}", "Kim"])
-        add_unseen_season(edit draft.state, flo.id)
-      },
-    )
-  }
-}
-
-// The first two books won its meetings. The books' ids are "book-0" and so on.
-fn add_published_season(edit db: MendedState, id: Str, reader_id: Str, titles: [state.Title]) {
-  db.seasons.insert(id, state.Season { name: "Spring", meetings: 2, stage: :published })
-  for place, title in titles {
-    book = state.Book { title, author: "Anon", pages: none, pitch: "", nominator_id: reader_id }
-    db.books.insert((id, "book-{place}"), book)
-  }
-
-  db.ballots.insert((id, reader_id), Private(reader_id, state.Ballot {
-    ticks: ["book-0", "book-1"],
-  }))
-}
-
-// Three swaps have left it as Dune, Emma, and its calendar entries had the sequence number 3.
-fn add_mended_season(edit db: MendedState, reader_id: Str) {
-  add_published_season(edit db, "mended", reader_id, ["Emma", "Dune", "Kim"])
-  db.mendings.insert("mended", state.Mending { seats: [1, 0], revision: 3 })
-  for number in 1..=2 {
-    db.plans.insert(("mended", number), EarlierPlan {
-      date: time.Date.parse("2027-0{number + 3}-06"),
-    })
-  }
-}
-
-// Its name is a Braille space, and so are its first book's title and author. The other's author is
-// only an override of direction, which a field doesn't show.
-fn add_unseen_season(edit db: MendedState, reader_id: Str) {
-  db.seasons.insert("unseen", state.Season { name: "\u{2800}", meetings: 3 })
-  book = state.Book {
-    title: "\u{2800}",
-    author: "\u{2800}",
-    pages: none,
-    pitch: "",
-    nominator_id: reader_id,
-  }
-
-  db.books.insert(("unseen", "0"), book)
-  db.books.insert(("unseen", "00"), state.Book { ..book, title: "Emma", author: "\u{202e}" })
-}
-
-// Runs a scene with two hosts, of whom the second is Flo.
-fn on_flos_data(scene: fn(TestClient, TestClient)) {
-  scenarios.run(main.main, autostart: false, settings: settings, other_programs: add_flo, () => {
-    variables = "DATA=data EMAIL=flo@example.com PASSWORD=a-password"
-    expect run_command(variables, program: "earlier").exit_code == 0
-    start([])
-    scene(signed_in("host"), signed_in("flo"))
-  })
-}
+// ## From before plans had revisions
 
 test "an earlier version's entries get higher numbers, and a move doesn't stop a replacement"
     with scenarios, test_tabs {
   set_time_limit(2m)
-  on_flos_data((host, flo) => {
+  play_on(:with_mended_season, () => {
+    (host, flo) = (signed_in("host"), signed_in("flo"))
     (office, tab) = (host.open_tab("/seasons/mended"), flo.open_tab("/seasons/mended"))
 
     // That version may have moved a meeting since a reader's download, and left its number at 3.
@@ -328,7 +123,8 @@ test "an earlier version's entries get higher numbers, and a move doesn't stop a
 
 test "two copies of a title that's only punctuation keep the meetings that they won"
     with scenarios {
-  on_flos_data((_, flo) => {
+  play_on(:with_mended_season, () => {
+    flo = signed_in("flo")
     expect lineup(flo, "asked-twice") == "?, ?\u{200b}" and counts(flo, "asked-twice") == [2]
   })
 }
@@ -336,7 +132,8 @@ test "two copies of a title that's only punctuation keep the meetings that they 
 test "a saved season and book that can't be seen can be edited, voted on and published"
     with scenarios, test_tabs {
   set_time_limit(2m)
-  on_flos_data((host, flo) => {
+  play_on(:with_mended_season, () => {
+    (host, flo) = (signed_in("host"), signed_in("flo"))
     tab = flo.open_tab("/seasons/unseen")
     for number in 1..=2 {
       tab.click(css("li:nth-child({number}) .buttons > :first-child"))

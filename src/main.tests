@@ -2,10 +2,10 @@
 import server/scenarios
 import ./testing/accounts { joined }  // so that stet eval has it
 
+pub const first_host: [Str] = ["ADMIN_EMAIL=host@example.com", "ADMIN_PASSWORD=a-password"]
+
 // Starts the server and runs a scene.
-pub fn play(scene: fn()) {
-  play_with(["ADMIN_EMAIL=host@example.com", "ADMIN_PASSWORD=a-password"], scene)
-}
+pub fn play(scene: fn()) { play_with(first_host, scene) }
 
 pub fn play_without_host(scene: fn()) { play_with([], scene) }
 
