@@ -4,7 +4,9 @@ import server/scenarios { wait }
 import ../share/keystrokes { Keystroke, Name, typed }
 import ./main { play }
 import ./testing/accounts { reader, signed_in }
-import ./testing/club { close, counted_season, vote_by_place, voting_season_of }
+import ./testing/club {
+  close, counted_season, dropping, vote_by_place, voting_season, voting_season_of,
+}
 
 with scenarios
 
@@ -57,6 +59,23 @@ test "a search for a title lists just those who ticked it" with test_tabs {
     ] {
       expect readers_found(tab, search) == found
     }
+  })
+}
+
+test "the search finds a title that runs from right to left, even one that was dropped"
+    with test_tabs {
+  play(() => {
+    host = signed_in("host")
+    id = voting_season(host, 1, ["יהודה", "יהודה איש קריות", "Emma"])
+    vote_by_place(reader("Ann"), id, [0])
+    vote_by_place(reader("Bo"), id, [1, 2])
+    close(host, id)
+    host.send(dropping(host, id, "יהודה"))
+    tab = host.open_tab("/seasons/{id}?part=ballots")
+    expect readers_found(tab, "יהודה") == "Ann"
+    expect readers_found(tab, "יהוד") == "Ann, Bo"
+    expect readers_found(tab, "קריות") == "Bo"
+    expect readers_found(tab, "Zola") == ""
   })
 }
 

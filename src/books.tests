@@ -157,6 +157,28 @@ test "a title or an author that can't be seen is refused as a blank one is" with
   })
 }
 
+test "a saved override of direction isn't shown in its field, and stays until that's edited"
+    with test_tabs {
+  play(() => {
+    host = signed_in("host")
+    id = new_season(host, 2)
+    saved = About { author: "\u{202e}Austen", pages: none, pitch: "\u{202e}Funny" }
+    host.send(Server.books.nominate(id, "Emma", saved))
+    (tab, pitch) = (host.open_tab("/seasons/{id}"), css("dialog textarea"))
+    tab.click("Edit Emma")
+    expect tab.value(css("dialog form > div:first-of-type input")) == "Austen"
+    expect tab.value(pitch) == "Funny"
+    tab.type(css("dialog [inputmode=numeric]"), "474")
+    tab.click("Save")
+    expect book_called(host, id, "Emma").about == About { ..saved, pages: 474 }
+
+    tab.click("Edit Emma")
+    tab.type(pitch, "Very funny")
+    tab.click("Save")
+    expect book_called(host, id, "Emma").about == About { ..saved, pages: 474, pitch: "Very funny" }
+  })
+}
+
 // ## The same book, typed another way
 
 const ann_was_first = "ann has already nominated that book."

@@ -243,6 +243,22 @@ test "a season has no line until its voting opens, and then says no more than it
   })
 }
 
+test "a deleted season's line goes, and the book keeps its place" with test_tabs {
+  play(() => {
+    host = signed_in("host")
+    winter = season_with(host, "Winter", 1, ["Dune", "Kim"])
+    host.send(opening(host, winter))
+    tab = reader("Ann").open_tab("/seasons/{season_with(host, "Spring", 1, ["Dune"])}")
+    expect lines_on(tab, 1) == ["On the ballot for Winter. Voting is still open."]
+    expect tab.texts(css(".title, .credit")) == ["Dune", "No. 1, from Host"]
+
+    host.send(Server.hosting.delete(seen_now(host, winter)))
+    wait(2s)
+    expect lines_on(tab, 1).is_empty()
+    expect tab.texts(css(".title, .credit")) == ["Dune", "No. 1, from Host"]
+  })
+}
+
 // Measuring the link has this run in Chromium, since the link is inside the label of the book's
 // checkbox.
 test "a ballot has the same lines, and following one's link ticks nothing" with test_tabs {

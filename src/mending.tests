@@ -615,3 +615,30 @@ test "a host whose question is out of date is told so, and can try again" with t
     expect race(office).starts_with("Rebecca 5/6, ")
   })
 }
+
+test "a host who tries again to drop a book that another has dropped is told that it's gone"
+    with test_tabs {
+  set_time_limit(2m)
+  play(() => {
+    (host, (other, _)) = (signed_in("host"), invited("flo", :host))
+    id = voting_season(host, 2, ["Emma", "Dune", "Kim", "Beloved"])
+    vote(host, id, ["Emma", "Dune"])
+    close(host, id)
+    office = office_of(host, id)
+    office.click("Replace Emma")
+    office.type("Why is Emma being dropped?", "Too long")
+    other.send(dropping(other, id, "Emma", reason: "Out of print"))
+    wait(2s)
+    office.click("Replace it")
+    expect office.is_visible(
+      "The program has changed, so nothing was saved. Look it over, and try again."
+    )
+    office.click("Try again")
+    expect office.is_visible("That book is no longer on the program.")
+      and office.is_visible("Try again")
+
+    outcome = host.send(Server.results.outcome(id)) else never
+    expect lineup(host, id) == "Kim, Dune"
+    expect outcome.extras.size == 1 and outcome.reasons == ["Out of print"]
+  })
+}

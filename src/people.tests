@@ -3,7 +3,10 @@ import server/scenarios { TestClient, anonymous, becomes_true, checkpoint, wait 
 import ./main { play, play_without_host }
 import ./people
 import ./reset
-import ./testing/accounts { id_of, invited, join_by_form, joined, mailed_code, reader, signed_in }
+import ./testing/accounts {
+  id_of, invited, join_by_form, joined, joined_as, mailed_code, reader, signed_in,
+}
+import ./seasons
 
 test "a newcomer waits, and sees the club as soon as a host lets them in"
     with scenarios, test_tabs {
@@ -18,6 +21,25 @@ test "a newcomer waits, and sees the club as soon as a host lets them in"
     expect office.count(css("nav .badge")) == 0
     expect becomes_true(15s, () => tab.texts(css("h1")) == ["Seasons"])
     expect not tab.is_visible("People")
+  })
+}
+
+test "a newcomer who was turned away is waiting again once their account is enabled"
+    with scenarios, test_tabs {
+  play(() => {
+    zed = joined_as("Zed", "zed")
+    office = signed_in("host").open_tab("/people")
+    expect office.texts(css("nav .badge")) == ["1 waiting"]
+    office.click("Turn zed@example.com away")
+    expect office.count(css("nav .badge")) == 0
+    expect office.texts(css("td .badge")) == ["host", "disabled"]
+    expect zed.send(Server.account.me()) fails e and e.kind is :signed_out
+
+    office.click("Change zed@example.com")
+    office.click("Enable the account")
+    expect office.texts(css("td .badge")) == ["host", "newcomer"]
+    expect office.texts(css("nav .badge")) == ["1 waiting"]
+    expect signed_in("zed").send(Server.seasons.list()) fails e and e.code == "waiting"
   })
 }
 

@@ -1,5 +1,6 @@
 // The figures come from the count that's worked by hand beside `counted_season`.
 import test_tabs { css }
+import time
 import server/scenarios { kill, start_build, wait }
 import ./main { play }
 import ./testing/accounts { reader, signed_in }
@@ -94,6 +95,21 @@ test "the first screen shows the soonest meeting that hasn't passed" with test_t
     wait(24h)
     tab.show()
     expect tab.is_visible("We meet in 3 days") and tab.texts(css(".next h2")) == ["Dune"]
+  })
+}
+
+test "of two seasons' meetings on one day, the first screen shows the earlier" with test_tabs {
+  set_time_limit(120s)
+  play(() => {
+    host = signed_in("host")
+    (older, newer) = (published_season(host), published_season(host))
+    tomorrow = on_day("2027-03-02")
+    arrange(host, newer, 1, Plan { ..tomorrow, starts: time.TimeOfDay.of(19, 0, 0) })
+    arrange(host, older, 2, Plan { ..tomorrow, starts: time.TimeOfDay.of(18, 0, 0) })
+    tab = reader("Ann").open_tab("/")
+    expect tab.is_visible("We meet tomorrow") and tab.texts(css(".next h2")) == ["Emma"]
+    expect tab.texts(css("article hgroup p"))
+      == List.filled(2, "2 meetings · 3 nominations · 1 ballot")
   })
 }
 

@@ -35,6 +35,31 @@ test "the rounds and the ballots say which of two books with one title they mean
   })
 }
 
+// The counts only have the program's books to tell apart, but a mending may name any nomination.
+test "mending says which of two books with one title it means" with test_tabs {
+  play(() => {
+    host = signed_in("host")
+    id = voting_season_of(host, 2, [("Poems", "Eliot"), ("Emma", "Austen"), ("Poems", "Frost")])
+    vote_by_place(host, id, [0, 1])
+    close(host, id)
+    office = host.open_tab("/seasons/{id}?part=program")
+    expect office.attribute(css(".got", text: "1"), "data-tip") == "Poems"
+    office.click("Swap Emma")
+    expect office.texts(css("dialog option")) == ["Meeting 1: Poems by Eliot"]
+    office.click("Cancel")
+
+    office.click("Replace Poems by Eliot")
+    office.type("Why is Poems by Eliot being dropped?", "Lost")
+    office.click("Replace it")
+    expect office.texts(css(".meetings > :first-child :is(h3, .replaced)"))
+      == ["Poems", "Replaces Poems by Eliot: Lost"]
+
+    office.click("Take back Poems by Frost")
+    expect office.is_visible("Take back Poems by Frost?")
+    expect office.has_text(css("dialog"), "Poems by Eliot will return to meeting 1.")
+  })
+}
+
 // With titles of one letter, two books often share one.
 type Drawn = List<(Keystroke, Keystroke)> where 3 <= it.size <= 5
 

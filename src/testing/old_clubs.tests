@@ -59,11 +59,17 @@ pub type OldClub = with_namesakes | with_largest_season | with_mended_season
 // Runs a scene on today's server, once an earlier version has saved this club. As in any scene, its
 // first host is `signed_in("host")`.
 pub fn play_on(club: OldClub, scene: fn()) {
-  scenarios.run(main.main, autostart: false, settings: first_host, other_programs: save_club, () => {
-    expect run_command(old_settings, program: club.name).exit_code == 0
-    start([])
-    scene()
-  })
+  scenarios.run(
+    main.main,
+    autostart: false,
+    settings: first_host,
+    other_programs: save_club,
+    () => {
+      expect run_command(old_settings, program: club.name).exit_code == 0
+      start([])
+      scene()
+    },
+  )
 }
 
 // A person is added by the variable that has their address.
@@ -78,7 +84,9 @@ fn save_club(club_name: Str) -> u8 {
     :with_namesakes => save_namesakes()
     :with_largest_season => save_largest_season()
     :with_mended_season => save_mended_season()
-  } catch error { panic("{error}") }
+  } catch error {
+    panic("{error}")
+  }
 
   0
 }
@@ -110,7 +118,11 @@ fn save_mended_season() {
 }
 
 // Saves an account in this format, along with the rows that `add_rows` makes for its id.
-fn save_person<Format: saved_state.Stored>(variable: Literal, role: Role, add_rows: fn(edit Format, Str)) {
+fn save_person<Format: saved_state.Stored>(
+  variable: Literal,
+  role: Role,
+  add_rows: fn(edit Format, Str),
+) {
   database = saved_state.Database<Format>.new()
   with saved_state.Store = database.open(state.store_options) {
     members.add_admin_from_env_with(variable, "PASSWORD", database, role.rank(), (draft, added) => {
