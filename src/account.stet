@@ -7,8 +7,9 @@ import ./account_mail
 import ./names
 import ./roles { Role }
 import ./state { database, State }
+import ./texts
 
-pub type UserName = state.UserName
+pub type UserName = texts.UserName
 
 pub fn name_of(db: State, user_id: Str) -> Text { db.names.get(user_id) else "" }
 

@@ -2,11 +2,11 @@
 import calls { Edit, Seen }
 import server/backend { Tx, User }
 import ../share/direction
-import ../share/spelling
 import ./access
 import ./account
 import ./roles { Role }
-import ./state { Author, PageCount, Pitch, State, Title }
+import ./state { PageCount, State }
+import ./texts { Author, Pitch, Title, check_visible }
 
 // A longer ballot couldn't be read, and every reader's page works through all of it.
 const max_books = 200
@@ -68,8 +68,8 @@ export mutation nominate(
   about: About,
 ) {
   check_nominating(db, user, season_id)
-  check_title(title)
-  check_author(about.author)
+  check_visible<Title>(title, field: "title")
+  check_visible<Author>(about.author, field: "author")
   if db.books.count_under(season_id) >= max_books {
     fail calls.invalid("This season has {max_books} nominations, which is as many as it can take.")
   }
@@ -92,7 +92,9 @@ export mutation update(
   saved = access.book(db, user, season_id, id, :update)
   about = change.over(Book(id, saved).about)
   About { author, pages, pitch } = about
-  if author != saved.author { check_author(author) }  // An earlier version's may be invisible.
+
+  // An earlier version's may be invisible.
+  if author != saved.author { check_visible<Author>(author, field: "author") }
   book = state.Book { ..saved, author, pages, pitch }
   check_unique(db, season_id, id, book)
   db.books.put((season_id, id), book)
@@ -109,19 +111,6 @@ export mutation withdraw(user: User, edit db: State, season_id: Text, seen: Seen
 fn check_nominating(db: State, user: User, season_id: Str) {
   if access.season(db, user, season_id).stage is not :nominating {
     fail calls.invalid("Nominations have ended, so the books can't be changed.")
-  }
-}
-
-// These refuse what can't be seen, in the words that its type has for a blank one.
-fn check_title(title: Str) {
-  if not spelling.is_visible(title) {
-    fail calls.invalid("Enter a title of up to 150 characters.", field: "title")
-  }
-}
-
-fn check_author(author: Str) {
-  if not spelling.is_visible(author) {
-    fail calls.invalid("Enter an author of up to 100 characters.", field: "author")
   }
 }
 

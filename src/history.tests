@@ -6,7 +6,7 @@ import ../share/season { MeetingCount }
 import ./hosting
 import ./main { play }
 import ./seasons { Details }
-import ./state { SeasonName }
+import ./texts { SeasonName }
 import ./voting
 import ./testing/accounts { joined, reader, signed_in }
 import ./testing/club {

@@ -2,15 +2,15 @@
 import calls { Edit, Seen }
 import server/backend { Staff, Tx, User }
 import ../share/season { Stage }
-import ../share/spelling
 import ./access
 import ./books { Book }
 import ./seasons { Details, Season }
 import ./state { State }
+import ./texts { SeasonName, check_visible }
 
 // Returns the new season's id.
 export mutation start(_host: Staff, edit db: State, edit tx: Tx, details: Details) -> Text {
-  check_name(details.name)
+  check_visible<SeasonName>(details.name, field: "name")
   id = tx.new_id()
   db.seasons.insert(id, state.Season { name: details.name, meetings: details.meetings })
   id
@@ -21,7 +21,7 @@ export mutation update(host: Staff, edit db: State, id: Text, change: Edit<Detai
   details = change.over(Season(id, saved).details)
 
   // An earlier version's may be invisible.
-  if details.name != saved.name { check_name(details.name) }
+  if details.name != saved.name { check_visible<SeasonName>(details.name, field: "name") }
   if saved.stage.is_voting_over() and details.meetings != saved.meetings {
     fail calls.invalid("Voting has closed, so the number of meetings is fixed.", field: "meetings")
   }
@@ -98,13 +98,6 @@ table where_it_stands(stage: Stage) -> Str {
   :voting     => "Voting is open now."
   :closed     => "Voting has already closed."
   :published  => "This season has already been published."
-}
-
-// Refuses a name that can't be seen, in the words that SeasonName has for a blank one.
-fn check_name(name: Str) {
-  if not spelling.is_visible(name) {
-    fail calls.invalid("Enter a name of up to 60 characters.", field: "name")
-  }
 }
 
 fn check_enough_books(db: State, id: Str, meetings: Int) {

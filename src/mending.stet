@@ -2,14 +2,14 @@
 import calls { Seen }
 import server/backend { Now, Staff, Tx, User }
 import ../share/extra_rounds
-import ../share/spelling
 import ./access
 import ./books { Book, Nomination }
 import ./program { Version }
 import ./results { Outcome }
 import ./state { Drop, Mending, State }
+import ./texts { check_visible }
 
-pub type Reason = state.Reason
+pub type Reason = texts.Reason
 
 const has_changed = "The program has changed, so nothing was saved. Look it over, and try again."
 
@@ -97,10 +97,7 @@ pub fn with_drop(
   reason: Reason,
 ) -> Mending {
   mending = mending_as_seen(db, host, Seen.of(seen.value.version))
-  if not spelling.is_visible(reason) {
-    fail calls.invalid("Enter a reason of up to 200 characters.", field: "reason")
-  }
-
+  check_visible<Reason>(reason, field: "reason")
   offered = offer(host, db, now, seen.value.version.season_id, seen.value.dropped.id)
   seen.check_unchanged(offered, message: has_changed)
   drop = Drop { seat: mending.seats[offered.meeting - 1], reason }

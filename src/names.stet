@@ -2,14 +2,15 @@
 import calls
 import server/members { Members }
 import ../share/spelling
-import ./state { State, UserName, is_in_club }
+import ./state { State, is_in_club }
+import ./texts { UserName, check_visible }
 
 // A name that's saved may be from an earlier version, and not fit this.
 pub type NewName = UserName where spelling.is_visible(it)
 
-// Refuses a name that can't be seen, in the words that UserName has for a blank one.
 pub fn entered(name: UserName) -> NewName {
-  NewName.of(name) else fail calls.invalid("Enter a name of up to 100 characters.", field: "name")
+  check_visible<UserName>(name, field: "name")
+  name
 }
 
 // A person's change of their own name. A newcomer's is never compared with anyone else's, which

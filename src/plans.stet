@@ -4,7 +4,8 @@ import time
 import server/backend { Now, Staff }
 import server/store
 import ./access
-import ./state { Place, State, is_over_everywhere }
+import ./state { State, is_over_everywhere }
+import ./texts { Place }
 
 pub data Plan { date: time.Date? = none, starts: time.TimeOfDay? = none, place: Place = "" }
 

@@ -15,7 +15,8 @@ import ./program { Version }
 import ./results
 import ./roles { Role }
 import ./seasons { Details, Season }
-import ./state { Ballot, State, Title }
+import ./state { Ballot, State }
+import ./texts { Title }
 import ./voting
 
 // What a reader might have ticked instead.

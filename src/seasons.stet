@@ -2,7 +2,8 @@
 import server/backend { User }
 import ../share/season { MeetingCount, Stage }
 import ./access
-import ./state { SeasonName, State }
+import ./state { State }
+import ./texts { SeasonName }
 
 pub data Details { name: SeasonName, meetings: MeetingCount }
 

@@ -8,26 +8,9 @@ import server/store
 import ../share/season { MeetingCount, Stage }
 import ../share/spelling
 import ./roles { Role }
-
-// A form shows the message that follows each `where`.
-pub type UserName = Text
-  where not it.is_blank() and it.char_count() <= 100, "Enter a name of up to 100 characters."
-
-pub type SeasonName = Text
-  where not it.is_blank() and it.char_count() <= 60, "Enter a name of up to 60 characters."
-
-pub type Title = Text
-  where not it.is_blank() and it.char_count() <= 150, "Enter a title of up to 150 characters."
-
-pub type Author = Text
-  where not it.is_blank() and it.char_count() <= 100, "Enter an author of up to 100 characters."
+import ./texts { Author, Pitch, Place, Reason, SeasonName, Title, UserName }
 
 pub type PageCount = Int where 1 <= it <= 9_999, "Enter from 1 to 9,999 pages, or leave it blank."
-pub type Pitch = Text where it.char_count() <= 500, "Keep it to 500 characters."
-pub type Place = Text where it.char_count() <= 120, "Keep it to 120 characters."
-
-pub type Reason = Text
-  where not it.is_blank() and it.char_count() <= 200, "Enter a reason of up to 200 characters."
 
 pub data Season { name: SeasonName, meetings: MeetingCount, stage: Stage = :nominating }
 pub data Book { title: Title, author: Author, pages: PageCount?, pitch: Pitch, nominator_id: Text }

@@ -10,7 +10,7 @@ import ../mending
 import ../plans { Plan }
 import ../program { Version }
 import ../seasons { Details, Season }
-import ../state { Author, Reason }
+import ../texts { Author, Reason }
 import ../voting
 import ./accounts { reader }
 

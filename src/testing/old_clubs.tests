@@ -8,12 +8,13 @@ import server/scenarios { run_command, start }
 import server/store
 import ../main { first_host }
 import ../roles { Role }
-import ../state { Ballot, Book, Mending, Season, Title, UserName }
+import ../state { Ballot, Book, Mending, Season }
+import ../texts { Place, Title, UserName }
 
 // ## The old formats
 // Each lists all of its tables, since a store's State can't be generic.
 
-data OldPlan { date: time.Date? = none, starts: time.TimeOfDay? = none, place: state.Place = "" }
+data OldPlan { date: time.Date? = none, starts: time.TimeOfDay? = none, place: Place = "" }
 
 // The format in saved/0001.
 type BeforeMending {
