@@ -27,7 +27,7 @@ export query club_has_host(_user: User) -> Bool {
 export mutation rename(user: User, edit db: State, edit tx: Tx, name: Edit<UserName>) -> UserName {
   // Nobody can be taken for anyone whom they couldn't be before.
   claim every id: Text, other_id: Text {
-    if db.names_clash(tx.members, id, other_id) { (old db).names_clash(tx.members, id, other_id) }
+    if names.clash(db, tx.members, id, other_id) { names.clash(old db, tx.members, id, other_id) }
   }
 
   new_name = names.entered(name.over(own_name(db, user)))

@@ -10,10 +10,10 @@ import server/password_reset
 import ./account
 import ./account { UserName }
 import ./account_mail
-import ./names { NewName }
+import ./names { NewName, is_in_club }
 import ./roles
 import ./roles { Role }
-import ./state { database, is_in_club, State }
+import ./state { database, State }
 
 // If the role went to whoever joined first, a stranger could take over a new server. If no host
 // can sign in, a new ADMIN_EMAIL adds another, who can then disable the old ones.
@@ -119,15 +119,15 @@ fn give_role(staff: Staff, edit db: State, edit tx: Tx, id: Str, role: Role, nam
 
   // Whoever comes into the club has a name that nobody else is using.
   claim if succeeds and comes_in and db.names.row(id) is some(theirs) {
-    not db.is_name_taken(everyone, id, theirs)
+    not names.is_taken(db, everyone, id, theirs)
   }
 
   // Only they are renamed, and a name on a nomination or a ballot only if it clashed.
   claim db.names.differs_only_at(old db.names, id)
   claim db.names.row(id) == (old db).names.row(id)
     or (comes_in
-      and (not db.has_taken_part(id)
-        or any other_id: Text { (old db).names_clash(everyone, id, other_id) }))
+      and (not names.has_taken_part(db, id)
+        or any other_id: Text { names.clash(old db, everyone, id, other_id) }))
 
   if role is not :newcomer and not is_in_club(tx.members, id) {
     names.bring_in(edit db, tx.members, id, name.map(names.entered))

@@ -7,6 +7,7 @@ import server/saved_state
 import server/store
 import ../share/season { MeetingCount, Stage }
 import ../share/spelling
+import ./names
 import ./roles { Role }
 import ./texts { Author, Pitch, Place, Reason, SeasonName, Title, UserName }
 
@@ -152,57 +153,6 @@ pub fn State.double_of(self, key: (Text, Text), book: Book) -> Book? {
   none
 }
 
-// Whether a saved nomination or ballot is theirs.
-pub spec fn State.has_taken_part(self, id: Text) -> Bool {
-  any key: (Text, Text) {
-    @books.row(key)?.nominator_id == id or (key.1 == id and @ballots.row(key) is not none)
-  }
-}
-
-pub fn State.participants(self) -> Set<Text> {
-  claim every id: Text { result.has(id) == @has_taken_part(id) }
-
-  nominators = @books.all().values().map(book => book.nominator_id)
-  Set.of(nominators + @ballots.keys_in(:all).map(key => key.1))
-}
-
-// Whether they're a reader or a host, even one who's invited or disabled.
-pub fn is_in_club(everyone: Members, id: Str) -> Bool {
-  claim result == (everyone.get(id) is some(member) and member.role >= Role.reader.rank())
-
-  (everyone.get(id)?.role else Role.newcomer.rank()) >= Role.reader.rank()
-}
-
-pub spec fn State.uses_name(self, everyone: Members, id: Text) -> Bool {
-  is_in_club(everyone, id) or @has_taken_part(id)
-}
-
-// Whether one of these two people could be taken for the other.
-pub spec fn State.names_clash(self, everyone: Members, id: Text, other_id: Text) -> Bool {
-  id != other_id
-    and @uses_name(everyone, id)
-    and @names.row(id) is some(name)
-    and @goes_by(everyone, other_id, name)
-}
-
-pub spec fn State.goes_by(self, everyone: Members, id: Text, name: Text) -> Bool {
-  @uses_name(everyone, id)
-    and @names.row(id) is some(theirs)
-    and spelling.key(theirs) == spelling.key(name)
-}
-
-// Whether this matches a name that's in use by anyone but `id`.
-pub fn State.is_name_taken(self, everyone: Members, id: Str, name: Str) -> Bool {
-  claim result == any other_id: Text { other_id != id and @goes_by(everyone, other_id, name) }
-
-  (wanted, participants) = (spelling.key(name), @participants())
-  @names.all().to_list().any(((other_id, theirs)) => {
-    other_id != id
-      and (is_in_club(everyone, other_id) or participants.has(other_id))
-      and spelling.key(theirs) == wanted
-  })
-}
-
 pub const database = saved_state.Database<State>.new()
 
 // Users sign in with an email address that they've shown is theirs. Their session is in a cookie.
@@ -223,15 +173,16 @@ pub State is saved_state.Stored {
   // also has `stet prove` show that no mutation can break its rule.
   fn rules(before: State, after: State, edit tx: saved_state.Tx) {
     // A new table won't compile until it's listed here.
-    State { names, seasons, books: _, ballots: _, plans, mendings } = after
+    State { names: _, seasons, books: _, ballots: _, plans, mendings } = after
     is_host = tx.role >= Role.host.rank()
 
-    only_own_name = names.all_changes(before.names, (member_id, _, _) => member_id == tx.user_id)
+    only_own_name =
+      after.names.all_changes(before.names, (member_id, _, _) => member_id == tx.user_id)
     tx.guard_rule("only a host can set someone else's name", only_own_name or is_host)
 
     // This isn't part of UserName, since names that an earlier version saved have to stay.
     shows_names =
-      names.all_new_values(before.names, name => name, name => spelling.is_visible(name))
+      after.names.all_new_values(before.names, name => name, name => spelling.is_visible(name))
     kept_visible = tx.keeps_rule("a new name can be seen", shows_names)
     proved require kept_visible
 
@@ -386,8 +337,8 @@ fn adds_no_namesake(before: State, after: State, everyone: Members) -> Bool {
   after.names.all_changes(before.names, (id, was, now) => {
     name = now else return true
     was == name
-      or not (is_in_club(everyone, id) or after.participants().has(id))
-      or not after.is_name_taken(everyone, id, name)
+      or not (names.is_in_club(everyone, id) or names.participants(after).has(id))
+      or not names.is_taken(after, everyone, id, name)
   })
 }
 
