@@ -1,4 +1,4 @@
-// These tests break each rule in `State.rules` on purpose. The mutations never do, so nothing else
+// These tests break each rule in rules.stet on purpose. The mutations never do, so nothing else
 // would notice if a rule were weakened or removed. Where a rule and an invariant overlap, a test
 // names the one that it's about, so that the other can't stand in for it.
 
