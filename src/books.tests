@@ -179,6 +179,28 @@ test "a saved override of direction isn't shown in its field, and stays until th
   })
 }
 
+test "an edit takes in another tab's change, and asks about a field that both changed"
+    with test_tabs {
+  play(() => {
+    host = signed_in("host")
+    id = new_season(host, 2)
+    host.send(nomination(id, "Emma"))
+    (tab, other) = (host.open_tab("/seasons/{id}"), host.open_tab("/seasons/{id}"))
+    for it in [tab, other] { it.click("Edit Emma") }
+    tab.type(css("dialog textarea"), "Mine")
+    other.type(css("dialog textarea"), "Theirs")
+    other.type(css("dialog input:required"), "Austen")
+    other.click("Save")
+    wait(2s)
+    tab.click("Save")
+    expect tab.has_text(css("dialog"), "This changed to “Theirs” while you were editing.")
+    tab.click("Keep mine")
+    tab.click("Save")
+    expect book_called(host, id, "Emma").about
+      == About { author: "Austen", pages: none, pitch: "Mine" }
+  })
+}
+
 // ## The same book, typed another way
 
 const ann_was_first = "ann has already nominated that book."

@@ -2,7 +2,8 @@
 import editing { Draft }
 import widgets/toasts
 import ../../src/account { UserName }
-import ./layout { DraftField, Field, Shell }
+import ./form_fields { DraftField, Field }
+import ./layout { Shell }
 
 view AccountScreen() at "/account" in Shell {
   live me = await Server.account.me()
@@ -28,9 +29,8 @@ view NameForm(name: UserName) {
   >
     <DraftField
       label="What the club calls you"
-      text={@draft.text()}
-      on.input={editing.enter(edit @draft, value)}
-      form-part={edit @draft}
+      draft={edit @draft}
+      enter={editing.enter}
       required
       autocomplete="name"
     />

@@ -1,6 +1,5 @@
 // What the screens share.
 import avatar { Avatar }
-import browser
 import icons { Icon }
 import router
 import widgets/dialog
@@ -9,6 +8,7 @@ import widgets/tooltips
 import ../../share/direction { isolated, without_overrides }
 import ../../src/account
 import ../../src/people
+import ./form_fields { drop_typed_overrides }
 import ./sign_in { SignInAgain }
 
 // Goes around every screen.
@@ -77,27 +77,3 @@ view WaitingBadge() {
 }
 
 pub view Initials(name: Str, ...span) {<Avatar name={without_overrides(name)} .../>}
-
-// An input and its label. If what's typed is refused, Stet puts the reason after the label, inside
-// the div.
-pub view Field(label: Str, ...input) {<div><label>{label} <input .../></label></div>}
-
-// A Field for a draft's text, which is drawn without overrides. The draft keeps them until it's
-// typed in, since a change could be refused. So one that has only those mustn't be stopped as
-// empty.
-pub view DraftField(label: Str, text: Str, required: Bool = false, ...input) {
-  live shown = without_overrides(text)
-
-  <Field label={label} value={@shown} required={required and @shown == text} .../>
-}
-
-// Keeps overrides out of what's typed or pasted into any field but a password's.
-fn drop_typed_overrides() {
-  document.on_beforeinput(entry => {
-    typed = entry.data else return
-    kept = without_overrides(typed)
-    if kept == typed or entry.target?.as<HTMLInputElement>()?.type == "password" { return }
-    entry.prevent_default()
-    _ = document.exec_command(:insert_text, kept)
-  })
-}

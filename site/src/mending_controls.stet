@@ -6,7 +6,7 @@ import ../../share/direction { isolated }
 import ../../src/mending { Offer, Reason }
 import ../../src/program { Meeting, Program, Replaced, Version }
 import ./book_views { Cover, byline }
-import ./layout { Field }
+import ./form_fields { Field }
 import ./wording { Titles }
 
 fn version_of(program: Program) -> Seen<Version> {

@@ -4,11 +4,11 @@ import editing { Draft }
 import icons { Icon }
 import widgets/dialog
 import widgets/toasts
-import ../../share/direction { isolated, without_overrides }
+import ../../share/direction { isolated }
 import ../../src/books { Book, Nomination }
 import ../../src/history { OtherSeason }
 import ./book_views { Blurb, Cover }
-import ./layout { DraftField, Field }
+import ./form_fields { DraftField, DraftTextArea, Field }
 import ./wording
 
 pub view Nominations(
@@ -122,24 +122,13 @@ view BookEditor(season_id: Text, book: Book, on.close) {
         <h2>{isolated(book.title)}</h2>
         <p>"To change the title, withdraw the book and nominate it again."</p>
       </hgroup>
-      <DraftField
-        label="Author"
-        text={@draft.author.text()}
-        on.input={editing.enter(edit @draft.author, value)}
-        form-part={edit @draft.author}
-        required
-      />
+      <DraftField label="Author" draft={edit @draft.author} enter={editing.enter} required/>
       <Field label="Pages (optional)" value={edit @draft.pages} inputmode="numeric"/>
-      <div>
-        <label>
-          "Why this one? (optional)"
-          <textarea
-            value={without_overrides(@draft.pitch.text())}
-            on.input={editing.enter(edit @draft.pitch, value)}
-            form-part={edit @draft.pitch}
-          ></textarea>
-        </label>
-      </div>
+      <DraftTextArea
+        label="Why this one? (optional)"
+        draft={edit @draft.pitch}
+        enter={editing.enter}
+      />
       <footer>
         <button type="button" on.click={on.close()}>"Cancel"</button>
         <button class="primary">"Save"</button>

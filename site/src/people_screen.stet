@@ -8,7 +8,8 @@ import ../../share/direction { isolated }
 import ../../src/account { UserName }
 import ../../src/people { Person }
 import ../../src/roles { Role }
-import ./layout { Field, Initials, Shell }
+import ./form_fields { Field }
+import ./layout { Initials, Shell }
 
 data RoleChange { person: Person, role: Role }
 

@@ -6,7 +6,7 @@ import widgets/dialog
 import ../../share/direction { isolated }
 import ../../src/plans { Plan }
 import ../../src/program { Meeting }
-import ./layout { DraftField, Field }
+import ./form_fields { DraftField, Field }
 
 fn when(plan: Plan) -> Text {
   day = if plan.date is some(date) {
@@ -42,12 +42,7 @@ pub view PlanEditor(season_id: Text, meeting: Meeting, on.close) {
       <h2>"Meeting {meeting.number}: {isolated(meeting.book.title)}"</h2>
       <Field label="Date" type="date" value={edit @draft.date}/>
       <Field label="Time" type="time" value={edit @draft.starts}/>
-      <DraftField
-        label="Place"
-        text={@draft.place.text()}
-        on.input={editing.enter(edit @draft.place, value)}
-        form-part={edit @draft.place}
-      />
+      <DraftField label="Place" draft={edit @draft.place} enter={editing.enter}/>
       <footer>
         <button type="button" on.click={on.close()}>"Cancel"</button>
         <button class="primary">"Save"</button>

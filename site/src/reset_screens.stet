@@ -1,7 +1,8 @@
 // A form that asks for a link by email, and the form that a reset link or an invitation opens.
 import router
 import ../../src/reset
-import ./layout { Field, Porch }
+import ./form_fields { Field }
+import ./layout { Porch }
 
 view ForgotPassword() at "/forgot-password" in Porch {
   var is_sent = false

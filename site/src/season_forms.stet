@@ -4,7 +4,7 @@ import router
 import widgets/dialog
 import ../../src/hosting
 import ../../src/seasons { Season }
-import ./layout { DraftField, Field }
+import ./form_fields { DraftField, Field }
 
 pub view NewSeasonDialog(on.close) {
   <dialog.Dialog aria-label="A new season" on.close={on.close()}>
@@ -42,14 +42,7 @@ pub view SeasonEditor(season: Season, on.close) {
       }
     >
       <h2>"Edit the season"</h2>
-      <DraftField
-        label="Name"
-        text={@draft.name.text()}
-        on.input={editing.enter(edit @draft.name, value)}
-        form-part={edit @draft.name}
-        required
-        autofocus
-      />
+      <DraftField label="Name" draft={edit @draft.name} enter={editing.enter} required autofocus/>
       <Field
         label="Meetings"
         type="number"
