@@ -5,7 +5,7 @@ import extra/data_table { Query }
 import ../../share/spelling
 import ../../src/books { Book }
 import ../../src/results { OpenBallot }
-import ./wording
+import ./wording { Titles }
 
 // The table's own search runs on whatever rows it's given. `found_by` has that search in it, to get
 // a row through that was found by its title, however that was spelled.
@@ -13,12 +13,9 @@ data Row { id: Text, reader: Text, count: Int, titles: Text, found_by: Text = ""
 
 Row is fields.Fields
 
-fn Row.new(ballot: OpenBallot, all_titles: [Text]) -> Row {
-  var titles = List<Text>()
-  for place, title in all_titles {
-    if ballot.ticks.has(place) { titles.push(title) }
-  }
-
+fn Row.new(ballot: OpenBallot, all_titles: Titles) -> Row {
+  places = ballot.ticks.into_list().sorted()
+  titles = places.map(place => all_titles.at(place))
   Row {
     id: ballot.reader_id,
     reader: wording.voter(ballot),
@@ -48,7 +45,7 @@ fn places_of(title: Str, title_keys: [Text]) -> List<Int> {
 
 pub view BallotTable(books: List<Book>, ballots: List<OpenBallot>) {
   var query = Query {}
-  live titles = wording.titles(books)
+  live titles = Titles(books)
   live title_keys = books.map(book => spelling.key(book.title))
   live wanted = books_called(@query.search, books, @title_keys)
   live rows = if @wanted.is_empty() {

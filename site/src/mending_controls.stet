@@ -14,8 +14,6 @@ fn version_of(program: Program) -> Seen<Version> {
   Seen.of(Version { season_id: program.season_id, revision: program.revision })
 }
 
-fn is_out_of_date(error: CallError) -> Bool { error.code == "changed_elsewhere" }
-
 pub view MendingButtons(program: Program, meeting: Meeting, titles: Titles) {
   var offer: Offer? = none
   var is_swapping = false
@@ -61,31 +59,48 @@ pub view MendingButtons(program: Program, meeting: Meeting, titles: Titles) {
   }
 }
 
-view ReplaceDialog(first_offer: Offer, titles: Titles, on.close) {
-  var offer = first_offer
-  var must_ask_again = false
-  live title = titles.of(@offer.dropped)
+// A dialog's question, which is out of date once the server has refused an answer because the
+// program changed. The next press then saves nothing, but asks about the program as it is now.
+helper question() {
+  pub var is_out_of_date = false
 
-  fn submit(reason: Reason) {
-    if @must_ask_again {
-      @offer = await Server.mending.offer(@offer.version.season_id, @offer.dropped.id)
-      @must_ask_again = false
+  pub fn answer(save: fn() fails CallError, ask_again: fn() fails CallError) {
+    if @is_out_of_date {
+      await ask_again()
+      @is_out_of_date = false
       return
     }
 
-    // allow(unchecked-edit): no refresh changes the offer, which is what the dialog shows
-    await Server.mending.replace(Seen.of(@offer), reason) catch error {
-      @must_ask_again = is_out_of_date(error)
+    await save() catch error {
+      @is_out_of_date = error.code == "changed_elsewhere"
       fail error
     }
+  }
+}
 
+view ReplaceDialog(first_offer: Offer, titles: Titles, on.close) {
+  var offer = first_offer
+  live asking = question()
+  live title = titles.of(@offer.dropped)
+
+  fn save(reason: Reason) {
+    // allow(unchecked-edit): no refresh changes the offer, which is what the dialog shows
+    await Server.mending.replace(Seen.of(@offer), reason)
     await on.close()
+  }
+
+  fn ask_again() {
+    @offer = await Server.mending.offer(@offer.version.season_id, @offer.dropped.id)
+  }
+
+  fn submit(reason: Reason) {
+    await @asking.answer(() => await save(reason), () => await ask_again())
   }
 
   <dialog.Dialog aria-label="Replace a book" on.close={on.close()}>
     <form on.submit={await submit(form)}>
       <h2>"Replace {@title}"</h2>
-      if not @must_ask_again {
+      if not @asking.is_out_of_date {
         <div class="incoming">
           <Cover book={@offer.incoming}/>
           <hgroup aria-live="polite">
@@ -97,28 +112,23 @@ view ReplaceDialog(first_offer: Offer, titles: Titles, on.close) {
       }
       <Field label="Why is {@title} being dropped?" name="reason" required autocomplete="off"/>
       <p class="muted">"Every reader will see this, with the extra round."</p>
-      <Choices accept="Replace it" must_ask_again={@must_ask_again} on.cancel={on.close()}/>
+      <Choices accept="Replace it" asking={@asking} on.cancel={on.close()}/>
     </form>
   </dialog.Dialog>
 }
 
 view SwapDialog(program: Program, number: Int, titles: Titles, on.close) {
   var asked = program
-  var must_ask_again = false
+  live asking = question()
 
-  fn submit(second: Int) {
-    if @must_ask_again {
-      (@asked, @must_ask_again) = (program, false)
-      return
-    }
-
-    await Server.mending.swap(version_of(@asked), number, second) catch error {
-      @must_ask_again = is_out_of_date(error)
-      fail error
-    }
-
+  fn save(second: Int) {
+    await Server.mending.swap(version_of(@asked), number, second)
     await on.close()
   }
+
+  fn ask_again() { @asked = program }
+
+  fn submit(second: Int) { await @asking.answer(() => await save(second), () => ask_again()) }
 
   <dialog.Dialog aria-label="Swap two books" on.close={on.close()}>
     <form on.submit={await submit(form)}>
@@ -134,16 +144,16 @@ view SwapDialog(program: Program, number: Int, titles: Titles, on.close) {
         </select>
       </label>
       <p class="muted">"Each meeting keeps its date, time and place."</p>
-      <Choices accept="Swap them" must_ask_again={@must_ask_again} on.cancel={on.close()}/>
+      <Choices accept="Swap them" asking={@asking} on.cancel={on.close()}/>
     </form>
   </dialog.Dialog>
 }
 
-view Choices(accept: Str, must_ask_again: Bool, on.cancel) {
+view Choices(accept: Str, asking: question, on.cancel) {
   <footer>
     <button type="button" on.click={on.cancel()}>"Cancel"</button>
     <button class="primary">
-      if must_ask_again { "Try again" } else { {accept} }
+      if asking.is_out_of_date { "Try again" } else { {accept} }
     </button>
   </footer>
 }

@@ -9,14 +9,14 @@ import ../../src/books { Book, Nomination }
 import ../../src/history { OtherSeason }
 import ./book_views { Blurb, Cover }
 import ./form_fields { DraftField, DraftTextArea, Field }
-import ./wording
+import ./wording { Titles }
 
 pub view Nominations(
   season_id: Text,
   nominations: List<Nomination>,
   other_seasons: List<OtherSeason>,
 ) {
-  live titles = wording.titles(nominations.map(it => it.book))
+  live titles = Titles(nominations.map(it => it.book))
 
   <div class="nominating">
     <NominationForm season_id={season_id}/>
@@ -31,7 +31,7 @@ pub view Nominations(
           <NominationRow
             season_id={season_id}
             nomination={nomination}
-            title={@titles[place]}
+            title={@titles.at(place)}
             other_seasons={other_seasons}
           />
         }

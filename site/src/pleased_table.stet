@@ -3,7 +3,7 @@ import fields
 import extra/data_table
 import ../../src/program { Program }
 import ./layout { Initials }
-import ./wording
+import ./wording { Titles }
 
 // `position` is the reader's in the program's `shares`.
 data Row { position: Int, reader: Text, pleased: Int, ticked: Int }
@@ -32,7 +32,8 @@ fn summary(program: Program) -> Text {
 }
 
 pub view PleasedTable(program: Program) {
-  live titles = wording.titles(program.meetings.map(meeting => meeting.book))
+  // A mark can only stand for a book on the program, so it needn't be told from any other.
+  live titles = Titles(program.meetings.map(meeting => meeting.book))
   live rows = rows_of(program)
   live columns = [
     data_table.column("reader", "Reader"),
@@ -66,11 +67,11 @@ pub view PleasedTable(program: Program) {
   </div>
 }
 
-view Marks(titles: List<Text>, got: List<Bool>) {
+view Marks(titles: Titles, got: List<Bool>) {
   <span class="marks">
-    for i, title in titles key i {
-      if got[i] {
-        <span class="got" data-tip={title}>"{i + 1}"</span>
+    for i, is_ticked in got key i {
+      if is_ticked {
+        <span class="got" data-tip={titles.at(i)}>"{i + 1}"</span>
       } else {
         <span></span>
       }

@@ -3,10 +3,10 @@ import ../../share/direction { isolated }
 import ../../share/tally
 import ../../src/results { OpenBallot }
 import ./standings { Standing, exactly, one_over }
-import ./wording
+import ./wording { Titles }
 
 // The winner's bar fills the width.
-pub view Race(ranking: List<Standing>, titles: List<Text>, ballots: List<OpenBallot>) {
+pub view Race(ranking: List<Standing>, titles: Titles, ballots: List<OpenBallot>) {
   <div class="stack">
     <hgroup>
       <h3>"Each book's votes"</h3>
@@ -19,7 +19,7 @@ pub view Race(ranking: List<Standing>, titles: List<Text>, ballots: List<OpenBal
       for place, standing in ranking {
         <li class="standing" class.leader={place == 0}>
           <span>
-            <span class="book">{titles[standing.book]}</span>" "
+            <span class="book">{titles.at(standing.book)}</span>" "
             <small class="order muted">"No. {standing.book + 1}"</small>
           </span>
           <small class="working muted">{standing.working()}</small>

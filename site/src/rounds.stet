@@ -9,7 +9,7 @@ import ../../src/results { Outcome }
 import ./book_views { Cover }
 import ./round_charts { Race, Say }
 import ./standings
-import ./wording
+import ./wording { Titles }
 
 // Extra rounds are numbered on from the original ones, but are called by their own count.
 fn name_of(number: Int, originals: Int) -> Text {
@@ -23,7 +23,7 @@ fn reason_for(book: Int, outcome: Outcome) -> Text? {
 
 // `round` comes from the address, so it may be any number.
 pub view Rounds(books: List<Book>, outcome: Outcome, edit round: Int?) {
-  live titles = wording.titles(books)
+  live titles = Titles(books)
   live originals = outcome.winners.size
   live winners = outcome.winners + outcome.extras.map(extra => extra.winner)
   live last = @winners.size
@@ -75,10 +75,10 @@ pub view Rounds(books: List<Book>, outcome: Outcome, edit round: Int?) {
           </p>
           if @extra is some(extra) {
             <p id="cause" class="muted">
-              "{@titles[extra.dropped]} was dropped: {isolated(outcome.reasons[@extras_so_far.size - 1])}"
+              "{@titles.at(extra.dropped)} was dropped: {isolated(outcome.reasons[@extras_so_far.size - 1])}"
             </p>
           }
-          <h2 id="winner"><cite>{@titles[@winner]}</cite>" wins"</h2>
+          <h2 id="winner"><cite>{@titles.at(@winner)}</cite>" wins"</h2>
           <p id="verdict">
             if @extra is none {
               {standings.verdict(@ranking, @titles)}
@@ -88,7 +88,7 @@ pub view Rounds(books: List<Book>, outcome: Outcome, edit round: Int?) {
           </p>
           if reason_for(@winner, outcome) is some(reason) {
             <p id="dropped" class="alert warning">
-              "{@titles[@winner]} was later dropped: {isolated(reason)}"
+              "{@titles.at(@winner)} was later dropped: {isolated(reason)}"
             </p>
           }
         </div>

@@ -1,7 +1,7 @@
 // Works out what one round looked like, and puts into words why its winner won.
 import ../../share/tally { whole_vote }
 import ../../share/tally
-import ./wording
+import ./wording { Titles }
 
 // A reader who ticked a book. `reader` is their ballot's position, and their vote counts as
 // 1 / `divisor`.
@@ -90,8 +90,8 @@ pub fn Standing.working(self) -> Text {
   counts.map((divisor, count) => "{count} × {one_over(divisor)}").join(" + ")
 }
 
-// `titles` has every book's, in the order of nomination.
-pub fn verdict(standings: [Standing], titles: [Text]) -> Text {
+// `titles` are those of all the books, in the order of nomination.
+pub fn verdict(standings: [Standing], titles: Titles) -> Text {
   winner = standings[0]
   second = standings.get(1) else return "It was the only book left."
   if winner.votes == 0 {
@@ -102,7 +102,7 @@ pub fn verdict(standings: [Standing], titles: [Text]) -> Text {
 }
 
 // Unlike an original round, an extra one says who wanted its winner even if there was no contest.
-pub fn extra_verdict(standings: [Standing], titles: [Text]) -> Text {
+pub fn extra_verdict(standings: [Standing], titles: Titles) -> Text {
   [only] = standings else return verdict(standings, titles)
   "{support(only)} {verdict(standings, titles)}"
 }
@@ -112,18 +112,18 @@ fn support(winner: Standing) -> Text {
   "{wording.readers(winner.backers.size)} ticked it, for {in_words(winner.votes)}."
 }
 
-fn margin(winner: Standing, second: Standing, standings: [Standing], titles: [Text]) -> Text {
+fn margin(winner: Standing, second: Standing, standings: [Standing], titles: Titles) -> Text {
   tied = standings.count(it => it.votes == winner.votes) - 1
   match tied {
     0 if second.votes == 0 => "No other book that was left had any."
-    0 => "{titles[second.book]} came next, with {exactly(second.votes)}."
-    1 => "That tied with {titles[second.book]}, and the earlier nomination won."
+    0 => "{titles.at(second.book)} came next, with {exactly(second.votes)}."
+    1 => "That tied with {titles.at(second.book)}, and the earlier nomination won."
     else => "That tied with {tied} other books, and the earliest nomination won."
   }
 }
 
 // Explains why a book with more ticks lost, if there's one.
-fn upset(standings: [Standing], titles: [Text]) -> Text {
+fn upset(standings: [Standing], titles: Titles) -> Text {
   rival = standings.first_where(it => it.backers.size > standings[0].backers.size) else return ""
-  " More readers ticked {titles[rival.book]}, but their votes had shrunk with the books they'd already won."
+  " More readers ticked {titles.at(rival.book)}, but their votes had shrunk with the books they'd already won."
 }

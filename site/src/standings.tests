@@ -19,8 +19,10 @@ test "a figure reads as exactly its votes, even without its spaces" (divisors: L
 }
 
 fn verdict_after(chosen: [Int], ticks: List<List<Int>>) -> Text {
-  titles: List<Text> = ["Emma", "Dune", "Kim"]
-  verdict(after(chosen, 3, ticks.map(ticked => Set.of(ticked))), titles)
+  verdict(
+    after(chosen, 3, ticks.map(ticked => Set.of(ticked))),
+    wording.titles_of(["Emma", "Dune", "Kim"]),
+  )
 }
 
 test "a verdict says when there was no contest" {
@@ -31,7 +33,7 @@ test "a verdict says when there was no contest" {
 }
 
 test "an extra round's verdict says who ticked the last book" {
-  (titles, ballots) = (["Emma", "Dune", "Kim"].map(it => Text(it)), [Set.of([0, 1])])
+  (titles, ballots) = (wording.titles_of(["Emma", "Dune", "Kim"]), [Set.of([0, 1])])
   expect extra_verdict(after([0], 3, ballots, dropped: [1]), titles)
     == "Nobody ticked it. It was the only book left."
   expect extra_verdict(after([0], 3, ballots, dropped: [2]), titles)

@@ -26,29 +26,25 @@ pub fn title_and_author(book: Book) -> Text {
   "{isolated(book.title)} by {isolated(book.about.author)}"
 }
 
-// What to call each of these books where its author isn't shown: its title, and also its author if
-// another of them has that title.
-pub fn titles(listed: [Book]) -> List<Text> {
-  keys = listed.map(book => spelling.key(book.title))
-  List.filled_by(listed.size, place => {
-    book = listed[place]
-    if keys.count(key => key == keys[place]) > 1 {
-      title_and_author(book)
-    } else {
-      isolated(book.title)
-    }
-  })
-}
-
-// The same names, to look up by book.
-pub type Titles { by_id: Map<Text, Text> }
+// What to call each of a list of books where its author isn't shown: its title, and also its author
+// if another in that list has the title.
+pub type Titles { in_order: List<Text>, places: Map<Text, Int> }
 
 pub fn Titles.new(listed: [Book]) -> Titles {
-  var by_id = Map<Text, Text>()
-  for place, title in titles(listed) { by_id[listed[place].id] = title }
-  Titles { by_id }
+  keys = listed.map(book => spelling.key(book.title))
+  var titles = Titles { in_order: [], places: Map() }
+  for place, book in listed {
+    is_shared = keys.count(key => key == keys[place]) > 1
+    titles.in_order.push(if is_shared { title_and_author(book) } else { isolated(book.title) })
+    titles.places[book.id] = place
+  }
+
+  titles
 }
 
+// `place` is the book's in the list, from 0.
+pub fn Titles.at(self, place: Int) -> Text { @in_order[place] }
+
 pub fn Titles.of(self, book: Book) -> Text {
-  @by_id.get(book.id) else panic("the book is one of those that were listed")
+  @at(@places.get(book.id) else panic("the book is one of those that were listed"))
 }
