@@ -62,6 +62,14 @@ test "a search for a title lists just those who ticked it" with test_tabs {
   })
 }
 
+test "a row that was found by its title stays, though none of its words matches the search"
+    with test_tabs {
+  play(() => {
+    tab = ballots_tab([("Catch-22", "Heller"), ("Kim", "Kipling")], [("Ann", [0]), ("Bo", [1])])
+    expect readers_found(tab, "catch22") == "Ann"
+  })
+}
+
 test "the search finds a title that runs from right to left, even one that was dropped"
     with test_tabs {
   play(() => {

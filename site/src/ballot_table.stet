@@ -7,9 +7,8 @@ import ../../src/books { Book }
 import ../../src/results { OpenBallot }
 import ./wording { Titles }
 
-// The table's own search runs on whatever rows it's given. `found_by` has that search in it, to get
-// a row through that was found by its title, however that was spelled.
-data Row { id: Text, reader: Text, count: Int, titles: Text, found_by: Text = "" }
+// `search_echo` is never drawn. `rows_that_ticked` says what it's for.
+data Row { id: Text, reader: Text, count: Int, titles: Text, search_echo: Text = "" }
 
 Row is fields.Fields
 
@@ -22,6 +21,17 @@ fn Row.new(ballot: OpenBallot, all_titles: Titles) -> Row {
     count: titles.size,
     titles: if titles.is_empty() { "A blank ballot" } else { titles.join(" · ") },
   }
+}
+
+// The rows for a search that named the books at these places.
+//
+// The table then searches these rows again for the words in its box, and that can't be turned off.
+// It doesn't match spellings as the club does, so it would lose a row with "Catch-22" when the
+// search is "catch22". Each row therefore carries a copy of the search, which is sure to match.
+fn rows_that_ticked(wanted: [Int], search: Str, ballots: [OpenBallot], titles: Titles) -> List<Row> {
+  ballots
+    .filter(ballot => wanted.any(place => ballot.ticks.has(place)))
+    .map(ballot => Row { ..Row(ballot, titles), search_echo: search })
 }
 
 // The places of the books that have this whole title. If there are none, it may be a title that
@@ -48,12 +58,12 @@ pub view BallotTable(books: List<Book>, ballots: List<OpenBallot>) {
   live titles = Titles(books)
   live title_keys = books.map(book => spelling.key(book.title))
   live wanted = books_called(@query.search, books, @title_keys)
+
+  // A search that names no book is left to the table.
   live rows = if @wanted.is_empty() {
     ballots.map(ballot => Row(ballot, @titles))
   } else {
-    ballots
-      .filter(ballot => @wanted.any(place => ballot.ticks.has(place)))
-      .map(ballot => Row { ..Row(ballot, @titles), found_by: @query.search })
+    rows_that_ticked(@wanted, @query.search, ballots, @titles)
   }
 
   live columns = [
@@ -63,7 +73,7 @@ pub view BallotTable(books: List<Book>, ballots: List<OpenBallot>) {
       "Would be glad to read",
       sortable: false,
       cell_class: "wrap",
-      also_shows: ["found_by"],
+      also_shows: ["search_echo"],  // This has the table search that field too.
     ),
     data_table.column("count", "Ticks", cell_class: "wide-only"),
   ]
