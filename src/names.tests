@@ -1,4 +1,4 @@
-import calls { Edit, ExportCall }
+import calls
 import tasks
 import test_tabs { BrowserTab, css, open_tab }
 import server/scenarios {
@@ -6,7 +6,7 @@ import server/scenarios {
   start, wait,
 }
 import server/two_worlds
-import ../share/keystrokes { Keystroke, Letter, typed }
+import ../share/keystrokes { Keystroke, typed }
 import ./account
 import ./hosting
 import ./main { play }

@@ -1,5 +1,4 @@
-// The page. Each screen is a view with an address. To add one, write it in a file of its own and
-// import that file here.
+// The page. It has the screens whose files are imported here.
 import calls { CallError }
 import icons { Icon }
 import site
@@ -12,7 +11,6 @@ import ./reset_screens
 import ./season_screen
 import ./welcome { Welcome }
 
-// The page's settings, which an ordinary app leaves as they are.
 const config = site.Config {}
 
 // This takes a screen's place if there's no such address, or if a query that the screen awaits is

@@ -28,7 +28,12 @@ fn Row.new(ballot: OpenBallot, all_titles: Titles) -> Row {
 // The table then searches these rows again for the words in its box, and that can't be turned off.
 // It doesn't match spellings as the club does, so it would lose a row with "Catch-22" when the
 // search is "catch22". Each row therefore carries a copy of the search, which is sure to match.
-fn rows_that_ticked(wanted: [Int], search: Str, ballots: [OpenBallot], titles: Titles) -> List<Row> {
+fn rows_that_ticked(
+  wanted: [Int],
+  search: Str,
+  ballots: [OpenBallot],
+  titles: Titles,
+) -> List<Row> {
   ballots
     .filter(ballot => wanted.any(place => ballot.ticks.has(place)))
     .map(ballot => Row { ..Row(ballot, titles), search_echo: search })

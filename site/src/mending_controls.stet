@@ -128,7 +128,9 @@ view SwapDialog(program: Program, number: Int, titles: Titles, on.close) {
 
   fn ask_again() { @asked = program }
 
-  fn submit(second: Int) { await @asking.answer(() => await save(second), () => ask_again()) }
+  fn submit(second: Int) {
+    await @asking.answer(() => await save(second), () => ask_again())
+  }
 
   <dialog.Dialog aria-label="Swap two books" on.close={on.close()}>
     <form on.submit={await submit(form)}>
