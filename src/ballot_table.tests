@@ -91,11 +91,11 @@ test "the search finds a title that runs from right to left, even one that was d
 // often part of another, or of a reader's name.
 data Searched { title: Name, author: Keystroke, respelled: u8, ticked_by: [Bool; 3] }
 
-type Shelf = List<Searched> where 3 <= it.size <= 7
+type SearchedBooks = List<Searched> where 3 <= it.size <= 7
 
 fn Searched.letters(self) -> List<keystrokes.Letter> { keystrokes.letters(@title) }
 
-test "however a title is typed, the search lists just those who ticked it" (drawn: Shelf)
+test "however a title is typed, the search lists just those who ticked it" (drawn: SearchedBooks)
     with test_tabs {
   set_time_limit(2m)
   different = Map.of(drawn, it => ((it.letters(), it.author.letter), it)).values()

@@ -153,7 +153,7 @@ test "a title or an author that can't be seen is refused as a blank one is" with
     tab.type(css("dialog form > div:first-of-type input"), unseen)
     tab.click("Save")
     expect tab.texts(css("dialog .field-error")) == ["Enter an author of up to 100 characters."]
-    expect shelf(host, id) == ["1. Kim, Anon"]
+    expect nominations_in(host, id) == ["1. Kim, Anon"]
   })
 }
 
@@ -205,7 +205,7 @@ test "an edit takes in another tab's change, and asks about a field that both ch
 
 const ann_was_first = "ann has already nominated that book."
 
-fn shelf(client: TestClient, id: Str) -> List<Text> {
+fn nominations_in(client: TestClient, id: Str) -> List<Text> {
   client.send(Server.books.list(id))
     .map(it => "{it.number}. {it.book.title}, {it.book.about.author}")
 }
@@ -237,7 +237,7 @@ test "punctuation and accents don't make another book, but another season may ha
       bo.send(nomination(other_id, title, author: author))
     }
 
-    expect shelf(bo, other_id)
+    expect nominations_in(bo, other_id)
       == ["1. The Handmaid’s Tale, Margaret Atwood", "2. jane eyre., Charlotte Bronte"]
   })
 }
@@ -270,7 +270,7 @@ test "a shorter name, another script or bare punctuation can tell two books apar
     for author in ["Jane Austen", "Austen"] { host.send(nomination(id, "Emma", author: author)) }
     for title in ["雪国", "古都"] { host.send(nomination(id, title, author: "川端康成")) }
     for title in ["?", "!"] { host.send(nomination(id, title)) }
-    expect shelf(host, id).size == 6
+    expect nominations_in(host, id).size == 6
   })
 }
 
@@ -299,7 +299,8 @@ test "an author can be respelled, but not changed to make another nomination's b
 
     respelling = Edit.of(his.about, About { ..his.about, author: "W. H. Auden" })
     _ = bo.send(Server.books.update(id, his.id, respelling))
-    expect shelf(bo, id) == ["1. Selected Poems, T.S. Eliot", "2. Selected Poems, W. H. Auden"]
+    expect nominations_in(bo, id)
+      == ["1. Selected Poems, T.S. Eliot", "2. Selected Poems, W. H. Auden"]
   })
 }
 
@@ -364,6 +365,6 @@ test "a book is refused just when the season has it, however each was typed" (st
       }
     }
 
-    expect shelf(host, id).size == model.size
+    expect nominations_in(host, id).size == model.size
   })
 }

@@ -7,7 +7,7 @@ import ./people
 import ./testing/accounts { everyone, id_of, name_is_taken, renaming, signed_in }
 import ./testing/club { close, counts, lineup, new_season, nomination, opening, publish, vote }
 import ./testing/old_clubs { play_on, volume_id }
-import ./testing/screens { downloaded, lines_on, shelf_marks }
+import ./testing/screens { downloaded, lines_on, row_marks }
 
 // ## From before programs could be mended
 
@@ -71,7 +71,7 @@ test "the largest season that was already saved reads the same, and can be mende
     expect downloaded(tab).map(it => it.identity) == identities
     tab.resize(390, 800)
     tab.visit("/seasons/long?round=200")
-    expect shelf_marks(tab, "Extra round 176") and tab.texts(css("#winner")) == ["Volume 199 wins"]
+    expect row_marks(tab, "Extra round 176") and tab.texts(css("#winner")) == ["Volume 199 wins"]
   })
 }
 

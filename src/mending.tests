@@ -416,7 +416,7 @@ test "an extra round follows the original ones, which stay as they were" with te
     tab.reload()
     expect tab.is_visible("Extra round 1 of 1") and tab.is_disabled("Next round")
     expect_first_extra_round(tab)
-    expect tab.texts(css(".shelf .cover-title")) == ["Emma", "Dune", "Kim", "Rebecca"]
+    expect tab.texts(css(".row-of-rounds .cover-title")) == ["Emma", "Dune", "Kim", "Rebecca"]
 
     host.send(taking_back(host, id))
     wait(2s)

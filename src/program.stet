@@ -210,10 +210,11 @@ fn Share.new(ballot: OpenBallot, lineup: [Int]) -> Share {
   }
 }
 
-// `pleased_me` is none if the user didn't vote.
+// A published season, as the first screen shows it: its books, standing in a line. `pleased_me` is
+// none if the user didn't vote.
 pub data Shelf { season_id: Text, meetings: List<Meeting>, pleased_me: Int? }
 
-// What the first screen shows of each published season.
+// Gives the newest first.
 export query shelves(user: User, db: State) -> List<Shelf> {
   claim if succeeds {
     every shelf in result {

@@ -26,7 +26,7 @@ test "a reader steps through the rounds, and sees why each book won" with test_t
     expect tab.texts(css(".votes")) == ["2", "1 and 1/2", "1 and 1/2", "1", "0"]
     expect tab.texts(css(".working"))
       == ["2 × 1", "3 × 1/2", "1 × 1 + 1 × 1/2", "1 × 1", "No ticks"]
-    expect tab.texts(css(".shelf .cover-title")) == ["Emma", "Beloved"]
+    expect tab.texts(css(".row-of-rounds .cover-title")) == ["Emma", "Beloved"]
 
     tab.click("Round 4")
     tab.reload()

@@ -4,7 +4,7 @@ import server/scenarios { TestClient }
 import ./main { play }
 import ./testing/accounts { signed_in }
 import ./testing/club { close, vote, voting_season }
-import ./testing/screens { shelf_marks }
+import ./testing/screens { row_marks }
 
 with scenarios
 
@@ -16,9 +16,9 @@ fn longest_season(host: TestClient) -> Text {
   id
 }
 
-fn shelf_shows(tab: BrowserTab, round: Int) -> Bool { shelf_marks(tab, "Round {round}") }
+fn row_shows(tab: BrowserTab, round: Int) -> Bool { row_marks(tab, "Round {round}") }
 
-test "on a phone, the shelf follows Next round and Back, and opens at a link's round"
+test "on a phone, the row of rounds follows Next round and Back, and opens at a link's round"
     with test_tabs {
   set_time_limit(2m)
   play(() => {
@@ -29,32 +29,32 @@ test "on a phone, the shelf follows Next round and Back, and opens at a link's r
     tab.visit("/seasons/{id}")
     for round in 2..=24 {
       tab.click("Next round")
-      expect shelf_shows(tab, round)
+      expect row_shows(tab, round)
     }
 
     for round in reverse 1..24 {
       tab.click("Back")
-      expect shelf_shows(tab, round)
+      expect row_shows(tab, round)
     }
 
     tab.visit("/seasons/{id}?round=20")
-    expect shelf_shows(tab, 20)
+    expect row_shows(tab, 20)
   })
 }
 
-// Presses a button while the shelf is off the top of the screen, where showing a round could pull
+// Presses a button while the row is off the top of the screen, where showing a round could pull
 // the page back up to it.
 fn press_without_moving(tab: BrowserTab, button: Str) {
   tab.focus(button)
   tab.scroll_by(button, 0.0, tab.bounding_box(css(".verdict")).y)
-  top = tab.bounding_box(css(".shelf")).y
+  top = tab.bounding_box(css(".row-of-rounds")).y
   tab.press("enter")
-  expect top < 0.0 and tab.bounding_box(css(".shelf")).y == top
+  expect top < 0.0 and tab.bounding_box(css(".row-of-rounds")).y == top
 }
 
-// Each of these starts with the shelf swiped as far from the round as it goes. The window is low
+// Each of these starts with the row swiped as far from the round as it goes. The window is low
 // enough that the page isn't at its foot, where it would move as the chart lost a row.
-test "however a reader gets to a round, on any screen, the shelf shows it" with test_tabs {
+test "however a reader gets to a round, on any screen, the row of rounds shows it" with test_tabs {
   set_time_limit(3m)
   (width, round) = (each(320, 390, 1280), each(2, 23))
   play(() => {
@@ -64,9 +64,13 @@ test "however a reader gets to a round, on any screen, the shelf shows it" with 
     tab.resize(width, 300)
     for way in Way.all {
       tab.visit("/seasons/{id}?round={round}")
-      tab.scroll_by(css(".shelf [role=tablist]"), if round > 12 { -5000.0 } else { 5000.0 }, 0.0)
-      expect not shelf_shows(tab, round)
-      expect shelf_shows(tab, go_by(way, tab, id, round))
+      tab.scroll_by(
+        css(".row-of-rounds [role=tablist]"),
+        if round > 12 { -5000.0 } else { 5000.0 },
+        0.0,
+      )
+      expect not row_shows(tab, round)
+      expect row_shows(tab, go_by(way, tab, id, round))
     }
   })
 }

@@ -96,7 +96,7 @@ def any_round_of_any_season(tab, host, readers, dice):
     me = dice.randrange(voters)
     tab.visit(readers[me], f"/seasons/{season}", until=".standing")
     for number in range(1, meetings + 3):
-        tab.click(f".shelf [role=tab]:nth-child({number})", until=f".shelf [aria-selected=true]:nth-child({number})")
+        tab.click(f".row-of-rounds [role=tab]:nth-child({number})", until=f".row-of-rounds [aria-selected=true]:nth-child({number})")
         check_bars(tab, dice.choice([320, 320, 390, 600, 840, 1280]), ballots[me])
 
 

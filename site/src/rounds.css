@@ -1,8 +1,8 @@
-.shelf { --cover-width: clamp(3.5rem, 12vw, 4.75rem); min-width: 0 }
+.row-of-rounds { --cover-width: clamp(3.5rem, 12vw, 4.75rem); min-width: 0 }
 
 /* A box scrolls by whole pixels, so without the padding the last round could lose its edge. */
-.shelf :global([role=tablist]) { flex-wrap: nowrap; gap: 0.25rem; padding-right: 1px; overflow-x: auto; border: 0; box-shadow: none }
-.shelf :global([role=tab]) { flex: none; flex-direction: column; gap: 0.5rem; height: auto; padding: 0.5rem }
+.row-of-rounds :global([role=tablist]) { flex-wrap: nowrap; gap: 0.25rem; padding-right: 1px; overflow-x: auto; border: 0; box-shadow: none }
+.row-of-rounds :global([role=tab]) { flex: none; flex-direction: column; gap: 0.5rem; height: auto; padding: 0.5rem }
 
 .gap {
   display: grid;

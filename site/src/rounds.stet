@@ -48,7 +48,7 @@ pub view Rounds(books: List<Book>, outcome: Outcome, edit round: Int?) {
     show_current_round()
   }
 
-  <div class="shelf" on.mount={ResizeObserver(_ => show_current_round()).observe(element)}>
+  <div class="row-of-rounds" on.mount={ResizeObserver(_ => show_current_round()).observe(element)}>
     <tabs.Tabs
       id="rounds"
       aria-label="Rounds"
@@ -112,12 +112,12 @@ pub view Rounds(books: List<Book>, outcome: Outcome, edit round: Int?) {
   </tabs.Panel>
 }
 
-// If any of the marked round is out of sight, this slides it toward the middle of the shelf. The
+// If any of the marked round is out of sight, this slides it toward the middle of its row. The
 // browser's own `scroll_into_view` would move the page up or down too.
 fn show_current_round() {
-  shelf = document.query_selector(".shelf [role=tablist]") else return
-  current = shelf.query_selector("[aria-selected=true]") else return
-  (visible, wanted) = (shelf.get_bounding_client_rect(), current.get_bounding_client_rect())
+  row = document.query_selector(".row-of-rounds [role=tablist]") else return
+  current = row.query_selector("[aria-selected=true]") else return
+  (visible, wanted) = (row.get_bounding_client_rect(), current.get_bounding_client_rect())
   if visible.left <= wanted.left and wanted.right <= visible.right { return }
-  shelf.scroll_left += wanted.left - visible.left - (visible.width - wanted.width) / 2.0
+  row.scroll_left += wanted.left - visible.left - (visible.width - wanted.width) / 2.0
 }

@@ -8,14 +8,14 @@ pub fn lines_on(tab: BrowserTab, number: Int) -> List<Text> {
   tab.texts(css(":is(.nominating li, .choice):nth-child({number}) .history"))
 }
 
-// Whether this is the round that's marked, and its cover and label are wholly in sight on the
-// shelf.
-pub fn shelf_marks(tab: BrowserTab, label: Str) -> Bool {
-  marked = ".shelf [aria-selected=true]"
-  shelf = tab.bounding_box(css(".shelf"))
+// Whether this is the round that's marked, and its cover and label are wholly in sight in the
+// row of rounds.
+pub fn row_marks(tab: BrowserTab, label: Str) -> Bool {
+  marked = ".row-of-rounds [aria-selected=true]"
+  row = tab.bounding_box(css(".row-of-rounds"))
   tab.name_of(css(marked)) == label
     and tab.bounding_boxes(css("{marked}, {marked} .cover"))
-        .count(box => shelf.x <= box.x and box.x + box.width <= shelf.x + shelf.width)
+        .count(box => row.x <= box.x and box.x + box.width <= row.x + row.width)
       == 2
 }
 
